@@ -1,0 +1,5 @@
+# Merge desk
+A TCP server on which reviewers merge duplicate customer records.
+
+    stet build
+    tmp/main --listen 127.0.0.1:7000 --data data

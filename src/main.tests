@@ -1,0 +1,59 @@
+// These tests run the real main on a simulated network, disk and clock.
+import server/scenarios { checkpoint, power_loss, send_sigterm, set_disk_fault, start, write_bytes }
+
+with scenarios
+
+fn with_server(scenario: fn()) {
+  scenarios.run(main, settings: ["--listen", "127.0.0.1:8090"], scenario)
+}
+
+// Sends a request on the named connection, which stays open. Returns the reply, which is empty if
+// there wasn't one.
+fn send(connection: Str, request: Str) -> Text {
+  write_bytes(connection, "{request}\n", 10s).bytes().utf8_lossy().trim_end()
+}
+
+// ## Connections
+
+test "a malformed request is explained, and the connection stays open" {
+  with_server(() => {
+    for request in ["TRUST", "TRUST crm 101", "TRUST crm -1", "TRUST é 5", "TRUST crm 5 6"] {
+      expect send("ann", request) == "ERR bad_request usage: TRUST system 0-100"
+    }
+
+    expect send("ann", "systems") == "OK \{}"
+  })
+}
+
+test "a line that isn't a command closes the connection, and the lines after it aren't run" {
+  with_server(() => {
+    reply = write_bytes("ann", "EHLO\nTRUST crm 5\n", 1s)
+    expect reply.bytes() == "ERR unknown_command that isn't a command\n" and reply.is_closed()
+    expect send("bob", "SYSTEMS") == "OK \{}"
+  })
+}
+
+test "a shutdown doesn't wait for an idle client" {
+  with_server(() => {
+    expect send("ann", "TRUST crm 5") == "OK"
+    since = checkpoint()
+    send_sigterm()
+    expect since.exit_codes() == [0]
+    expect checkpoint().at - since.at < 1000
+  })
+}
+
+// ## Systems
+
+test "a confirmed trust level survives a power failure, and a refused one isn't kept" {
+  with_server(() => {
+    expect send("ann", "TRUST crm 50") == "OK"
+    set_disk_fault(:full)
+    expect send("ann", "TRUST crm 60").starts_with("ERR not_saved ")
+    set_disk_fault(:ok)
+
+    power_loss()
+    start([])
+    expect send("bob", "SYSTEMS") == `OK {"crm":50}`
+  })
+}

@@ -1,0 +1,27 @@
+// Why a request was turned down. The client gets "ERR", a code and an explanation.
+
+pub type Rejection = unknown_command | bad_request(why: Text) | not_saved | maybe_saved
+
+pub fn Rejection.reply(self) -> Text { "ERR {@code()} {@explanation()}" }
+
+fn Rejection.code(self) -> Str {
+  match self {
+    :unknown_command => "unknown_command"
+    :bad_request(_) => "bad_request"
+    :not_saved => "not_saved"
+    :maybe_saved => "maybe_saved"
+  }
+}
+
+fn Rejection.explanation(self) -> Text {
+  match self {
+    :unknown_command => "that isn't a command"
+    :bad_request(why) => why
+    :not_saved => "nothing was saved, so try again later"
+    :maybe_saved => "saving failed partway, so check whether it took effect"
+  }
+}
+
+// A client that sends something else may be speaking another protocol, so its later lines mustn't
+// run as commands.
+pub fn Rejection.ends_connection(self) -> Bool { self is :unknown_command }
