@@ -1,10 +1,11 @@
-// merge-desk --listen HOST:PORT [--data DIR]
+// REVIEWERS=name:token,… merge-desk --listen HOST:PORT [--data DIR]
 //
 // A server on which reviewers merge duplicate customer records. README.md has the protocol.
 import cli
 import net
 import system
 import tasks
+import server/config
 import server/listener
 import server/saved_state
 import ./state { database }
@@ -15,13 +16,13 @@ data Options is cli.Cli {
   data: cli.File?,      // the folder that holds the records (data by default)
 }
 
-fn run_listener(address: net.Address) {
+fn run_listener(address: net.Address, reviewers: config.Tokens) {
   has_listened = listener.serve(
     address.host,
     address.port,
     talk.options,
     port => Console.line("listening on {address.line_with_port(port)}"),
-    connection => talk.handle_connection(edit connection),
+    connection => talk.handle_connection(edit connection, reviewers),
     talk.send_goodbye,
   )
   if not has_listened { tasks.quit(1) }
@@ -32,8 +33,9 @@ fn run_listener(address: net.Address) {
 fn main() {
   system.private_file_modes()  // so that this machine's other users can't read the customers
   options = cli.read<Options>("merge-desk")
+  reviewers = config.tokens_from_env("REVIEWERS")
   data: Path = options.data?.path() else "data"
   with saved_state.Store = database.open_in(data, saved_state.Options {}) {
-    database.upkeep().run(() => run_listener(options.listen))
+    database.upkeep().run(() => run_listener(options.listen, reviewers))
   }
 }

@@ -1,10 +1,30 @@
 // These tests run the real main on a simulated network, disk and clock.
-import server/scenarios { checkpoint, power_loss, send_sigterm, set_disk_fault, start, write_bytes }
+import server/scenarios {
+  checkpoint, close, power_loss, send_sigterm, set_disk_fault, start, write_bytes,
+}
 
 with scenarios
 
+// Starts the server, and signs in Ann and Bob on connections with their names.
 fn with_server(scenario: fn()) {
-  scenarios.run(main, settings: ["--listen", "127.0.0.1:8090"], scenario)
+  reviewers = "REVIEWERS=ann:ann-0123456789abcdef,bob:bob-0123456789abcdef"
+  scenarios.run(main, settings: ["--listen", "127.0.0.1:8090", reviewers], () => {
+    sign_in_both()
+    scenario()
+  })
+}
+
+fn sign_in_both() {
+  for name in ["ann", "bob"] {
+    expect send(name, "LOGIN {name}-0123456789abcdef") == "OK \"{name}\""
+  }
+}
+
+fn restart_after_power_loss() {
+  power_loss()
+  for name in ["ann", "bob"] { close(name) }
+  start([])
+  sign_in_both()
 }
 
 // Sends a request on the named connection, which stays open. Returns the reply, which is empty if
@@ -14,6 +34,16 @@ fn send(connection: Str, request: Str) -> Text {
 }
 
 // ## Connections
+
+test "nothing is run for a client without a reviewer's token" {
+  with_server(() => {
+    first_line = each("SYSTEMS", "LOGIN", "LOGIN ann", "LOGIN ann-0123456789abcdeX", "")
+    reply = write_bytes("stranger", "{first_line}\nTRUST crm 5\n", 1s)
+    expect reply.bytes() == "ERR not_signed_in begin with LOGIN and a reviewer's token\n"
+    expect reply.is_closed()
+    expect send("ann", "SYSTEMS") == "OK \{}"
+  })
+}
 
 test "a malformed request is explained, and the connection stays open" {
   with_server(() => {
@@ -52,8 +82,7 @@ test "a confirmed trust level survives a power failure, and a refused one isn't 
     expect send("ann", "TRUST crm 60").starts_with("ERR not_saved ")
     set_disk_fault(:ok)
 
-    power_loss()
-    start([])
+    restart_after_power_loss()
     expect send("bob", "SYSTEMS") == `OK {"crm":50}`
   })
 }

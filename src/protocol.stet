@@ -9,6 +9,14 @@ table Verb | usage: Str {
   systems  | "SYSTEMS"
 }
 
+// Returns the token in a connection's first line.
+pub fn parse_login(line: [u8]) -> Text? {
+  match (try line.utf8()).words().list() {
+    [verb, token] if verb.equals_no_case_ascii("LOGIN") => Text(token)
+    else => none
+  }
+}
+
 pub fn parse(line: [u8]) -> Request {
   text = line.utf8() else fail Rejection.bad_request("a request must be UTF-8")
   (first, rest) = text.trim().cut(' ')

@@ -1,11 +1,17 @@
 // Why a request was turned down. The client gets "ERR", a code and an explanation.
 
-pub type Rejection = unknown_command | bad_request(why: Text) | not_saved | maybe_saved
+pub type Rejection =
+  | not_signed_in
+  | unknown_command
+  | bad_request(why: Text)
+  | not_saved
+  | maybe_saved
 
 pub fn Rejection.reply(self) -> Text { "ERR {@code()} {@explanation()}" }
 
 fn Rejection.code(self) -> Str {
   match self {
+    :not_signed_in => "not_signed_in"
     :unknown_command => "unknown_command"
     :bad_request(_) => "bad_request"
     :not_saved => "not_saved"
@@ -15,6 +21,7 @@ fn Rejection.code(self) -> Str {
 
 fn Rejection.explanation(self) -> Text {
   match self {
+    :not_signed_in => "begin with LOGIN and a reviewer's token"
     :unknown_command => "that isn't a command"
     :bad_request(why) => why
     :not_saved => "nothing was saved, so try again later"

@@ -1,9 +1,14 @@
 // Handles one connection: it reads each line, and sends one line in reply.
+import json
 import net
+import server/auth_throttle
+import server/config
 import server/listener
 import ./protocol
+import ./rejection { Rejection }
 import ./session
 
+const max_login_size = 1_024
 const max_line_size = 1 << 20
 
 pub const options: listener.Options = listener.Options {
@@ -14,7 +19,27 @@ pub const options: listener.Options = listener.Options {
   memory_per_connection: 4 * max_line_size,
 }
 
-pub fn handle_connection(edit connection: listener.Connection) {
+pub fn handle_connection(edit connection: listener.Connection, reviewers: config.Tokens) {
+  reviewer = sign_in(edit connection, reviewers) catch Rejection(rejection) {
+    return connection.send("{rejection.reply()}\n")
+  }
+
+  connection.send("OK {json.quote(reviewer)}\n")
+  serve_reviewer(edit connection)
+}
+
+// Reads the connection's first line, and returns the name of the reviewer whose token it has.
+fn sign_in(edit connection: listener.Connection, reviewers: config.Tokens) -> Text {
+  connection.mark_idle()
+  line = connection.read_line(max_login_size)
+  token = protocol.parse_login(line) else fail Rejection.not_signed_in
+  match auth_throttle.verify_token_text(connection.socket, token, reviewers) {
+    :valid(reviewer) => reviewer
+    :invalid | :try_later => fail Rejection.not_signed_in
+  }
+}
+
+fn serve_reviewer(edit connection: listener.Connection) {
   loop {
     connection.mark_idle()  // A shutdown doesn't wait for a connection that is between requests.
     line = connection.read_line(max_line_size)
