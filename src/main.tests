@@ -1,4 +1,5 @@
 // These tests run the real main on a simulated network, disk and clock.
+import tasks
 import server/scenarios {
   checkpoint, close, power_loss, send_sigterm, set_disk_fault, start, write_bytes,
 }
@@ -84,5 +85,60 @@ test "a confirmed trust level survives a power failure, and a refused one isn't 
 
     restart_after_power_loss()
     expect send("bob", "SYSTEMS") == `OK {"crm":50}`
+  })
+}
+
+// ## Sources
+
+fn source_json(
+  id: Str,
+  fields: Str = `"name":"Pat"`,
+  system: Str = "crm",
+  updated: Str = "2020-01-01",
+) -> Text {
+  "\{\"id\":\"{id}\",\"system\":\"{system}\",\"updated\":\"{updated}\",{fields}}"
+}
+
+test "a source reads back exactly, and sending it again adds nothing" {
+  with_server(() => {
+    source = source_json("a", `"name":"  José\nO'Neil ","phone":""`)
+    expect send("ann", "TRUST crm 50") == "OK"
+    expect send("ann", "ADD [{source}]") == "OK 1"
+    expect send("ann", "ADD [{source}, {source_json("b")}]") == "OK 1"
+    restart_after_power_loss()
+    expect send("bob", "SOURCE a") == "OK {source}"
+  })
+}
+
+test "one bad source stops its whole batch" {
+  with_server(() => {
+    expect send("ann", "TRUST crm 50") == "OK"
+    expect send("ann", "ADD [{source_json("a")}]") == "OK 1"
+    for (bad, code) in [
+      (source_json("a", `"name":"Sam"`), "id_taken"),
+      (source_json("new", `"name":"Sam"`), "id_taken"),
+      (source_json("c", system: "shop"), "no_system"),
+      (source_json("c", updated: "9999-12-31"), "future_date"),
+      (source_json("c", updated: "2020-02-30"), "bad_request"),
+      (source_json("c d"), "bad_request"),
+      (source_json("c", `"fax\nOK":"1"`), "bad_request"),
+      (source_json("c", "\"name\":\"{"x".repeat(501)}\""), "bad_request"),
+      (List.filled_by(100, i => source_json("c{i}")).join(","), "bad_request"),
+    ] {
+      reply = send("ann", "ADD [{source_json("new")},{bad}]")
+      expect reply.starts_with("ERR {code} ") and reply.lines().size == 1
+      expect send("ann", "SOURCE new") == "ERR no_source new hasn't been imported"
+    }
+  })
+}
+
+test "when two reviewers import different sources under one id, only one succeeds" {
+  with_server(() => {
+    expect send("ann", "TRUST crm 50") == "OK"
+    replies = simulate(only: [], () => tasks.map(["ann", "bob"], name => {
+      send(name, "ADD [{source_json("a", "\"name\":\"{name}\"")}]")
+    }))
+
+    expect replies.sorted() == ["ERR id_taken a was imported with other contents", "OK 1"]
   })
 }

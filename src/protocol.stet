@@ -1,12 +1,22 @@
 // Parses a line into a request. README.md describes each one.
+import json
 import ./rejection { Rejection }
-import ./sources { SystemName, Trust }
+import ./sources { Source, SourceId, SystemName, Trust }
 
-pub type Request = set_trust(system: SystemName, trust: Trust) | list_systems
+// Other writers wait for an import, so a long list has to come in batches.
+const max_batch_size = 100
+
+pub type Request =
+  | set_trust(system: SystemName, trust: Trust)
+  | list_systems
+  | add_sources(List<Source>)
+  | source(id: SourceId)
 
 table Verb | usage: Str {
   trust    | "TRUST system 0-100"
   systems  | "SYSTEMS"
+  add      | "ADD [source, ...]"
+  source   | "SOURCE id"
 }
 
 // Returns the token in a connection's first line.
@@ -30,6 +40,19 @@ fn parse_arguments(verb: Verb, arguments: Str) -> Request? {
     (:trust, [system, trust]) =>
       :set_trust(try SystemName.of(system), try Trust.of(try trust.parse_digits(10)))
     (:systems, []) => :list_systems
+    (:add, [_, ..]) => :add_sources(parse_sources(arguments))
+    (:source, [id]) => :source(try SourceId.of(id))
     else => none
   }
+}
+
+// An unknown field is refused, since dropping it would lose part of the original.
+fn parse_sources(text: Str) -> List<Source> {
+  // allow(mass-assignment): a source is stored just as its importer sent it.
+  batch = json.decode_strict<List<Source>>(text) catch e { fail Rejection.bad_request("{e}") }
+  if batch.size > max_batch_size {
+    fail Rejection.bad_request("send at most {max_batch_size} sources at a time")
+  }
+
+  batch
 }

@@ -4,6 +4,10 @@ pub type Rejection =
   | not_signed_in
   | unknown_command
   | bad_request(why: Text)
+  | no_system(name: Text)
+  | no_source(id: Text)
+  | id_taken(id: Text)
+  | future_date(id: Text)
   | not_saved
   | maybe_saved
 
@@ -14,6 +18,10 @@ fn Rejection.code(self) -> Str {
     :not_signed_in => "not_signed_in"
     :unknown_command => "unknown_command"
     :bad_request(_) => "bad_request"
+    :no_system(_) => "no_system"
+    :no_source(_) => "no_source"
+    :id_taken(_) => "id_taken"
+    :future_date(_) => "future_date"
     :not_saved => "not_saved"
     :maybe_saved => "maybe_saved"
   }
@@ -24,6 +32,10 @@ fn Rejection.explanation(self) -> Text {
     :not_signed_in => "begin with LOGIN and a reviewer's token"
     :unknown_command => "that isn't a command"
     :bad_request(why) => why
+    :no_system(name) => "{name} hasn't been given a trust level"
+    :no_source(id) => "{id} hasn't been imported"
+    :id_taken(id) => "{id} was imported with other contents"
+    :future_date(id) => "{id} is dated after tomorrow"
     :not_saved => "nothing was saved, so try again later"
     :maybe_saved => "saving failed partway, so check whether it took effect"
   }

@@ -1,17 +1,29 @@
 // The stored data, and the rules that every change to it has to follow.
+import time
 import server/saved_state
 import server/store
-import ./sources { System, SystemName, Trust }
+import ./rejection { Rejection }
+import ./sources { Source, System, SystemName, Trust }
 
-pub type State { systems: store.Table<Text, System> = store.Table() }
+pub type State {
+  systems: store.Table<Text, System> = store.Table(),
+  sources: store.Table<Text, Source> = store.Table(),
+}
 
 pub State is store.Tables
 
 pub const database = saved_state.Database<State>.new()
 
 pub State is saved_state.Stored {
-  fn rules(_before: State, _after: State, edit _tx: saved_state.Tx) {}
+  // This runs after every change, and nothing is saved if a rule is broken.
+  fn rules(before: State, after: State, edit tx: saved_state.Tx) {
+    sources_are_fixed = after.sources.all_old_rows(before.sources, _ => false)
+    kept_sources = tx.keeps_rule("a source is never changed or removed", sources_are_fixed)
+    proved require kept_sources
+  }
 }
+
+// ## Systems
 
 pub fn State.set_trust(edit self, system: SystemName, trust: Trust) {
   @systems.put(system, System { trust })
@@ -19,4 +31,23 @@ pub fn State.set_trust(edit self, system: SystemName, trust: Trust) {
 
 pub fn State.trust_levels(self) -> Map<Text, Trust> {
   Map.of(@systems.all().to_list(), ((name, system)) => (name, system.trust))
+}
+
+// ## Sources
+
+pub fn State.source(self, id: Str) -> Source { @sources.get(id) else fail Rejection.no_source(id) }
+
+// Returns false if just this source is here already, so that an import is safe to send again.
+pub fn State.add_source(edit self, source: Source, today: time.Date) -> Bool {
+  if @sources.get(source.id) is some(existing) {
+    if existing != source { fail Rejection.id_taken(source.id) }
+    return false
+  }
+
+  if not @systems.has(source.system) { fail Rejection.no_system(source.system) }
+
+  // A placeholder such as 9999-12-31 would be the most recent forever. A day is allowed for zones.
+  if time.days_between(today, source.updated) > 1 { fail Rejection.future_date(source.id) }
+  @sources.insert(source.id, source)
+  true
 }
