@@ -142,3 +142,15 @@ test "when two reviewers import different sources under one id, only one succeed
     expect replies.sorted() == ["ERR id_taken a was imported with other contents", "OK 1"]
   })
 }
+
+// ## Combined records
+
+test "a record that was never merged cites its one source" {
+  with_server(() => {
+    expect send("ann", "TRUST crm 50") == "OK"
+    expect send("ann", "ADD [{source_json("a")}]") == "OK 1"
+    expect send("ann", "SHOW a")
+      == `OK {"sources":["a"],"name":{"value":"Pat","source":"a","system":"crm"}}`
+    expect send("ann", "SHOW b") == "ERR no_source b hasn't been imported"
+  })
+}

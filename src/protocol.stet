@@ -11,12 +11,14 @@ pub type Request =
   | list_systems
   | add_sources(List<Source>)
   | source(id: SourceId)
+  | show(id: SourceId)
 
 table Verb | usage: Str {
   trust    | "TRUST system 0-100"
   systems  | "SYSTEMS"
   add      | "ADD [source, ...]"
   source   | "SOURCE id"
+  show     | "SHOW id"
 }
 
 // Returns the token in a connection's first line.
@@ -42,6 +44,7 @@ fn parse_arguments(verb: Verb, arguments: Str) -> Request? {
     (:systems, []) => :list_systems
     (:add, [_, ..]) => :add_sources(parse_sources(arguments))
     (:source, [id]) => :source(try SourceId.of(id))
+    (:show, [id]) => :show(try SourceId.of(id))
     else => none
   }
 }

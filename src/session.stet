@@ -24,6 +24,7 @@ pub fn run(request: Request) -> Text {
       "OK {added}"
     })
     :source(id) => "OK {json.encode(database.state().source(id))}"
+    :show(id) => "OK {json.encode(database.state().record_of(id))}"
   }
 }
 

@@ -27,3 +27,14 @@ pub data Source {
 }
 
 pub Source is Json
+
+pub type Field = name | address | phone | email
+
+pub fn Source.value_of(self, field: Field) -> Value? {
+  match field {
+    :name => @name
+    :address => @address
+    :phone => @phone
+    :email => @email
+  }
+}

@@ -2,6 +2,7 @@
 import time
 import server/saved_state
 import server/store
+import ./combined { Combined, Member }
 import ./rejection { Rejection }
 import ./sources { Source, System, SystemName, Trust }
 
@@ -50,4 +51,14 @@ pub fn State.add_source(edit self, source: Source, today: time.Date) -> Bool {
   if time.days_between(today, source.updated) > 1 { fail Rejection.future_date(source.id) }
   @sources.insert(source.id, source)
   true
+}
+
+// ## Combined records
+
+pub fn State.record_of(self, id: Str) -> Combined { combined.combine([@member(id)]) }
+
+fn State.member(self, id: Str) -> Member {
+  source = @source(id)
+  system = @systems.get(source.system) else panic("a system is never removed")
+  Member { source, trust: system.trust }
 }
