@@ -1,5 +1,8 @@
 // Why a request was turned down. The client gets "ERR", a code and an explanation.
 
+// Two sources that a reviewer declared different.
+pub data Declaration { a: Text, b: Text, reviewer: Text }
+
 pub type Rejection =
   | not_signed_in
   | unknown_command
@@ -8,6 +11,9 @@ pub type Rejection =
   | no_source(id: Text)
   | id_taken(id: Text)
   | future_date(id: Text)
+  | different(Declaration)
+  | together(a: Text, b: Text)
+  | too_many_sources(limit: Int)
   | not_saved
   | maybe_saved
 
@@ -22,6 +28,9 @@ fn Rejection.code(self) -> Str {
     :no_source(_) => "no_source"
     :id_taken(_) => "id_taken"
     :future_date(_) => "future_date"
+    :different(_) => "different"
+    :together(_, _) => "together"
+    :too_many_sources(_) => "too_many_sources"
     :not_saved => "not_saved"
     :maybe_saved => "maybe_saved"
   }
@@ -36,6 +45,9 @@ fn Rejection.explanation(self) -> Text {
     :no_source(id) => "{id} hasn't been imported"
     :id_taken(id) => "{id} was imported with other contents"
     :future_date(id) => "{id} is dated after tomorrow"
+    :different(Declaration { a, b, reviewer }) => "{reviewer} declared {a} and {b} different"
+    :together(a, b) => "{a} and {b} are in the same record"
+    :too_many_sources(limit) => "a record can have at most {limit} sources"
     :not_saved => "nothing was saved, so try again later"
     :maybe_saved => "saving failed partway, so check whether it took effect"
   }

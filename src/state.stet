@@ -3,12 +3,14 @@ import time
 import server/saved_state
 import server/store
 import ./combined { Combined, Member }
+import ./groups { Groups }
 import ./rejection { Rejection }
 import ./sources { Source, System, SystemName, Trust }
 
 pub type State {
   systems: store.Table<Text, System> = store.Table(),
   sources: store.Table<Text, Source> = store.Table(),
+  pub groups: Groups = Groups.new(),
 }
 
 pub State is store.Tables
@@ -21,8 +23,18 @@ pub State is saved_state.Stored {
     sources_are_fixed = after.sources.all_old_rows(before.sources, _ => false)
     kept_sources = tx.keeps_rule("a source is never changed or removed", sources_are_fixed)
     proved require kept_sources
+
+    // No change brings together two sources that were declared different, or forgets that they
+    // were.
+    if not tx.skips_proof {
+      proved require if before.groups.is_valid() {
+        after.groups.is_valid() and after.groups.keeps_declarations_of(before.groups)
+      }
+    }
   }
 }
+
+pub proof fn new_state_is_valid() { claim State {}.groups.is_valid() }
 
 // ## Systems
 
@@ -55,7 +67,9 @@ pub fn State.add_source(edit self, source: Source, today: time.Date) -> Bool {
 
 // ## Combined records
 
-pub fn State.record_of(self, id: Str) -> Combined { combined.combine([@member(id)]) }
+pub fn State.record_of(self, id: Str) -> Combined {
+  combined.combine(@groups.members(id).sorted().map(each => @member(each)))
+}
 
 fn State.member(self, id: Str) -> Member {
   source = @source(id)

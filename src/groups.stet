@@ -1,0 +1,198 @@
+// Which sources are merged into one record, and which have been declared different.
+//
+// Each group has a leader, and every other member has a link straight to it. A source that was
+// never merged leads itself, and needs no row.
+import server/store
+import ./rejection { Declaration, Rejection }
+
+pub const max_group_size = 1_000
+
+data Link { leader: Text }
+data LinkIndexes { leader: store.Index<Text> }
+
+LinkIndexes is store.Indexes<Text, Link> {
+  fn add_keys(edit self, _id: Text, link: Link) { @leader.add(link.leader) }
+}
+
+data Difference { reviewer: Text }
+
+pub type Groups {
+  links: store.Table<Text, Link, store.InMemory, LinkIndexes> = store.Table(),
+  // Each pair is stored in both orders, so that it can be found from either side.
+  differences: store.Table<(Text, Text), Difference> = store.Table(),
+}
+
+pub Groups is store.Tables
+
+pub fn Groups.new() -> Groups {
+  claim result.is_valid()
+
+  Groups {}
+}
+
+// ## What always holds
+
+pub spec fn Groups.leader_of(self, id: Text) -> Text { @links.row(id)?.leader else id }
+pub spec fn Groups.same(self, a: Text, b: Text) -> Bool { @leader_of(a) == @leader_of(b) }
+pub spec fn Groups.declared(self, a: Text, b: Text) -> Bool { @differences.row((a, b)) is not none }
+
+pub spec fn Groups.is_valid(self) -> Bool {
+  // Two sources that were declared different are never in the same group.
+  (every a: Text, b: Text {
+    if @declared(a, b) { not @same(a, b) and @declared(b, a) }
+  })
+    and every id: Text {
+      if @links.row(id) is some(link) { @links.row(link.leader) is none }
+    }
+}
+
+pub spec fn Groups.keeps_declarations_of(self, earlier: Groups) -> Bool {
+  every a: Text, b: Text {
+    if earlier.declared(a, b) { @declared(a, b) }
+  }
+}
+
+// Whether any source in a's group has been declared different from any in b's.
+pub spec fn Groups.clash(self, a: Text, b: Text) -> Bool {
+  any x: Text, y: Text { @same(x, a) and @same(y, b) and @declared(x, y) }
+}
+
+// ## Reading
+
+pub fn Groups.leader(self, id: Text) -> Text {
+  claim result == @leader_of(id)
+
+  @links.get(id)?.leader else id
+}
+
+pub fn Groups.size(self, id: Text) -> Int { 1 + @links.count_by(it => it.leader, @leader(id)) }
+
+// The sources in id's group, with its leader last.
+pub fn Groups.members(self, id: Text) -> List<Text> {
+  claim if @is_valid() {
+    every x: Text { result.has(x) == @same(x, id) }
+  }
+
+  leader = @leader(id)
+  @links.all_with_key(it => it.leader, leader).keys() + [leader]
+}
+
+// Returns the two sources with the one from the smaller group first, which is the cheaper to walk.
+pub fn Groups.smaller_first(self, a: Text, b: Text) -> (Text, Text) {
+  if @size(a) < @size(b) { (a, b) } else { (b, a) }
+}
+
+// Returns a declaration that keeps the two groups apart, if there is one.
+pub fn Groups.find_difference(self, a: Text, b: Text) -> Declaration? {
+  claim if @is_valid() { (result is not none) == @clash(a, b) }
+
+  (near, far) = @smaller_first(a, b)
+  members = @members(near)
+  for done, member in members {
+    invariant every i in 0..done {
+      every y: Text { not (@declared(members[i], y) and @same(y, far)) }
+    }
+
+    if @find_difference_of_source(member, far) is some(declaration) { return declaration }
+  }
+
+  none
+}
+
+fn Groups.find_difference_of_source(self, id: Text, group: Text) -> Declaration? {
+  claim if result is some(found) { @declared(id, found.b) and @same(found.b, group) }
+  claim if result is none {
+    every y: Text { not (@declared(id, y) and @same(y, group)) }
+  }
+
+  leader = @leader(group)
+  pairs = @differences.all().under(id).keys()
+  (a, b) = try pairs.first_where(((_, other)) => @leader(other) == leader)
+  difference = @differences.get((a, b)) else panic("the key was just read")
+  Declaration { a, b, reviewer: difference.reviewer }
+}
+
+// ## Changing
+
+// Merges the groups of a and b.
+pub fn Groups.join(edit self, a: Text, b: Text) {
+  claim if old @is_valid() { @is_valid() }
+  claim identical(@differences, old @differences)
+
+  // It's refused only for a declared difference or for size, and then nothing changes.
+  spec is_too_large = old @size(a) + old @size(b) > max_group_size
+  claim if old @is_valid() {
+    fails == (not old @same(a, b) and (old @clash(a, b) or is_too_large))
+  }
+
+  claim if fails { identical(self, old self) }
+
+  // The two groups become one, and no other group changes.
+  claim if old @is_valid() and succeeds {
+    every x: Text, y: Text {
+      @same(x, y)
+        == ((old self).same(x, y)
+          or ((old self).same(x, a) and (old self).same(y, b))
+          or ((old self).same(x, b) and (old self).same(y, a)))
+    }
+  }
+
+  if @leader(a) == @leader(b) { return }
+  if @find_difference(a, b) is some(declaration) { fail Rejection.different(declaration) }
+  if @size(a) + @size(b) > max_group_size { fail Rejection.too_many_sources(max_group_size) }
+
+  (moving, staying) = @smaller_first(a, b)
+  leader = @leader(staying)
+  @link_all(@members(moving), leader)
+}
+
+fn Groups.link_all(edit self, ids: [Text], leader: Text) {
+  claim identical(@differences, old @differences)
+  claim every x: Text {
+    @links.row(x) == if ids.has(x) { some(Link { leader }) } else { (old @links).row(x) }
+  }
+
+  for done, id in ids {
+    invariant every x: Text {
+      @links.row(x) == if ids[..done].has(x) { some(Link { leader }) } else { (old @links).row(x) }
+    }
+
+    @links.put(id, Link { leader })
+  }
+}
+
+// Declares that a and b are different customers. If that's been done, the first declaration stands.
+pub fn Groups.declare_different(edit self, a: Text, b: Text, reviewer: Str) {
+  claim if old @is_valid() { @is_valid() }
+  claim identical(@links, old @links)
+  claim fails == old @same(a, b)
+  claim if succeeds { @declared(a, b) } else { identical(self, old self) }
+  claim @keeps_declarations_of(old self)
+
+  if @leader(a) == @leader(b) { fail Rejection.together(a, b) }
+  if @differences.has((a, b)) { return }
+  @differences.put((a, b), Difference { reviewer })
+  @differences.put((b, a), Difference { reviewer })
+}
+
+// Breaks up id's group.
+pub fn Groups.separate(edit self, id: Text) {
+  claim if old @is_valid() { @is_valid() }
+  claim identical(@differences, old @differences)
+
+  // Each of its sources is left on its own, and no other group changes.
+  claim if old @is_valid() {
+    every x: Text, y: Text {
+      @same(x, y) == if (old self).same(x, id) { x == y } else { (old self).same(x, y) }
+    }
+  }
+
+  members = @members(id)
+  for done, member in members {
+    invariant every x: Text {
+      @links.row(x) == if members[..done].has(x) { none } else { (old @links).row(x) }
+    }
+
+    @links.remove(member)
+  }
+}
