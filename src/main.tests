@@ -1,8 +1,10 @@
 // These tests run the real main on a simulated network, disk and clock.
+import json
 import tasks
 import server/scenarios {
   checkpoint, close, power_loss, send_sigterm, set_disk_fault, start, write_bytes,
 }
+import ./combined
 
 with scenarios
 
@@ -152,5 +154,143 @@ test "a record that was never merged cites its one source" {
     expect send("ann", "SHOW a")
       == `OK {"sources":["a"],"name":{"value":"Pat","source":"a","system":"crm"}}`
     expect send("ann", "SHOW b") == "ERR no_source b hasn't been imported"
+  })
+}
+
+// ## Transactions
+
+// Starts the server with the sources a to d.
+fn with_sources(scenario: fn()) {
+  with_server(() => {
+    batch = ["a", "b", "c", "d"].map(id => source_json(id)).join(",")
+    send_all("ann", ["TRUST crm 50", "ADD [{batch}]"])
+    scenario()
+  })
+}
+
+fn send_all(connection: Str, requests: [Str]) {
+  for request in requests { expect send(connection, request).starts_with("OK") }
+}
+
+// The ids in the record that this connection sees, as in "a b".
+fn sources_of(connection: Str, id: Str) -> Text {
+  reply = send(connection, "SHOW {id}").trim_prefix("OK ")
+  json.decode<combined.Combined>(reply).sources.join(" ")
+}
+
+test "a join shows the combined record, which follows a later change of trust" {
+  with_server(() => {
+    old_one = source_json("b1", `"name":"Pat Lee","phone":""`, "billing", "2015-05-05")
+    new_one = source_json("c1", `"name":"pat lee","phone":"555 0100"`)
+    send_all("ann", ["TRUST billing 90", "TRUST crm 50", "ADD [{old_one},{new_one}]", "BEGIN"])
+    expect send("ann", "JOIN c1 b1")
+      == `OK {"sources":["b1","c1"],`
+        + `"name":{"value":"Pat Lee","source":"b1","system":"billing"},`
+        + `"phone":{"value":"555 0100","source":"c1","system":"crm"}}`
+
+    send_all("ann", ["COMMIT", "TRUST billing 10"])
+    expect send("bob", "SHOW b1").contains(`"name":{"value":"pat lee","source":"c1",`)
+  })
+}
+
+test "decisions are private until they're committed" {
+  with_sources(() => {
+    send_all("ann", ["BEGIN", "JOIN a b", "DIFFER a c"])
+    expect sources_of("ann", "a") == "a b" and sources_of("bob", "a") == "a"
+    send_all("bob", ["BEGIN", "JOIN a c", "ROLLBACK", "BEGIN"])
+
+    expect send("ann", "COMMIT") == "OK 2"
+    expect sources_of("bob", "a") == "a"  // He still sees the data as it was at his BEGIN.
+    send_all("bob", ["ROLLBACK"])
+    expect sources_of("bob", "a") == "a b"
+  })
+}
+
+test "a transaction is rolled back when its connection ends" {
+  with_sources(() => {
+    send_all("ann", ["BEGIN", "JOIN a b"])
+    close("ann")
+    send_all("ann", ["LOGIN ann-0123456789abcdef"])
+    expect sources_of("ann", "a") == "a"
+  })
+}
+
+test "a refused request leaves the transaction as it was" {
+  with_sources(() => {
+    for request in ["JOIN a b", "DIFFER a b", "COMMIT", "ROLLBACK"] {
+      expect send("ann", request) == "ERR no_transaction send BEGIN first"
+    }
+
+    send_all("ann", ["BEGIN", "JOIN a b", "DIFFER b c"])
+    for request in ["BEGIN", "TRUST crm 1", "ADD []"] {
+      expect send("ann", request) == "ERR in_transaction send COMMIT or ROLLBACK first"
+    }
+
+    expect send("ann", "JOIN a c") == "ERR different ann declared c and b different"
+    expect send("ann", "DIFFER a b") == "ERR together a and b are in the same record"
+    expect send("ann", "JOIN a z") == "ERR no_source z hasn't been imported"
+    expect send("ann", "DIFFER z a") == "ERR no_source z hasn't been imported"
+    expect send("ann", "JOIN a a") == "ERR bad_request usage: JOIN id other-id"
+    expect send("ann", "COMMIT") == "OK 2"
+  })
+}
+
+test "joins that agree both commit, and add up" {
+  with_sources(() => {
+    send_all("ann", ["BEGIN", "JOIN a b"])
+    send_all("bob", ["BEGIN", "JOIN b c", "JOIN a b", "COMMIT"])
+    expect send("ann", "COMMIT") == "OK 1"
+    expect sources_of("ann", "a") == "a b c"
+  })
+}
+
+test "a commit that would chain a declared pair together is refused whole" {
+  with_sources(() => {
+    send_all("ann", ["BEGIN", "DIFFER a d", "JOIN a b"])
+    send_all("bob", ["BEGIN", "JOIN b c", "DIFFER a c", "COMMIT"])
+    expect send("ann", "COMMIT") == "ERR conflict decision 2: bob declared a and c different"
+    expect sources_of("ann", "a") == "a"
+    send_all("ann", ["BEGIN", "JOIN a d"])
+  })
+}
+
+test "of two contradictory commits at once, exactly one succeeds" {
+  with_sources(() => {
+    send_all("ann", ["BEGIN", "JOIN a b", "JOIN b c"])
+    send_all("bob", ["BEGIN", "DIFFER a c"])
+    replies = simulate(only: [], () => tasks.map(["ann", "bob"], name => send(name, "COMMIT")))
+    if sources_of("ann", "a") == "a b c" {
+      expect replies == ["OK 2", "ERR conflict decision 1: a and c are in the same record"]
+    } else {
+      expect replies == ["ERR conflict decision 2: bob declared c and a different", "OK 1"]
+      expect sources_of("ann", "a") == "a"
+    }
+  })
+}
+
+test "a commit that couldn't be saved stays private, and can be tried again" {
+  with_sources(() => {
+    send_all("ann", ["BEGIN", "JOIN a b"])
+    set_disk_fault(:full)
+    expect send("ann", "COMMIT").starts_with("ERR not_saved ")
+    expect sources_of("bob", "a") == "a"
+    set_disk_fault(:ok)
+    expect send("ann", "COMMIT") == "OK 1"
+    expect sources_of("bob", "a") == "a b"
+  })
+}
+
+// This runs many times, with a crash, a power loss or a bad disk at each write and sync in turn.
+test "whatever fails, a commit is saved whole or not at all, and a confirmed one is kept" {
+  with_sources(() => {
+    send_all("ann", ["BEGIN", "JOIN a b", "DIFFER c d"])
+    reply = simulate(() => send("ann", "COMMIT"))
+
+    send_all("later", ["LOGIN bob-0123456789abcdef", "BEGIN"])
+    is_joined = sources_of("later", "a") == "a b"
+    is_declared = send("later", "JOIN c d").starts_with("ERR different ")
+    expect is_joined == is_declared
+    if reply == "OK 2" { expect is_joined }
+    if reply.starts_with("ERR not_saved ") { expect not is_joined }
   })
 }

@@ -12,6 +12,11 @@ pub type Request =
   | add_sources(List<Source>)
   | source(id: SourceId)
   | show(id: SourceId)
+  | begin
+  | join(a: SourceId, b: SourceId)
+  | differ(a: SourceId, b: SourceId)
+  | commit
+  | rollback
 
 table Verb | usage: Str {
   trust    | "TRUST system 0-100"
@@ -19,6 +24,11 @@ table Verb | usage: Str {
   add      | "ADD [source, ...]"
   source   | "SOURCE id"
   show     | "SHOW id"
+  begin    | "BEGIN"
+  join     | "JOIN id other-id"
+  differ   | "DIFFER id other-id"
+  commit   | "COMMIT"
+  rollback | "ROLLBACK"
 }
 
 // Returns the token in a connection's first line.
@@ -45,6 +55,11 @@ fn parse_arguments(verb: Verb, arguments: Str) -> Request? {
     (:add, [_, ..]) => :add_sources(parse_sources(arguments))
     (:source, [id]) => :source(try SourceId.of(id))
     (:show, [id]) => :show(try SourceId.of(id))
+    (:begin, []) => :begin
+    (:join, [a, b]) if a != b => :join(try SourceId.of(a), try SourceId.of(b))
+    (:differ, [a, b]) if a != b => :differ(try SourceId.of(a), try SourceId.of(b))
+    (:commit, []) => :commit
+    (:rollback, []) => :rollback
     else => none
   }
 }

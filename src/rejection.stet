@@ -14,6 +14,10 @@ pub type Rejection =
   | different(Declaration)
   | together(a: Text, b: Text)
   | too_many_sources(limit: Int)
+  | no_transaction
+  | in_transaction
+  | transaction_full
+  | conflict(decision_number: Int, reason: Rejection)
   | not_saved
   | maybe_saved
 
@@ -31,6 +35,10 @@ fn Rejection.code(self) -> Str {
     :different(_) => "different"
     :together(_, _) => "together"
     :too_many_sources(_) => "too_many_sources"
+    :no_transaction => "no_transaction"
+    :in_transaction => "in_transaction"
+    :transaction_full => "transaction_full"
+    :conflict(_, _) => "conflict"
     :not_saved => "not_saved"
     :maybe_saved => "maybe_saved"
   }
@@ -48,6 +56,10 @@ fn Rejection.explanation(self) -> Text {
     :different(Declaration { a, b, reviewer }) => "{reviewer} declared {a} and {b} different"
     :together(a, b) => "{a} and {b} are in the same record"
     :too_many_sources(limit) => "a record can have at most {limit} sources"
+    :no_transaction => "send BEGIN first"
+    :in_transaction => "send COMMIT or ROLLBACK first"
+    :transaction_full => "commit these decisions before making more"
+    :conflict(number, reason) => "decision {number}: {reason.explanation()}"
     :not_saved => "nothing was saved, so try again later"
     :maybe_saved => "saving failed partway, so check whether it took effect"
   }

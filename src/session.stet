@@ -1,31 +1,96 @@
-// Carries out requests. A write is answered only once it's on disk.
+// Carries out one reviewer's requests. A write is answered only once it's on disk.
 import error
 import json
 import time
 import server/rules
 import ./protocol { Request }
 import ./rejection { Rejection }
+import ./review { Transaction }
+import ./sources { Source }
 import ./state { database, State }
 
-// Returns the reply.
-pub fn run(request: Request) -> Text {
-  match request {
-    :set_trust(system, trust) => save((state, _) => {
-      state.set_trust(system, trust)
-      "OK"
-    })
-    :list_systems => "OK {json.encode(database.state().trust_levels())}"
-    :add_sources(batch) => save((state, now) => {
-      var added = 0
-      for source in batch {
-        if state.add_source(source, time.date(now)) { added += 1 }
-      }
+// The connection's task owns this, so a transaction is rolled back when its connection ends.
+pub type Session { reviewer: Text, transaction: Transaction? = none }
 
-      "OK {added}"
-    })
-    :source(id) => "OK {json.encode(database.state().source(id))}"
-    :show(id) => "OK {json.encode(database.state().record_of(id))}"
+pub fn Session.new(reviewer: Text) -> Session { Session { reviewer } }
+
+// Returns the reply.
+pub fn Session.run(edit self, request: Request) -> Text {
+  match request {
+    :set_trust(system, trust) => {
+      @check_no_transaction()
+      save((state, _) => {
+        state.set_trust(system, trust)
+        "OK"
+      })
+    }
+    :list_systems => "OK {json.encode(@view().trust_levels())}"
+    :add_sources(batch) => {
+      @check_no_transaction()
+      save((state, now) => "OK {add_sources(edit state, batch, time.date(now))}")
+    }
+    :source(id) => "OK {json.encode(@view().source(id))}"
+    :show(id) => @show(id)
+    :begin => {
+      @check_no_transaction()
+      @transaction = Transaction(@reviewer, @view())
+      "OK"
+    }
+    :join(a, b) => {
+      @open_transaction().decide(:join(a, b))
+      @show(a)
+    }
+    :differ(a, b) => {
+      @open_transaction().decide(:differ(a, b))
+      "OK"
+    }
+    :commit => @commit()
+    :rollback => {
+      if @transaction.take() is none { fail Rejection.no_transaction }
+      "OK"
+    }
   }
+}
+
+// The data as this reviewer sees it. The copy shares its tables' rows, so it's cheap.
+fn Session.view(self) -> State {
+  if @transaction is some(transaction) {
+    copy transaction.draft
+  } else {
+    copy database.state().value
+  }
+}
+
+fn Session.show(self, id: Str) -> Text { "OK {json.encode(@view().record_of(id))}" }
+
+fn Session.open_transaction(edit self) -> edit Transaction fails Rejection {
+  edit transaction = @transaction else fail Rejection.no_transaction
+  transaction
+}
+
+fn Session.check_no_transaction(self) {
+  if @transaction is not none { fail Rejection.in_transaction }
+}
+
+fn Session.commit(edit self) -> Text {
+  transaction = @transaction.take() else fail Rejection.no_transaction
+  save((state, _) => {
+    transaction.commit(edit state)
+    "OK {transaction.decisions.size}"
+  }) catch :not_saved {
+    @transaction = transaction  // The reviewer's work is kept for another try.
+    fail Rejection.not_saved
+  }
+}
+
+// Returns how many were new.
+fn add_sources(edit state: State, batch: [Source], today: time.Date) -> Int {
+  var added = 0
+  for source in batch {
+    if state.add_source(source, today) { added += 1 }
+  }
+
+  added
 }
 
 // Saves all of the edits that `change` makes, or none if it fails. Returns its reply.

@@ -50,6 +50,12 @@ pub fn State.trust_levels(self) -> Map<Text, Trust> {
 
 pub fn State.source(self, id: Str) -> Source { @sources.get(id) else fail Rejection.no_source(id) }
 
+pub fn State.check_imported(self, ids: [Text]) {
+  for id in ids {
+    if not @sources.has(id) { fail Rejection.no_source(id) }
+  }
+}
+
 // Returns false if just this source is here already, so that an import is safe to send again.
 pub fn State.add_source(edit self, source: Source, today: time.Date) -> Bool {
   if @sources.get(source.id) is some(existing) {

@@ -6,7 +6,7 @@ import server/config
 import server/listener
 import ./protocol
 import ./rejection { Rejection }
-import ./session
+import ./session { Session }
 
 const max_login_size = 1_024
 const max_line_size = 1 << 20
@@ -25,7 +25,7 @@ pub fn handle_connection(edit connection: listener.Connection, reviewers: config
   }
 
   connection.send("OK {json.quote(reviewer)}\n")
-  serve_reviewer(edit connection)
+  serve_reviewer(edit connection, reviewer)
 }
 
 // Reads the connection's first line, and returns the name of the reviewer whose token it has.
@@ -39,11 +39,14 @@ fn sign_in(edit connection: listener.Connection, reviewers: config.Tokens) -> Te
   }
 }
 
-fn serve_reviewer(edit connection: listener.Connection) {
+fn serve_reviewer(edit connection: listener.Connection, reviewer: Text) {
+  var current = Session(reviewer)
   loop {
     connection.mark_idle()  // A shutdown doesn't wait for a connection that is between requests.
     line = connection.read_line(max_line_size)
-    reply = session.run(protocol.parse(line)) catch rejection {
+
+    // allow(lost-edit): the session holds a private draft, which only COMMIT saves.
+    reply = current.run(protocol.parse(line)) catch rejection {
       if rejection.ends_connection() { return connection.send("{rejection.reply()}\n") }
       rejection.reply()
     }
