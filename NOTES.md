@@ -13,3 +13,8 @@
 4. Nobody sees my decisions until I commit. Then all of them are saved or none are, and a confirmed commit survives a crash.
 5. My commit is refused if another reviewer's decisions contradict mine. It never silently undoes theirs.
 6. A cursor gives me the best pairs first, never the same pair twice, and none that's already settled.
+
+## Other rules
+- A commit's decisions count one by one, in order. So a join that's separated again in the same transaction can still conflict, and ROLLBACK is the way to drop a trial.
+- Conflicts err on the safe side. A join conflicts with any separation of a source that it names, even one that left the join's own pair alone.
+- Two connections of one reviewer conflict just as two reviewers do.

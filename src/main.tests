@@ -294,3 +294,73 @@ test "whatever fails, a commit is saved whole or not at all, and a confirmed one
     if reply.starts_with("ERR not_saved ") { expect not is_joined }
   })
 }
+
+// ## Separating
+
+test "separating a record restores its sources exactly, even after a restart" {
+  with_server(() => {
+    originals = [
+      source_json("a", `"name":" PAT  lée ","phone":""`),
+      source_json("b", `"name":"Pat Lee","address":"1 Elm St","email":"pat@example.com"`),
+      source_json("c", `"phone":"555 0100"`, updated: "2021-01-01"),
+    ].join(",")
+    send_all("ann", ["TRUST crm 50", "ADD [{originals}]"])
+    records_before = ["a", "b", "c"].map(id => send("ann", "SHOW {id}"))
+    send_all("ann", ["BEGIN", "JOIN c a", "JOIN b a", "COMMIT"])
+
+    restart_after_power_loss()
+    send_all("bob", ["BEGIN"])
+    expect send("bob", "SEPARATE c") == "OK [{originals}]"
+    expect send("bob", "SEPARATE c") == "ERR not_merged c is on its own"
+    expect send("bob", "SEPARATE z") == "ERR no_source z hasn't been imported"
+    expect sources_of("ann", "a") == "a b c"
+    expect send("bob", "COMMIT") == "OK 1"
+
+    restart_after_power_loss()
+    expect ["a", "b", "c"].map(id => send("ann", "SHOW {id}")) == records_before
+  })
+}
+
+test "one source is taken out by separating the record and joining the rest again" {
+  with_sources(() => {
+    send_all("ann", ["BEGIN", "JOIN a b", "JOIN b c", "COMMIT"])
+    send_all("bob", ["BEGIN", "SEPARATE a", "JOIN a b", "DIFFER a c", "COMMIT"])
+    expect sources_of("ann", "a") == "a b" and sources_of("ann", "c") == "c"
+  })
+}
+
+test "a separation doesn't undo a join that its reviewer never saw" {
+  with_sources(() => {
+    send_all("ann", ["BEGIN", "JOIN a b", "COMMIT", "BEGIN", "SEPARATE a"])
+    send_all("bob", ["BEGIN", "JOIN b c", "COMMIT"])
+    expect send("ann", "COMMIT") == "ERR conflict decision 1: bob has joined b since you began"
+    expect sources_of("ann", "a") == "a b c"
+  })
+}
+
+test "a join doesn't redo a merge that was made and undone in the meantime" {
+  with_sources(() => {
+    send_all("ann", ["BEGIN", "JOIN a b"])
+    send_all("bob", ["BEGIN", "JOIN a b", "COMMIT", "BEGIN", "SEPARATE b", "COMMIT"])
+    expect send("ann", "COMMIT") == "ERR conflict decision 1: bob has separated a since you began"
+    send_all("ann", ["BEGIN", "JOIN a b", "COMMIT"])
+  })
+}
+
+test "two reviewers may separate the same record" {
+  with_sources(() => {
+    send_all("ann", ["BEGIN", "JOIN a b", "COMMIT", "BEGIN", "SEPARATE a"])
+    send_all("bob", ["BEGIN", "SEPARATE b", "COMMIT"])
+    expect send("ann", "COMMIT") == "OK 1"
+  })
+}
+
+test "of a join and a separation of one record at once, exactly one succeeds" {
+  with_sources(() => {
+    send_all("ann", ["BEGIN", "JOIN a b", "COMMIT", "BEGIN", "SEPARATE a"])
+    send_all("bob", ["BEGIN", "JOIN b c"])
+    replies = simulate(only: [], () => tasks.map(["ann", "bob"], name => send(name, "COMMIT")))
+    expect replies.count(reply => reply.starts_with("ERR conflict ")) == 1
+    expect sources_of("ann", "b") == if replies[0] == "OK 1" { "b" } else { "a b c" }
+  })
+}

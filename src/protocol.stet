@@ -15,6 +15,7 @@ pub type Request =
   | begin
   | join(a: SourceId, b: SourceId)
   | differ(a: SourceId, b: SourceId)
+  | separate(id: SourceId)
   | commit
   | rollback
 
@@ -27,6 +28,7 @@ table Verb | usage: Str {
   begin    | "BEGIN"
   join     | "JOIN id other-id"
   differ   | "DIFFER id other-id"
+  separate | "SEPARATE id"
   commit   | "COMMIT"
   rollback | "ROLLBACK"
 }
@@ -58,6 +60,7 @@ fn parse_arguments(verb: Verb, arguments: Str) -> Request? {
     (:begin, []) => :begin
     (:join, [a, b]) if a != b => :join(try SourceId.of(a), try SourceId.of(b))
     (:differ, [a, b]) if a != b => :differ(try SourceId.of(a), try SourceId.of(b))
+    (:separate, [id]) => :separate(try SourceId.of(id))
     (:commit, []) => :commit
     (:rollback, []) => :rollback
     else => none

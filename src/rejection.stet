@@ -14,6 +14,9 @@ pub type Rejection =
   | different(Declaration)
   | together(a: Text, b: Text)
   | too_many_sources(limit: Int)
+  | not_merged(id: Text)
+  | joined_since(id: Text, reviewer: Text)
+  | separated_since(id: Text, reviewer: Text)
   | no_transaction
   | in_transaction
   | transaction_full
@@ -35,10 +38,11 @@ fn Rejection.code(self) -> Str {
     :different(_) => "different"
     :together(_, _) => "together"
     :too_many_sources(_) => "too_many_sources"
+    :not_merged(_) => "not_merged"
     :no_transaction => "no_transaction"
     :in_transaction => "in_transaction"
     :transaction_full => "transaction_full"
-    :conflict(_, _) => "conflict"
+    :conflict(_, _) | :joined_since(_, _) | :separated_since(_, _) => "conflict"
     :not_saved => "not_saved"
     :maybe_saved => "maybe_saved"
   }
@@ -56,6 +60,9 @@ fn Rejection.explanation(self) -> Text {
     :different(Declaration { a, b, reviewer }) => "{reviewer} declared {a} and {b} different"
     :together(a, b) => "{a} and {b} are in the same record"
     :too_many_sources(limit) => "a record can have at most {limit} sources"
+    :not_merged(id) => "{id} is on its own"
+    :joined_since(id, reviewer) => "{reviewer} has joined {id} since you began"
+    :separated_since(id, reviewer) => "{reviewer} has separated {id} since you began"
     :no_transaction => "send BEGIN first"
     :in_transaction => "send COMMIT or ROLLBACK first"
     :transaction_full => "commit these decisions before making more"

@@ -1,17 +1,23 @@
 // A reviewer's transaction. Its decisions are tried on a private copy of the data as it was at
 // BEGIN, and a commit makes them again on the data as it is by then.
+import ./history { History }
 import ./rejection { Rejection }
+import ./sources { Source }
 import ./state { State }
 
 // Other writers wait for a commit, so this limits how many sources it may move.
 const max_weight = 10_000
 
-pub type Decision = join(a: Text, b: Text) | differ(a: Text, b: Text)
+// A separation keeps the sources that the reviewer saw in the record.
+type Decision =
+  | join(a: Text, b: Text)
+  | differ(a: Text, b: Text)
+  | separate(id: Text, sources: List<Text>)
 
 pub type Transaction {
   reviewer: Text,
   pub readonly draft: State,
-  pub readonly decisions: List<Decision> = [],
+  decisions: List<Decision> = [],
   weight: Int = 0,
 }
 
@@ -19,8 +25,24 @@ pub fn Transaction.new(reviewer: Text, take snapshot: State) -> Transaction {
   Transaction { reviewer, draft: snapshot }
 }
 
+pub fn Transaction.decision_count(self) -> Size { @decisions.size }
+
+// ## Deciding
+
+pub fn Transaction.join(edit self, a: Text, b: Text) { @decide(:join(a, b)) }
+pub fn Transaction.differ(edit self, a: Text, b: Text) { @decide(:differ(a, b)) }
+
+// Returns the sources that are on their own again, in order of id.
+pub fn Transaction.separate(edit self, id: Text) -> List<Source> {
+  ids = @draft.groups.members(id).sorted()
+  originals = ids.map(each => @draft.source(each))
+  if ids.size == 1 { fail Rejection.not_merged(id) }
+  @decide(:separate(id, ids))
+  originals
+}
+
 // Tries a decision on the draft. One that's refused leaves the transaction as it was.
-pub fn Transaction.decide(edit self, decision: Decision) {
+fn Transaction.decide(edit self, decision: Decision) {
   claim if fails { identical(self, old self) }
 
   weight = @weight + weigh(@draft, decision)
@@ -34,6 +56,7 @@ fn weigh(state: State, decision: Decision) -> Int {
   match decision {
     :join(a, b) => min(state.groups.size(a), state.groups.size(b))
     :differ(_, _) => 1
+    :separate(_, ids) => ids.size
   }
 }
 
@@ -47,15 +70,47 @@ fn apply(edit state: State, decision: Decision, reviewer: Str) {
       state.check_imported([a, b])
       state.groups.declare_different(a, b, reviewer)
     }
+    :separate(id, _) => state.groups.separate(id)
   }
 }
+
+// ## Committing
 
 // Each decision worked on the draft, so one that fails now has met another reviewer's. The earlier
 // ones will have been applied, so discard `state` after a failure.
 pub fn Transaction.commit(self, edit state: State) {
   for index, decision in @decisions {
-    apply(edit state, decision, @reviewer) catch reason {
+    {
+      @check_against(state.history, decision)
+      apply(edit state, decision, @reviewer)
+    } catch reason {
       fail Rejection.conflict(index + 1, reason)
     }
   }
+
+  // This comes last, or the transaction would conflict with itself.
+  @record_in(edit state.history)
+}
+
+// Finds the contradictions that `apply` wouldn't, since it can always redo or undo a merge.
+fn Transaction.check_against(self, history: History, decision: Decision) {
+  begun = @draft.history.last_commit
+  match decision {
+    :join(a, b) => history.check_not_separated_since(begun, [a, b])
+    :separate(_, ids) => history.check_not_joined_since(begun, ids)
+    :differ(_, _) => {}
+  }
+}
+
+fn Transaction.record_in(self, edit history: History) {
+  var joined = List<Text>(), separated = List<Text>()
+  for decision in @decisions {
+    match decision {
+      :join(a, b) => joined.extend([a, b])
+      :separate(_, ids) => separated.extend(ids)
+      :differ(_, _) => {}
+    }
+  }
+
+  history.record(@reviewer, joined, separated)
 }

@@ -37,13 +37,14 @@ pub fn Session.run(edit self, request: Request) -> Text {
       "OK"
     }
     :join(a, b) => {
-      @open_transaction().decide(:join(a, b))
+      @open_transaction().join(a, b)
       @show(a)
     }
     :differ(a, b) => {
-      @open_transaction().decide(:differ(a, b))
+      @open_transaction().differ(a, b)
       "OK"
     }
+    :separate(id) => "OK {json.encode(@open_transaction().separate(id))}"
     :commit => @commit()
     :rollback => {
       if @transaction.take() is none { fail Rejection.no_transaction }
@@ -76,7 +77,7 @@ fn Session.commit(edit self) -> Text {
   transaction = @transaction.take() else fail Rejection.no_transaction
   save((state, _) => {
     transaction.commit(edit state)
-    "OK {transaction.decisions.size}"
+    "OK {transaction.decision_count()}"
   }) catch :not_saved {
     @transaction = transaction  // The reviewer's work is kept for another try.
     fail Rejection.not_saved

@@ -4,6 +4,7 @@ import server/saved_state
 import server/store
 import ./combined { Combined, Member }
 import ./groups { Groups }
+import ./history { History }
 import ./rejection { Rejection }
 import ./sources { Source, System, SystemName, Trust }
 
@@ -11,6 +12,7 @@ pub type State {
   systems: store.Table<Text, System> = store.Table(),
   sources: store.Table<Text, Source> = store.Table(),
   pub groups: Groups = Groups.new(),
+  pub history: History = History.new(),
 }
 
 pub State is store.Tables
