@@ -1,0 +1,162 @@
+// Compares interleaved transactions with a slow model that has no leaders and no stamps.
+import sim
+import time
+
+const ids: List<Text> = ["a", "b", "c", "d", "e"]
+
+fn state_with(source_ids: [Text]) -> State {
+  var state = State.new()
+  today = time.Date { year: 2020, month: 1, day: 1 }
+  state.set_trust("crm", 50)
+  for id in source_ids {
+    _ = state.add_source(Source { id, system: "crm", updated: today }, today)
+  }
+
+  state
+}
+
+// Like the store, this keeps the edits only if the commit succeeds.
+fn try_commit(edit state: State, transaction: Transaction) -> Bool {
+  var changed = copy state
+  transaction.commit(edit changed) catch _ { return false }
+  state = changed
+  true
+}
+
+type Action = joined(Text, Text) | declared(Text, Text) | separated(List<Text>)
+
+// A record is whatever a chain of merges reaches.
+type Model { merges: List<(Text, Text)> = [], declared: List<(Text, Text)> = [] }
+
+fn Model.record(self, id: Text) -> List<Text> {
+  var reached = Set.of([id])
+  for _ in ids {
+    for (a, b) in @merges {
+      if reached.has(a) or reached.has(b) { reached.extend([a, b]) }
+    }
+  }
+
+  reached.keys().sorted()
+}
+
+// Returns none if the action would leave a declared pair together.
+fn Model.after(self, action: Action) -> Model? {
+  var next = copy self
+  match action {
+    :joined(a, b) => next.merges.push((a, b))
+    :declared(a, b) => next.declared.push((a, b))
+    :separated(sources) => next.merges.retain(((a, _)) => not sources.has(a))
+  }
+
+  if next.declared.any(((a, b)) => next.record(a).has(b)) { none } else { next }
+}
+
+fn are_opposed(one: Action, other: Action) -> Bool {
+  match (one, other) {
+    (:joined(a, b), :separated(sources)) | (:separated(sources), :joined(a, b)) =>
+      sources.has(a) or sources.has(b)
+    else => false
+  }
+}
+
+// An open transaction beside its model. `missed` is what others have committed since it began.
+type Trial { real: Transaction, view: Model, actions: List<Action> = [], missed: List<Action> = [] }
+
+fn Trial.decide_at_random(edit self) {
+  (a, b) = (sim.one_of(ids), sim.one_of(ids))
+  action: Action = match Sim.below(6) {
+    0 => :declared(a, b)
+    1 | 2 => :separated(@view.record(a))
+    else => :joined(a, b)
+  }
+
+  was_accepted = {
+    match action {
+      :joined(_, _) => @real.join(a, b)
+      :declared(_, _) => @real.differ(a, b)
+      :separated(sources) => {
+        restored = @real.separate(a)
+        expect restored.map(source => source.id) == sources
+      }
+    }
+
+    true
+  } catch _ {
+    false
+  }
+
+  expected = if action == :separated([a]) { none } else { @view.after(action) }
+  expect was_accepted == (expected is not none)
+  @view = expected else return
+  @actions.push(action)
+}
+
+// Returns none if the commit should be refused.
+fn Trial.model_commit(self, saved: Model) -> Model? {
+  var next = copy saved
+  for action in @actions {
+    if @missed.any(other => are_opposed(action, other)) { return none }
+    next = try next.after(action)
+  }
+
+  next
+}
+
+// This doesn't use the rule for conflicts, but says what a reviewer would object to.
+fn Trial.expect_no_harm(self, before: State, after: State) {
+  for action in @missed {
+    if action is :joined(a, b) and are_together(before, a, b) { expect are_together(after, a, b) }
+  }
+
+  for action in @actions {
+    if action is :joined(a, _) {
+      for b in @view.record(a) { expect are_together(after, a, b) }
+    }
+  }
+}
+
+fn are_together(state: State, a: Text, b: Text) -> Bool { state.record_of(a).sources.has(b) }
+
+fn expect_same_records(state: State, model: Model) {
+  for id in ids { expect state.record_of(id).sources == model.record(id) }
+}
+
+test "three reviewers' interleaved transactions agree with the model" {
+  simulate(() => {
+    var state = state_with(ids), saved = Model {}
+    var trials = List.filled_by(3, _ => Trial { real: Transaction("ann", copy state), view: saved })
+    for _ in 0..80 {
+      turn = Sim.below(3)
+      if Sim.below(3) > 0 {
+        trials[turn].decide_at_random()
+        expect_same_records(trials[turn].real.draft, trials[turn].view)
+        continue
+      }
+
+      before = copy state
+      expected = trials[turn].model_commit(saved)
+      expect try_commit(edit state, trials[turn].real) == (expected is not none)
+      if expected is some(next) {
+        trials[turn].expect_no_harm(before, state)
+        saved = next
+        actions = trials[turn].actions
+        for edit trial in trials { trial.missed.extend(actions) }
+      }
+
+      expect_same_records(state, saved)
+      trials[turn] = Trial { real: Transaction("ann", copy state), view: saved }
+    }
+  })
+}
+
+test "a full transaction refuses more decisions, and can still be committed" {
+  var state = state_with(ids)
+  var transaction = Transaction("ann", copy state)
+  for _ in 0..9_997 { transaction.differ("d", "e") }
+  transaction.join("a", "b")
+  transaction.join("a", "c")
+  expect transaction.separate("a") fails :transaction_full
+  transaction.differ("a", "e")
+  expect transaction.differ("a", "d") fails :transaction_full
+  expect try_commit(edit state, transaction) and are_together(state, "b", "c")
+}
