@@ -1,0 +1,100 @@
+// Reduces names, addresses and phone numbers to forms that can be compared. Nothing here is ever
+// shown or saved.
+import text_search
+import unicode
+import ./sources { Source }
+
+// Comparing two fields takes time for each pair of their words, so later ones are left out.
+const max_words = 16
+
+const min_phone_digits = 7
+
+// A field that's missing, or says nothing useful, is empty.
+pub data Profile { name: List<Text>, address: List<Text>, phone: Text }
+
+pub fn profile(source: Source) -> Profile {
+  Profile {
+    name: name(source.name else ""),
+    address: address(source.address else ""),
+    phone: phone(source.phone else ""),
+  }
+}
+
+// The words in lower case, without accents or punctuation. O'Neil is one word.
+fn words(text: Str) -> List<Text> {
+  folded = text_search.fold(text).replace("'", "").replace("’", "")
+  parts = unicode.split_where(folded, c => c.is_space() or unicode.is_punctuation_or_symbol(c))
+  found = parts.filter(part => not part.is_empty()).first_items(max_words).map(part => Text(part))
+  if is_placeholder(found.join(" ")) { [] } else { found }
+}
+
+fn is_placeholder(text: Str) -> Bool { text is "n a" | "none" | "null" | "unknown" }
+
+// The words are sorted, so that "Lee, Pat" is "Pat Lee".
+fn name(text: Str) -> List<Text> {
+  words(text).filter(word => not is_title(word)).map(word => Text(formal_name(word))).sorted()
+}
+
+fn is_title(word: Str) -> Bool { word is "mr" | "mrs" | "ms" | "miss" | "mx" | "dr" | "prof" }
+
+fn formal_name(word: Str) -> Str {
+  match word {
+    "andy" => "andrew"
+    "beth" | "betty" | "liz" => "elizabeth"
+    "bill" | "billy" | "will" => "william"
+    "bob" | "bobby" | "rob" => "robert"
+    "dan" | "danny" => "daniel"
+    "dave" => "david"
+    "dick" | "rick" => "richard"
+    "jen" | "jenny" => "jennifer"
+    "jim" | "jimmy" => "james"
+    "joe" => "joseph"
+    "kate" | "kathy" | "katie" => "katherine"
+    "maggie" | "peggy" => "margaret"
+    "mike" => "michael"
+    "sue" => "susan"
+    "tom" | "tommy" => "thomas"
+    "tony" => "anthony"
+    else => word
+  }
+}
+
+fn address(text: Str) -> List<Text> { words(text).map(word => Text(abbreviation(word))) }
+
+fn abbreviation(word: Str) -> Str {
+  match word {
+    "street" | "saint" => "st"
+    "avenue" | "av" => "ave"
+    "road" => "rd"
+    "drive" => "dr"
+    "lane" => "ln"
+    "court" => "ct"
+    "place" => "pl"
+    "square" => "sq"
+    "boulevard" => "blvd"
+    "highway" => "hwy"
+    "apartment" | "flat" | "unit" => "apt"
+    "suite" => "ste"
+    "north" => "n"
+    "south" => "s"
+    "east" => "e"
+    "west" => "w"
+    else => word
+  }
+}
+
+// The digits, without a dialing prefix of zeros or an extension.
+fn phone(text: Str) -> Text {
+  var digits = ""
+  for c in text.replace("(0)", "").chars {
+    if unicode.digit_value(c) is some(digit) {
+      if digit != 0 or not digits.is_empty() { digits.add_int(digit) }
+    } else if digits.size >= min_phone_digits and (unicode.is_letter(c) or c is '#' | ',' | ';') {
+      break
+    }
+  }
+
+  // A form that demands a number gets 999-999-9999.
+  is_real = digits.size >= min_phone_digits and digits.bytes.any(c => c != digits[0])
+  if is_real { digits } else { "" }
+}
