@@ -1,0 +1,80 @@
+// Scores how likely it is that two sources are the same customer.
+import ./normalize { Profile }
+
+pub type Percent = Int where 0 <= it <= 100
+
+// The lowest score that's worth a reviewer's time. An equal name reaches it if there's nothing else
+// to compare, but not if the address or the phone number is quite different and neither agrees.
+pub const likely_score = 60
+
+// What a field is worth if either source lacks it: a little more than if the two disagree.
+const unknown: Percent = 20
+
+// The name counts for half, and the address and the phone number for a quarter each.
+pub fn score(a: Profile, b: Profile) -> Percent {
+  name = words_likeness(a.name, b.name)
+  (2 * name + address_likeness(a.address, b.address) + phone_likeness(a.phone, b.phone)) / 4
+}
+
+// One number may lack the other's country or area code.
+fn phone_likeness(a: Str, b: Str) -> Percent {
+  if a.is_empty() or b.is_empty() { return unknown }
+  if a.ends_with(b) or b.ends_with(a) { 100 } else { 0 }
+}
+
+// Neighbors have most of their addresses' words in common, so a different number counts for more.
+fn address_likeness(a: [Text], b: [Text]) -> Percent {
+  likeness = words_likeness(a, b)
+  if has_own_number(a, b) and has_own_number(b, a) { likeness / 2 } else { likeness }
+}
+
+fn has_own_number(words: [Text], others: [Text]) -> Bool {
+  words.any(word => is_number(word) and not others.has(word))
+}
+
+pub fn is_number(word: Str) -> Bool { word.bytes.any(c => c.is_digit()) }
+
+// The average, over the words of both, of how well each matches a word of the other.
+fn words_likeness(a: [Text], b: [Text]) -> Percent {
+  if a.is_empty() or b.is_empty() { return unknown }
+
+  (a_words, b_words) = (a.map(word => word.char_list()), b.map(word => word.char_list()))
+  var best = List.filled(a.size + b.size, 0)
+  for i, a_word in a_words {
+    for j, b_word in b_words {
+      likeness = word_likeness(a_word, b_word)
+      best[i] = max(best[i], likeness)
+      best[a.size + j] = max(best[a.size + j], likeness)
+    }
+  }
+
+  best.sum() / best.size
+}
+
+fn word_likeness(a: [Char], b: [Char]) -> Percent {
+  if a == b { return 100 }
+  if a[0].is_digit() or b[0].is_digit() { return 0 }
+  if min(a.size, b.size) == 1 and a[0] == b[0] { return 60 }  // One is the other's initial.
+
+  longest = max(a.size, b.size)
+  if longest >= 4 and is_within_typos(a, b, 1) { return 85 }
+  if longest >= 7 and is_within_typos(a, b, 2) { return 70 }
+  0
+}
+
+// A typo adds, drops or changes a letter, or swaps two that are next to each other.
+fn is_within_typos(a: [Char], b: [Char], typos: Int) -> Bool {
+  if (a.size - b.size).abs() > typos { return false }
+
+  var same = 0
+  while same < a.size and same < b.size and a[same] == b[same] { same += 1 }
+  (x, y) = (a[same..], b[same..])
+  if x.is_empty() or y.is_empty() { return true }
+  if typos == 0 { return false }
+
+  is_swap = x.size > 1 and y.size > 1 and x[0] == y[1] and x[1] == y[0]
+  (is_swap and is_within_typos(x[2..], y[2..], typos - 1))
+    or is_within_typos(x[1..], y[1..], typos - 1)
+    or is_within_typos(x[1..], y, typos - 1)
+    or is_within_typos(x, y[1..], typos - 1)
+}

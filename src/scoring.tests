@@ -1,0 +1,63 @@
+import time
+import ./sources { Source, Value }
+
+fn person(name: Value?, address: Value? = none, phone: Value? = none) -> Profile {
+  updated = time.Date { year: 2020, month: 1, day: 1 }
+  normalize.profile(Source { id: "a", system: "crm", updated, name, address, phone })
+}
+
+test "scores fall as the evidence does" {
+  robert = person("Robert Fischer", "12 Elm Street", "(212) 555-0100")
+  for (other, expected) in [
+    (person("FISCHER, Bob", "12 Elm St.", "+1 212 555 0100"), 100),
+    (person("Robert Fisher", "12 Elm St", "555-0100"), 96),
+    (person("R. Fischer", "12 Elm St", "212 555 0100"), 90),
+    (person("Robert Fischer", "12 Elm St"), 80),
+    (person("Robert Fischer", "7 Oak Road", "212 555 0100"), 75),  // He has moved.
+    (person("Robert Fischer"), 60),
+    (person("Robert Fischer", "14 Elm St", "212 555 0199"), 58),  // A neighbor of the same name.
+    (person("Robert Fischer", "7 Oak Road"), 55),
+    (person("Ann Lee", "12 Elm St", "212 555 0100"), 50),  // The next tenant.
+    (person("Ann Lee", "7 Oak Road", "312 555 0100"), 0),
+  ] {
+    expect score(robert, other) == expected
+  }
+}
+
+expect score(person(none), person(none)) < likely_score
+
+expect score(person("Unknown", "n/a", "0000000"), person("Unknown", "n/a", "0000000"))
+  < likely_score
+
+test "the order of a pair doesn't matter" (a: Source, b: Source) {
+  (first, second) = (normalize.profile(a), normalize.profile(b))
+  expect score(first, second) == score(second, first)
+}
+
+// The textbook table of edit distances, with swaps.
+fn plain_distance(a: [Char], b: [Char]) -> Int {
+  var d = List.filled_by(a.size + 1, i => List.filled_by(b.size + 1, j => max(i, j)))
+  for i in 1..=a.size {
+    for j in 1..=b.size {
+      change = d[i - 1][j - 1] + if a[i - 1] == b[j - 1] { 0 } else { 1 }
+      d[i][j] = min(change, min(d[i - 1][j], d[i][j - 1]) + 1)
+      if i > 1 and j > 1 and a[i - 1] == b[j - 2] and a[i - 2] == b[j - 1] {
+        d[i][j] = min(d[i][j], d[i - 2][j - 2] + 1)
+      }
+    }
+  }
+
+  d[a.size][b.size]
+}
+
+test "typos agree with the textbook, for every word of up to four letters from a set of three" {
+  words = List.filled_by(243, n => (n + 1).to_radix(3, 0).char_list())
+  for a in words {
+    for b in words {
+      distance = plain_distance(a[1..], b[1..])
+      for typos in 1..=2 {
+        expect is_within_typos(a[1..], b[1..], typos) == (distance <= typos)
+      }
+    }
+  }
+}
