@@ -63,7 +63,7 @@ fn word_likeness(a: [Char], b: [Char]) -> Percent {
 }
 
 // A typo adds, drops or changes a letter, or swaps two that are next to each other.
-fn is_within_typos(a: [Char], b: [Char], typos: Int) -> Bool {
+fn is_within_typos(a: [Char], b: [Char], typos: Size) -> Bool {
   if (a.size - b.size).abs() > typos { return false }
 
   var same = 0
@@ -73,6 +73,8 @@ fn is_within_typos(a: [Char], b: [Char], typos: Int) -> Bool {
   if typos == 0 { return false }
 
   is_swap = x.size > 1 and y.size > 1 and x[0] == y[1] and x[1] == y[0]
+
+  // allow(may-not-terminate): each call has one typo fewer, and none is made at 0.
   (is_swap and is_within_typos(x[2..], y[2..], typos - 1))
     or is_within_typos(x[1..], y[1..], typos - 1)
     or is_within_typos(x[1..], y, typos - 1)

@@ -5,12 +5,14 @@ import server/store
 import ./combined { Combined, Member }
 import ./groups { Groups }
 import ./history { History }
+import ./pairs { Found, PairTable, SourceTable }
 import ./rejection { Rejection }
 import ./sources { Source, System, SystemName, Trust }
 
 pub type State {
   systems: store.Table<Text, System> = store.Table(),
-  sources: store.Table<Text, Source> = store.Table(),
+  sources: SourceTable = store.Table(),
+  pub readonly pairs: PairTable = store.Table(),
   pub groups: Groups = Groups.new(),
   pub history: History = History.new(),
 }
@@ -71,6 +73,7 @@ pub fn State.add_source(edit self, source: Source, today: time.Date) -> Bool {
 
   // A placeholder such as 9999-12-31 would be the most recent forever. A day is allowed for zones.
   if time.days_between(today, source.updated) > 1 { fail Rejection.future_date(source.id) }
+  for pair in pairs.find(@sources, source) { @pairs.insert(pair, Found {}) }
   @sources.insert(source.id, source)
   true
 }

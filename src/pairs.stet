@@ -1,0 +1,101 @@
+// Finds the likely duplicates of each source as it's imported.
+//
+// Comparing it with every other source would take too long. So sources are put in blocks by the
+// sound of the name, the start of the address and the end of the phone number, and only those that
+// share a block are compared.
+import server/store
+import ./normalize { Profile }
+import ./scoring { Percent }
+import ./sources { Source }
+
+// A crowded block, such as a switchboard's number, is sorted by spelling, and a source is compared
+// with this many on each side of it.
+const window = 16
+const spelling_size = 48
+
+pub data SourceIndexes { blocks: store.Index<(Text, Text, Text)> }
+
+pub SourceIndexes is store.Indexes<Text, Source> {
+  fn add_keys(edit self, id: Text, source: Source) {
+    for place in places(id, normalize.profile(source)) { @blocks.add(place) }
+  }
+}
+
+pub type SourceTable = store.Table<Text, Source, store.InMemory, SourceIndexes>
+
+// Pairs sort best first, and then by id. `shortfall` is 100 minus the score, and a is before b.
+pub data Pair { shortfall: Percent, a: Text, b: Text }
+pub Pair is Ordered
+
+pub fn Pair.score(self) -> Percent { 100 - @shortfall }
+
+pub data Found {}
+pub data PairIndexes { source: store.Index<Text> }
+
+pub PairIndexes is store.Indexes<Pair, Found> {
+  fn add_keys(edit self, pair: Pair, _found: Found) {
+    @source.add(pair.a)
+    @source.add(pair.b)
+  }
+}
+
+pub type PairTable = store.Table<Pair, Found, store.InMemory, PairIndexes>
+
+// The likely pairs of a new source with those that are already stored.
+pub fn find(stored: SourceTable, source: Source) -> List<Pair> {
+  profile = normalize.profile(source)
+  var neighbors = Map<Text, Source>()
+  for place in places(source.id, profile) {
+    below = stored.all_by(it => it.blocks).under(place.0).before(place).reversed().limit(window)
+    above = stored.all_by(it => it.blocks).under(place.0).after(place).limit(window)
+    for (id, neighbor) in below.to_list() + above.to_list() { neighbors[id] = neighbor }
+  }
+
+  neighbors.filter_map((id, neighbor) => {
+    score = scoring.score(profile, normalize.profile(neighbor))
+    if score < scoring.likely_score { return none }
+    (a, b) = if id < source.id { (id, source.id) } else { (source.id, id) }
+    Pair { shortfall: 100 - score, a, b }
+  })
+}
+
+// Each block that a source is in, with its spelling and id for its position there.
+fn places(id: Text, profile: Profile) -> List<(Text, Text, Text)> {
+  spelling = "{profile.name.join(" ")} {profile.address.join(" ")} {profile.phone}"
+  [name_block(profile.name), address_block(profile.address), phone_block(profile.phone)].filter_map(
+    block => (try block, Text(spelling.first_bytes(spelling_size)), id)
+  )
+}
+
+// Initials are left out, since systems differ on whether to keep them.
+fn name_block(words: [Text]) -> Text? {
+  if words.is_empty() { return none }
+  sounds = words.filter(word => word.size > 1).map(word => sound(word))
+  "n:{sounds.sorted().join(" ")}"
+}
+
+// The first letter and the main consonants, so that Smith, Smyth and Smitt are all "smt".
+fn sound(word: Str) -> Text {
+  var letters = List<Char>()
+  for c in word.chars {
+    is_weak = c is 'a' | 'e' | 'i' | 'o' | 'u' | 'y' | 'h' | 'w'
+    if letters.is_empty() or not is_weak {
+      letters.push(if c == 'c' { 'k' } else if c == 'z' { 's' } else { c })
+    }
+  }
+
+  letters.dedup()
+  letters.map(c => "{c}").join("")
+}
+
+// The first number, and the sound of the first word that's likely to be the street's name.
+fn address_block(words: [Text]) -> Text? {
+  if words.is_empty() { return none }
+  number = words.first_where(word => scoring.is_number(word)) else ""
+  street = words.first_where(word => word.size > 2 and not scoring.is_number(word)) else ""
+  "a:{number} {sound(street)}"
+}
+
+fn phone_block(digits: Str) -> Text? {
+  if digits.is_empty() { none } else { "p:{digits.last_bytes(7)}" }
+}
