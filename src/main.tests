@@ -5,6 +5,7 @@ import server/scenarios {
   checkpoint, close, power_loss, send_sigterm, set_disk_fault, start, write_bytes,
 }
 import ./combined
+import ./offers
 
 with scenarios
 
@@ -362,5 +363,71 @@ test "of a join and a separation of one record at once, exactly one succeeds" {
     replies = simulate(only: [], () => tasks.map(["ann", "bob"], name => send(name, "COMMIT")))
     expect replies.count(reply => reply.starts_with("ERR conflict ")) == 1
     expect sources_of("ann", "b") == if replies[0] == "OK 1" { "b" } else { "a b c" }
+  })
+}
+
+// ## Cursors
+
+// Starts the server with three spellings of one customer, and somebody else.
+fn with_duplicates(scenario: fn()) {
+  with_server(() => {
+    batch = [
+      source_json("a", `"name":"R. Fischer","address":"12 Elm St"`),
+      source_json("b", `"name":"Robert Fischer","address":"12 Elm Street","phone":"212 555 0100"`),
+      source_json("c", `"name":"FISCHER, Bob","address":"12 elm st.","phone":"(212) 555-0100"`),
+      source_json("d", `"name":"Ann Lee","address":"7 Oak Road"`),
+    ].join(",")
+    send_all("ann", ["TRUST crm 50", "ADD [{batch}]"])
+    scenario()
+  })
+}
+
+fn fetch(connection: Str, count: Int) -> List<Text> {
+  found = json.decode<List<offers.Offer>>(send(connection, "FETCH {count}").trim_prefix("OK "))
+  found.map(offer => "{offer.score} {offer.a.id} {offer.b.id}")
+}
+
+test "a cursor goes from the best pair to its lowest score, and survives a bad request" {
+  with_duplicates(() => {
+    restart_after_power_loss()
+    expect send("ann", "FETCH 1") == "ERR no_cursor send CURSOR first"
+    send_all("ann", ["CURSOR"])
+    expect fetch("ann", 2) == ["100 b c", "70 a b"]
+    for request in ["FETCH 0", "FETCH 101", "FETCH", "CURSOR 101"] {
+      expect send("ann", request).starts_with("ERR bad_request ")
+    }
+
+    expect fetch("ann", 2) == ["70 a c"]
+    expect fetch("ann", 2) == []
+
+    send_all("ann", ["CURSOR 71"])
+    expect fetch("ann", 9) == ["100 b c"]
+  })
+}
+
+test "a cursor follows its own reviewer's trial decisions, and others' once they're committed" {
+  with_duplicates(() => {
+    send_all("ann", ["BEGIN", "JOIN b c", "CURSOR"])
+    expect fetch("ann", 9) == ["70 a b"]
+
+    send_all("bob", ["CURSOR"])
+    expect fetch("bob", 1) == ["100 b c"]
+    send_all("ann", ["DIFFER a c", "COMMIT"])
+    expect fetch("bob", 9) == []
+
+    send_all("bob", ["BEGIN", "SEPARATE b", "COMMIT", "CURSOR"])
+    expect fetch("bob", 9) == ["100 b c", "70 a b"]
+  })
+}
+
+test "a source that's imported under an open cursor is offered, and a refused one isn't" {
+  with_duplicates(() => {
+    send_all("ann", ["CURSOR"])
+    expect fetch("ann", 1) == ["100 b c"]
+    twin = source_json("e", `"name":"Anne Lee","address":"7 Oak Rd"`)
+    refused = source_json("f", `"name":"Ann Lee"`)
+    expect send("bob", "ADD [{refused},{source_json("a")}]").starts_with("ERR id_taken ")
+    send_all("bob", ["ADD [{twin}]"])
+    expect fetch("ann", 9) == ["76 d e", "70 a b", "70 a c"]
   })
 }

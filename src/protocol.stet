@@ -1,6 +1,8 @@
 // Parses a line into a request. README.md describes each one.
 import json
+import ./offers { FetchSize }
 import ./rejection { Rejection }
+import ./scoring { Percent }
 import ./sources { Source, SourceId, SystemName, Trust }
 
 // Other writers wait for an import, so a long list has to come in batches.
@@ -12,6 +14,8 @@ pub type Request =
   | add_sources(List<Source>)
   | source(id: SourceId)
   | show(id: SourceId)
+  | open_cursor(min_score: Percent)
+  | fetch(count: FetchSize)
   | begin
   | join(a: SourceId, b: SourceId)
   | differ(a: SourceId, b: SourceId)
@@ -25,6 +29,8 @@ table Verb | usage: Str {
   add      | "ADD [source, ...]"
   source   | "SOURCE id"
   show     | "SHOW id"
+  cursor   | "CURSOR [0-100]"
+  fetch    | "FETCH 1-100"
   begin    | "BEGIN"
   join     | "JOIN id other-id"
   differ   | "DIFFER id other-id"
@@ -57,6 +63,9 @@ fn parse_arguments(verb: Verb, arguments: Str) -> Request? {
     (:add, [_, ..]) => :add_sources(parse_sources(arguments))
     (:source, [id]) => :source(try SourceId.of(id))
     (:show, [id]) => :show(try SourceId.of(id))
+    (:cursor, []) => :open_cursor(0)
+    (:cursor, [score]) => :open_cursor(try Percent.of(try score.parse_digits(10)))
+    (:fetch, [count]) => :fetch(try FetchSize.of(try count.parse_digits(10)))
     (:begin, []) => :begin
     (:join, [a, b]) if a != b => :join(try SourceId.of(a), try SourceId.of(b))
     (:differ, [a, b]) if a != b => :differ(try SourceId.of(a), try SourceId.of(b))

@@ -17,10 +17,12 @@ pub type Rejection =
   | not_merged(id: Text)
   | joined_since(id: Text, reviewer: Text)
   | separated_since(id: Text, reviewer: Text)
+  | no_cursor
   | no_transaction
   | in_transaction
   | transaction_full
   | conflict(decision_number: Int, reason: Rejection)
+  | busy
   | not_saved
   | maybe_saved
 
@@ -39,10 +41,12 @@ fn Rejection.code(self) -> Str {
     :together(_, _) => "together"
     :too_many_sources(_) => "too_many_sources"
     :not_merged(_) => "not_merged"
+    :no_cursor => "no_cursor"
     :no_transaction => "no_transaction"
     :in_transaction => "in_transaction"
     :transaction_full => "transaction_full"
     :conflict(_, _) | :joined_since(_, _) | :separated_since(_, _) => "conflict"
+    :busy => "busy"
     :not_saved => "not_saved"
     :maybe_saved => "maybe_saved"
   }
@@ -63,10 +67,12 @@ fn Rejection.explanation(self) -> Text {
     :not_merged(id) => "{id} is on its own"
     :joined_since(id, reviewer) => "{reviewer} has joined {id} since you began"
     :separated_since(id, reviewer) => "{reviewer} has separated {id} since you began"
+    :no_cursor => "send CURSOR first"
     :no_transaction => "send BEGIN first"
     :in_transaction => "send COMMIT or ROLLBACK first"
     :transaction_full => "commit these decisions before making more"
     :conflict(number, reason) => "decision {number}: {reason.explanation()}"
+    :busy => "try again later"
     :not_saved => "nothing was saved, so try again later"
     :maybe_saved => "saving failed partway, so check whether it took effect"
   }

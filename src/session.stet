@@ -1,8 +1,10 @@
 // Carries out one reviewer's requests. A write is answered only once it's on disk.
+import cores
 import error
 import json
 import time
 import server/rules
+import ./offers { Cursor, FetchSize }
 import ./protocol { Request }
 import ./rejection { Rejection }
 import ./review { Transaction }
@@ -10,7 +12,7 @@ import ./sources { Source }
 import ./state { database, State }
 
 // The connection's task owns this, so a transaction is rolled back when its connection ends.
-pub type Session { reviewer: Text, transaction: Transaction? = none }
+pub type Session { reviewer: Text, transaction: Transaction? = none, cursor: Cursor? = none }
 
 pub fn Session.new(reviewer: Text) -> Session { Session { reviewer } }
 
@@ -31,6 +33,11 @@ pub fn Session.run(edit self, request: Request) -> Text {
     }
     :source(id) => "OK {json.encode(@view().source(id))}"
     :show(id) => @show(id)
+    :open_cursor(min_score) => {
+      @cursor = Cursor { min_score }
+      "OK"
+    }
+    :fetch(count) => @fetch(count)
     :begin => {
       @check_no_transaction()
       @transaction = Transaction(@reviewer, @view())
@@ -63,6 +70,15 @@ fn Session.view(self) -> State {
 }
 
 fn Session.show(self, id: Str) -> Text { "OK {json.encode(@view().record_of(id))}" }
+
+// A fetch may have to pass a great many settled pairs, so other reviewers are served meanwhile.
+fn Session.fetch(edit self, count: FetchSize) -> Text {
+  cursor = @cursor else fail Rejection.no_cursor
+  state = @view()
+  page = cores.compute(() => cursor.fetch(state, count)) else fail Rejection.busy
+  @cursor = page.cursor
+  "OK {json.encode(page.offers(state))}"
+}
 
 fn Session.open_transaction(edit self) -> edit Transaction fails Rejection {
   edit transaction = @transaction else fail Rejection.no_transaction

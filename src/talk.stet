@@ -57,7 +57,7 @@ fn serve_reviewer(edit connection: listener.Connection, reviewer: Text) {
 
 pub fn send_goodbye(socket: net.Conn, reason: listener.EndReason) {
   match reason {
-    :full => _ = Net.write(socket, "ERR busy the server has no room for this connection\n")
+    :full => _ = Net.write(socket, "{Rejection.busy.reply()}\n")
     :too_long => _ = Net.write(socket, "ERR too_long the line is too long\n")
     :draining | :idle | :stopped(_) | :closed | :aborted => {}
   }

@@ -1,0 +1,67 @@
+// A cursor over the likely pairs, best first. It's only a position, so each fetch sees the latest
+// decisions and an idle cursor costs nothing.
+import json { Json }
+import ./pairs { Pair }
+import ./scoring { Percent }
+import ./sources { Source }
+import ./state { State }
+
+pub type FetchSize = Int where 1 <= it <= 100
+
+pub data Cursor { min_score: Percent, passed: Pair? = none }
+
+// The pairs that a fetch found, and the cursor for the next one.
+pub data Page { pairs: List<Pair>, cursor: Cursor }
+
+pub fn Cursor.fetch(self, state: State, count: FetchSize) -> Page {
+  // Nothing is offered that has been merged, or that a declaration would stop from being merged.
+  claim if state.groups.is_valid() {
+    every pair in result.pairs {
+      not state.groups.same(pair.a, pair.b) and not state.groups.clash(pair.a, pair.b)
+    }
+  }
+
+  var found = List<Pair>(), passed = @passed
+  for row in state.pairs.all().after(@passed) {
+    pair = row.key()
+    if found.size == count or pair.score() < @min_score { break }
+    if is_worth_offering(state, pair) { found.push(pair) }
+    passed = pair
+  }
+
+  Page { pairs: found, cursor: Cursor { ..self, passed } }
+}
+
+fn is_worth_offering(state: State, pair: Pair) -> Bool {
+  state.groups.leader(pair.a) != state.groups.leader(pair.b)
+    and not has_better_pair(state, pair)
+    and state.groups.find_difference(pair.a, pair.b) is none
+}
+
+// Several pairs may lie between two merged records. They ask one question, so the best stands for
+// all.
+fn has_better_pair(state: State, pair: Pair) -> Bool {
+  (near, far) = state.groups.smaller_first(pair.a, pair.b)
+  far_leader = state.groups.leader(far)
+  for member in state.groups.members(near) {
+    for row in state.pairs.all_with_key(it => it.source, member).before(pair) {
+      better = row.key()
+      other = if better.a == member { better.b } else { better.a }
+      if state.groups.leader(other) == far_leader { return true }
+    }
+  }
+
+  false
+}
+
+// A pair as a reviewer sees it.
+pub data Offer { score: Percent, a: Source, b: Source }
+pub Offer is Json
+
+pub fn Page.offers(self, state: State) -> List<Offer> {
+  @pairs.map(pair => Offer {
+    score: pair.score(),
+    a: state.source(pair.a),
+    b: state.source(pair.b),
+  })
+}
