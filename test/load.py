@@ -1,0 +1,163 @@
+#!/usr/bin/env python3
+"""Runs the built server on a large list and on the largest requests, and prints how long they take.
+
+CUSTOMERS sets the size of the list.
+"""
+import contextlib, json, os, random, socket, subprocess, time
+from concurrent.futures import ThreadPoolExecutor
+
+PORT = int(os.environ["PORT"])
+CUSTOMERS = int(os.environ.get("CUSTOMERS", 20_000))
+TOKEN = "0123456789abcdef0123"
+rng = random.Random(1)
+
+
+@contextlib.contextmanager
+def timed(what):
+    start = time.monotonic()
+    yield
+    print(f"{what}: {time.monotonic() - start:.2f} s", flush=True)
+
+
+@contextlib.contextmanager
+def server():
+    """Runs the server, and kills it without warning at the end."""
+    process = subprocess.Popen(
+        [os.environ["PROGRAM"], "--listen", f"127.0.0.1:{PORT}"],
+        env={**os.environ, "REVIEWERS": f"ann:{TOKEN}"},
+        stdout=subprocess.PIPE,
+    )
+    try:
+        with timed("start"):
+            assert process.stdout.readline().startswith(b"listening")
+        yield
+    finally:
+        process.kill()
+        process.wait()
+
+
+class Client:
+    def __init__(self):
+        self.file = socket.create_connection(("127.0.0.1", PORT), timeout=120).makefile("rwb")
+        self.ok(f"LOGIN {TOKEN}")
+
+    def send(self, request):
+        self.file.write(request.encode() + b"\n")
+        self.file.flush()
+        return self.file.readline().decode().rstrip("\n")
+
+    def ok(self, request):
+        reply = self.send(request)
+        assert reply.startswith("OK"), (request[:80], reply)
+        return json.loads(reply[3:] or "null")
+
+    def add(self, sources):
+        for at in range(0, len(sources), 100):
+            self.ok("ADD " + json.dumps(sources[at : at + 100]))
+
+    def offers(self):
+        self.ok("CURSOR")
+        while page := self.ok("FETCH 100"):
+            yield from ((offer["score"], offer["a"]["id"], offer["b"]["id"]) for offer in page)
+
+
+def source(id, **fields):
+    return {"id": id, "system": "crm", "updated": "2020-01-01", **fields}
+
+
+def word(syllables):
+    return "".join(rng.choice("bdfgklmnprstv") + rng.choice("aeiou") for _ in range(syllables))
+
+
+def with_typo(text):
+    at = rng.randrange(1, len(text))
+    return text[:at] + rng.choice("aeiklnrst") + text[at + 1 :]
+
+
+def review_a_large_list(client):
+    """Every fourth customer is imported twice, with a typo and in another style."""
+    sources, twins = [], set()
+    for n in range(CUSTOMERS):
+        first, last, street = word(2), word(3), f"{rng.randrange(1, 999)} {word(3)}"
+        phone = str(rng.randrange(2 * 10**9, 10**10))
+        sources.append(source(f"{n}a", name=f"{first} {last}", address=f"{street} Street", phone=phone))
+        if n % 4 == 0:
+            name = f"{with_typo(last).upper()}, {first}"
+            phone = rng.choice([None, f"+1 {phone}"])
+            sources.append(source(f"{n}b", name=name, address=f"{street} St.", phone=phone))
+            twins.add((f"{n}a", f"{n}b"))
+
+    rng.shuffle(sources)
+    with timed(f"import {len(sources)} sources"):
+        client.add(sources)
+    with timed("fetch every pair"):
+        offers = list(client.offers())
+    assert offers == sorted(set(offers), key=lambda offer: (-offer[0], offer[1:]))
+    assert twins <= {offer[1:] for offer in offers}
+    assert len(offers) < 1.1 * len(twins)
+
+    def review(share):
+        reviewer = Client()
+        for at in range(0, len(share), 10):
+            reviewer.ok("BEGIN")
+            for _, a, b in share[at : at + 10]:
+                reviewer.ok(f"{'JOIN' if (a, b) in twins else 'DIFFER'} {a} {b}")
+            reviewer.ok("COMMIT")
+
+    with timed(f"settle {len(offers)} pairs with 50 reviewers"), ThreadPoolExecutor(50) as pool:
+        list(pool.map(review, [offers[n::50] for n in range(50)]))
+    with timed("pass every settled pair"):
+        assert list(client.offers()) == []
+
+
+def import_the_slowest_batches(client):
+    """Each field has as many long, nearly equal words as fit, and each block is crowded."""
+
+    def field():
+        return " ".join("b" + "a" * 26 + "".join(rng.choices("aeiou", k=3)) for _ in range(16))
+
+    def batch(name):
+        return [source(f"{name}{n}", name=field(), address=field(), phone="1" * 499 + "2") for n in range(100)]
+
+    client.add(batch("slow"))
+    with timed("the slowest batch"):
+        client.add(batch("slower"))
+    assert Client().send("ADD " + "[" * 1_000_000).startswith("ERR bad_request ")
+    assert Client().send("x" * (2**20 + 1)).startswith("ERR too_long ")
+
+
+def merge_and_separate_the_largest_records(client):
+    """Ten records of 1,000 equal sources fill a transaction when they're separated."""
+    clones = [source(f"clone{n:05}", name="Pat Clone") for n in range(10_000)]
+    client.add(clones)
+    client.ok("BEGIN")
+    with timed("join 10,000 sources"):
+        # Doubling keeps most of the replies short.
+        for step in [2**power for power in range(10)]:
+            for record in range(10):
+                for n in range(0, 1000 - step, 2 * step):
+                    client.ok(f"JOIN clone{n * 10 + record:05} clone{(n + step) * 10 + record:05}")
+                client.ok("COMMIT")
+                client.ok("BEGIN")
+    assert client.send("JOIN clone00000 clone00001").startswith("ERR too_many_sources ")
+    with timed("fetch among the largest records"):
+        assert sum(a.startswith("clone") for _, a, _ in client.offers()) == 45
+
+    for record in range(10):
+        assert client.ok(f"SEPARATE clone{record:05}") == clones[record::10]
+    assert client.send("DIFFER clone00000 clone00001").startswith("ERR transaction_full ")
+    with timed("the largest commit"):
+        client.ok("COMMIT")
+
+
+with server():
+    client = Client()
+    client.ok("TRUST crm 50")
+    review_a_large_list(client)
+    import_the_slowest_batches(client)
+    merge_and_separate_the_largest_records(client)
+
+with server():
+    client = Client()
+    assert client.ok("SHOW 0a")["sources"] == ["0a", "0b"]
+    assert client.ok("SHOW clone00000")["sources"] == ["clone00000"]
