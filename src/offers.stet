@@ -21,21 +21,26 @@ pub fn Cursor.fetch(self, state: State, count: FetchSize) -> Page {
     }
   }
 
-  var found = List<Pair>(), passed = @passed
+  var found = List<Pair>(), passed = @passed, met = Set<(Text, Text)>()
   for row in state.pairs.all().after(@passed) {
     pair = row.key()
     if found.size == count or pair.score() < @min_score { break }
-    if is_worth_offering(state, pair) { found.push(pair) }
+    if is_worth_offering(state, pair, edit met) { found.push(pair) }
     passed = pair
   }
 
   Page { pairs: found, cursor: Cursor { ..self, passed } }
 }
 
-fn is_worth_offering(state: State, pair: Pair) -> Bool {
-  state.groups.leader(pair.a) != state.groups.leader(pair.b)
-    and not has_better_pair(state, pair)
-    and state.groups.find_difference(pair.a, pair.b) is none
+// `met` has the leaders of the merged records that this fetch has already considered together. It
+// only saves time, since two large records can have thousands of pairs between them.
+fn is_worth_offering(state: State, pair: Pair, edit met: Set<(Text, Text)>) -> Bool {
+  (a, b) = (state.groups.leader(pair.a), state.groups.leader(pair.b))
+  if a == b { return false }
+  is_merged = a != pair.a or b != pair.b
+  if is_merged and not met.add(if a < b { (a, b) } else { (b, a) }) { return false }
+
+  not has_better_pair(state, pair) and state.groups.find_difference(pair.a, pair.b) is none
 }
 
 // Several pairs may lie between two merged records. They ask one question, so the best stands for
