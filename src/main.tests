@@ -59,14 +59,6 @@ test "a malformed request is explained, and the connection stays open" {
   })
 }
 
-test "a line that isn't a command closes the connection, and the lines after it aren't run" {
-  with_server(() => {
-    reply = write_bytes("ann", "EHLO\nTRUST crm 5\n", 1s)
-    expect reply.bytes() == "ERR unknown_command that isn't a command\n" and reply.is_closed()
-    expect send("bob", "SYSTEMS") == "OK \{}"
-  })
-}
-
 test "a shutdown doesn't wait for an idle client" {
   with_server(() => {
     expect send("ann", "TRUST crm 5") == "OK"
@@ -231,6 +223,10 @@ test "a refused request leaves the transaction as it was" {
     expect send("ann", "DIFFER a b") == "ERR together a and b are in the same record"
     expect send("ann", "JOIN a z") == "ERR no_source z hasn't been imported"
     expect send("ann", "DIFFER z a") == "ERR no_source z hasn't been imported"
+    for typo in ["JION a d", ""] {
+      expect send("ann", typo) == "ERR unknown_command that isn't a command"
+    }
+
     expect send("ann", "JOIN a a") == "ERR bad_request usage: JOIN id other-id"
     expect send("ann", "COMMIT") == "OK 2"
   })

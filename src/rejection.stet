@@ -77,7 +77,3 @@ fn Rejection.explanation(self) -> Text {
     :maybe_saved => "saving failed partway, so check whether it took effect"
   }
 }
-
-// A client that sends something else may be speaking another protocol, so its later lines mustn't
-// run as commands.
-pub fn Rejection.ends_connection(self) -> Bool { self is :unknown_command }

@@ -28,7 +28,8 @@ pub fn handle_connection(edit connection: listener.Connection, reviewers: config
   serve_reviewer(edit connection, reviewer)
 }
 
-// Reads the connection's first line, and returns the name of the reviewer whose token it has.
+// Reads the connection's first line, and returns the name of the reviewer whose token it has. Any
+// other line ends the connection, which also keeps out clients that speak another protocol.
 fn sign_in(edit connection: listener.Connection, reviewers: config.Tokens) -> Text {
   connection.mark_idle()
   line = connection.read_line(max_login_size)
@@ -46,11 +47,7 @@ fn serve_reviewer(edit connection: listener.Connection, reviewer: Text) {
     line = connection.read_line(max_line_size)
 
     // allow(lost-edit): the session holds a private draft, which only COMMIT saves.
-    reply = current.run(protocol.parse(line)) catch rejection {
-      if rejection.ends_connection() { return connection.send("{rejection.reply()}\n") }
-      rejection.reply()
-    }
-
+    reply = current.run(protocol.parse(line)) catch rejection { rejection.reply() }
     connection.send("{reply}\n")
   }
 }
