@@ -2,7 +2,7 @@
 import json
 import tasks
 import server/scenarios {
-  checkpoint, close, power_loss, send_sigterm, set_disk_fault, start, write_bytes,
+  checkpoint, close, power_loss, send_sigterm, set_disk_fault, start, wait, write_bytes,
 }
 import ./combined
 import ./offers
@@ -205,6 +205,18 @@ test "a transaction is rolled back when its connection ends" {
     close("ann")
     send_all("ann", ["LOGIN ann-0123456789abcdef"])
     expect sources_of("ann", "a") == "a"
+  })
+}
+
+test "a transaction outlasts a pause for thought, but not half an hour of silence" {
+  with_sources(() => {
+    send_all("ann", ["BEGIN", "JOIN a b"])
+    send_all("bob", ["BEGIN", "JOIN c d"])
+    wait(29m)
+    expect send("ann", "COMMIT") == "OK 1"
+    wait(2m)
+    expect write_bytes("bob", "", 1s).is_closed()
+    expect sources_of("ann", "c") == "c"
   })
 }
 

@@ -79,7 +79,12 @@ fn apply(edit state: State, decision: Decision, reviewer: Str) {
 // Each decision worked on the draft, so one that fails now has met another reviewer's. The earlier
 // ones will have been applied, so discard `state` after a failure.
 pub fn Transaction.commit(self, edit state: State) {
+  // No declaration is dropped on the way, so the rule in `State.rules` covers each one from now on.
+  claim if succeeds { has_declarations(state, @decisions) }
+
   for index, decision in @decisions {
+    invariant has_declarations(state, @decisions[..index])
+
     {
       @check_against(state.history, decision)
       apply(edit state, decision, @reviewer)
@@ -90,6 +95,12 @@ pub fn Transaction.commit(self, edit state: State) {
 
   // This comes last, or the transaction would conflict with itself.
   @record_in(edit state.history)
+}
+
+spec fn has_declarations(state: State, decisions: [Decision]) -> Bool {
+  every decision in decisions {
+    if decision is :differ(a, b) { state.groups.declared(a, b) }
+  }
 }
 
 // Finds the contradictions that `apply` wouldn't, since it can always redo or undo a merge.

@@ -153,11 +153,17 @@ def merge_and_separate_the_largest_records(client):
 with server():
     client = Client()
     client.ok("TRUST crm 50")
+    client.add([source("early1"), source("early2")])
+    patient = Client()  # Its transaction stays open through all of the work below.
+    patient.ok("BEGIN")
+    patient.ok("JOIN early1 early2")
     review_a_large_list(client)
     import_the_slowest_batches(client)
     merge_and_separate_the_largest_records(client)
+    patient.ok("COMMIT")
 
 with server():
     client = Client()
+    assert client.ok("SHOW early1")["sources"] == ["early1", "early2"]
     assert client.ok("SHOW 0a")["sources"] == ["0a", "0b"]
     assert client.ok("SHOW clone00000")["sources"] == ["clone00000"]
