@@ -8,7 +8,7 @@
 
 ## Rules that must always hold
 1. Two records that were declared different never end up together, even through a chain of merges.
-2. Every field of a combined record names the source it came from, and no other source of that record has a better claim to it.
+2. Every field of a combined record names the source it came from, and no other source of that record has a more trusted value, or an equally trusted and more recent one.
 3. Separating a record gives back its sources exactly as they were imported, and touches no other record.
 4. Nobody sees my decisions until I commit. Then all of them are saved or none are, and a confirmed commit survives a crash.
 5. My commit is refused if another reviewer's decisions contradict mine. It never silently undoes theirs.
@@ -18,3 +18,10 @@
 - A commit's decisions count one by one, in order. So a join that's separated again in the same transaction can still conflict, and ROLLBACK is the way to drop a trial.
 - Conflicts err on the safe side. A join conflicts with any separation of a source that it names, even one that left the join's own pair alone.
 - Two connections of one reviewer conflict just as two reviewers do.
+- A transaction holds decisions that weigh up to 10,000. A DIFFER weighs 1, a JOIN the sources in the smaller record, and a SEPARATE the sources in the record.
+- A cursor only moves forward. A pair that appears or reopens behind it, by an import, a separation or a rollback, waits for the next CURSOR.
+- Pairs aren't reserved, so two reviewers may be offered the same one.
+- A new source is compared only with those whose name sounds the same, whose house number and street agree, or whose phone number ends alike, and with at most 32 of each kind. So a duplicate can go unoffered. JOIN accepts any two sources.
+- Only the first 16 words of a name or an address are scored, and the email isn't scored at all.
+- Placeholders such as "N/A" and 999-999-9999 count as missing for a score. A combined record treats them as values.
+- A pair keeps the score that it got at import, even if a later version scores differently.

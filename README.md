@@ -1,5 +1,88 @@
 # Merge desk
-A TCP server on which reviewers merge duplicate customer records.
+A TCP server on which reviewers clean up a customer list. It offers likely duplicates, best first, lets each reviewer try merges in a private transaction, and can separate a merged record again later.
 
     stet build
     REVIEWERS=ann:ann-0123456789abcdef tmp/main --listen 127.0.0.1:7000 --data data
+
+REVIEWERS lists `name:token` pairs, with commas between them. Make each token from 16 random bytes. Any reviewer may send any request. Nothing is encrypted, so reach the server from other machines through a tunnel.
+
+## A session
+Connect with a client such as `nc 127.0.0.1 7000`, and type the lines after `>`.
+
+    > LOGIN ann-0123456789abcdef
+    OK "ann"
+    > TRUST billing 90
+    OK
+    > TRUST shop 40
+    OK
+    > ADD [{"id":"b7","system":"billing","updated":"2019-03-01","name":"Robert Fischer","address":"12 Elm Street"}]
+    OK 1
+    > ADD [{"id":"s2","system":"shop","updated":"2024-06-09","name":"FISHER, Bob","address":"12 elm st.","phone":"212 555 0100"}]
+    OK 1
+    > CURSOR
+    OK
+    > FETCH 10
+    OK [{"score":76,"a":{"id":"b7","system":"billing","updated":"2019-03-01","name":"Robert Fischer","address":"12 Elm Street"},"b":{"id":"s2","system":"shop","updated":"2024-06-09","name":"FISHER, Bob","address":"12 elm st.","phone":"212 555 0100"}}]
+    > BEGIN
+    OK
+    > JOIN b7 s2
+    OK {"sources":["b7","s2"],"name":{"value":"Robert Fischer","source":"b7","system":"billing"},"address":{"value":"12 Elm Street","source":"b7","system":"billing"},"phone":{"value":"212 555 0100","source":"s2","system":"shop"}}
+    > COMMIT
+    OK 1
+
+## The protocol
+A *source* is one imported row, and never changes. A *record* is one or more sources that have been joined, and the id of any of them names it.
+
+A request is one line of up to 1 MiB. The reply is one line too: `OK`, perhaps with JSON, or `ERR`, a code and an explanation. A write is answered once it's on disk.
+
+| Request | What it does |
+|-|-|
+| `LOGIN token` | Signs in. Any other first line closes the connection. |
+| `TRUST system 0-100` | Registers a system, or changes how far it's trusted. |
+| `SYSTEMS` | Returns each system's trust. |
+| `ADD [source, ...]` | Imports up to 100 sources, all or none, and returns how many were new. It's safe to send again. |
+| `SOURCE id` | Returns a source as it was imported. |
+| `SHOW id` | Returns the combined record. |
+| `CURSOR [0-100]` | Starts this connection's cursor at the best pair. The number is the lowest score to offer. |
+| `FETCH 1-100` | Returns that many more pairs, or fewer at the end. |
+| `BEGIN` | Starts a transaction, which sees the data as it is now, with its own decisions. |
+| `JOIN id id` | Merges two records, and returns the combined one. |
+| `DIFFER id id` | Declares two sources different, for good. |
+| `SEPARATE id` | Breaks a record up, and returns its sources. To take out just one, join the rest again. |
+| `COMMIT` | Saves the decisions, and returns how many there were. |
+| `ROLLBACK` | Drops them. So does the end of the connection, or 30 minutes of silence. |
+
+JOIN, DIFFER and SEPARATE need a transaction, and TRUST and ADD can't be in one.
+
+**Sources** have an `id` and a `system` of 1 to 64 visible ASCII characters, and an `updated` date that's no later than tomorrow. They may have a `name`, `address`, `phone` and `email`, of up to 500 bytes each. Any other field is refused.
+
+**A combined record** takes each field from the most trusted system that has it, then from the latest source, and then from the lowest id. A blank value is used only if there's no other.
+
+**Scores** are half for the name, and a quarter each for the address and the phone number. They ignore case, accents, punctuation, word order, and common English titles, nicknames and abbreviations, and allow for initials and typos. Pairs under 60 aren't offered, nor are those that are merged or kept apart. Between two merged records, only the best pair is offered.
+
+**A commit conflicts,** saves nothing and ends the transaction if, because of a commit since its BEGIN:
+- a JOIN would bring together two sources that are declared different, or make too large a record
+- a JOIN names a source whose record has been separated
+- a DIFFER names two sources that are now together
+- a SEPARATE covers a source that another JOIN has named
+
+The reply says which decision, as in `ERR conflict decision 2: bob declared a and c different`. Decisions that agree don't conflict, so if Ann joins a to b while Bob joins b to c, all three end up together.
+
+**Other errors** change nothing and leave the transaction open: `unknown_command`, `bad_request`, `no_system`, `no_source`, `id_taken`, `future_date`, `no_cursor`, `no_transaction`, `in_transaction`, `different`, `together`, `not_merged`, `too_many_sources` (over 1,000 in a record), `transaction_full`, `busy` and `not_saved`. The connection closes after `not_signed_in` and `too_long`, and after `busy` if the server has no room for it. After `maybe_saved`, or no reply, the transaction is over and the write may or may not have happened.
+
+## What's proved
+These take the store's tables on trust.
+- No saved change puts two sources that were declared different in one record, or forgets a declaration. A successful commit has made all of its declarations.
+- No saved change alters or removes a source.
+- Joining two records makes one of just their sources. It's refused exactly when a declaration or the size limit stands in the way.
+- Separating a record leaves each of its sources on its own, and every other record as it was. A source on its own combines to exactly its own values.
+- Given a record's sources, each combined field has the value of the source that it names, and no other source beats that one on trust and then date, where a blank value loses to any other. A field is missing only if no source has it.
+- A fetch never finds a pair that's merged or kept apart.
+
+## What's only tested
+- That transactions are private and which commits conflict, against a slow model and with reviewers committing at once.
+- That a commit is saved whole or not at all, and survives crashes, power losses and a failing disk.
+- That a cursor gives every open pair once and best first, against a version that scores all pairs.
+- Normalizing and scoring, what counts as blank, looking up a record's sources and their trust, signing in, parsing, replies, and that each request calls the right function.
+
+test/load.py runs the built server. With a million sources it took about 40 s to import them, 5 s to restart and 400 MB of memory.
