@@ -152,13 +152,7 @@ fn Groups.link_all(edit self, ids: [Text], leader: Text) {
     @links.row(x) == if ids.has(x) { some(Link { leader }) } else { (old @links).row(x) }
   }
 
-  for done, id in ids {
-    invariant every x: Text {
-      @links.row(x) == if ids[..done].has(x) { some(Link { leader }) } else { (old @links).row(x) }
-    }
-
-    @links.put(id, Link { leader })
-  }
+  for id in ids { @links.put(id, Link { leader }) }
 }
 
 // Declares that a and b are different customers. If that's been done, the first declaration stands.

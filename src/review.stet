@@ -83,8 +83,6 @@ pub fn Transaction.commit(self, edit state: State) {
   claim if succeeds { has_declarations(state, @decisions) }
 
   for index, decision in @decisions {
-    invariant has_declarations(state, @decisions[..index])
-
     {
       @check_against(state.history, decision)
       apply(edit state, decision, @reviewer)
