@@ -374,6 +374,88 @@ test "of a join and a separation of one record at once, exactly one succeeds" {
   })
 }
 
+// ## Placeholders
+
+// Imports sources from billing, whose trust is 90, and from the CRM, whose trust is 50.
+fn add_sources(batch: [Text]) {
+  send_all("ann", ["TRUST billing 90", "TRUST crm 50", "ADD [{batch.join(",")}]"])
+}
+
+fn contact(name: Str, address: Str, phone: Str, email: Str) -> Text {
+  "\"name\":\"{name}\",\"address\":\"{address}\",\"phone\":\"{phone}\",\"email\":\"{email}\""
+}
+
+// The name, address, phone and email of the record in the reply, each as in "b1: Ann Lee".
+fn cited_fields(request: Str) -> List<Text> {
+  record = json.decode<combined.Combined>(send("ann", request).trim_prefix("OK "))
+  [record.name, record.address, record.phone, record.email].map(field => if field is some(cited) {
+    "{cited.source}: {cited.value}"
+  } else {
+    "missing"
+  })
+}
+
+test "a merge keeps real contact details, and a separation brings the placeholders back" {
+  with_server(() => {
+    b1 = source_json("b1", contact("Ann Lee", "N/A", "999-999-9999", "none"), "billing")
+    c1 = source_json("c1", contact("Ann Lee", "7 Oak Rd", "212 555 0100", "ann@example.com"))
+    add_sources([b1, c1])
+
+    merged: List<Text> = ["b1: Ann Lee", "c1: 7 Oak Rd", "c1: 212 555 0100", "c1: ann@example.com"]
+    send_all("ann", ["BEGIN"])
+    expect cited_fields("JOIN b1 c1") == merged
+    send_all("ann", ["COMMIT"])
+    restart_after_power_loss()
+    expect cited_fields("SHOW b1") == merged
+
+    send_all("ann", ["BEGIN"])
+    expect send("ann", "SEPARATE c1") == "OK [{b1},{c1}]"
+    expect cited_fields("SHOW b1") == ["b1: Ann Lee", "b1: N/A", "b1: 999-999-9999", "b1: none"]
+  })
+}
+
+// Imports two sources and joins them, and returns the combined record's fields.
+fn joined(a: Text, b: Text, request: Str) -> List<Text> {
+  add_sources([a, b])
+  send_all("ann", ["BEGIN"])
+  cited_fields(request)
+}
+
+test "a placeholder loses in any field, whatever its case and punctuation" {
+  with_server(() => {
+    b2 = source_json("b2", contact(" UNKNOWN ", "--", "(000) 000-0000", "n.a."), "billing")
+    c2 = source_json("c2", contact("Bo Chen", "1 Elm St", "x204", "bo@example.com"))
+    expect joined(b2, c2, "JOIN b2 c2")
+      == ["c2: Bo Chen", "c2: 1 Elm St", "c2: x204", "c2: bo@example.com"]
+  })
+}
+
+test "a value that only resembles a placeholder is real" {
+  with_server(() => {
+    lookalikes = contact("Christopher Null", "9999999", "999 999", "none@example.com")
+    b3 = source_json("b3", lookalikes, "billing")
+    c3 = source_json("c3", contact("Chris Null", "2 Elm St", "212 555 0101", "cn@example.com"))
+    expect joined(b3, c3, "JOIN b3 c3")
+      == ["b3: Christopher Null", "b3: 9999999", "b3: 999 999", "b3: none@example.com"]
+  })
+}
+
+test "with no real value, trust decides among blanks and placeholders alike" {
+  with_server(() => {
+    b4 = source_json("b4", `"address":"","phone":"N/A"`, "billing")
+    c4 = source_json("c4", `"address":"unknown","phone":"","email":"null"`)
+    expect joined(b4, c4, "JOIN b4 c4") == ["missing", "b4: ", "b4: N/A", "c4: null"]
+  })
+}
+
+test "an old phone number beats a recent placeholder" {
+  with_server(() => {
+    c5 = source_json("c5", `"phone":"1111111"`, updated: "2026-01-01")
+    c6 = source_json("c6", `"phone":"111-1112"`, updated: "2010-01-01")
+    expect joined(c5, c6, "JOIN c5 c6") == ["missing", "missing", "c6: 111-1112", "missing"]
+  })
+}
+
 // ## Cursors
 
 // Starts the server with three spellings of one customer, and somebody else.
