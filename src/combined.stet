@@ -2,6 +2,7 @@
 // so a merge has nothing to overwrite.
 import json { Json }
 import unicode
+import ./placeholders { is_placeholder }
 import ./sources { Field, Source, SourceId, SystemName, Trust, Value }
 
 // A source of a combined record, with the trust that its system has now.
@@ -51,9 +52,14 @@ spec fn is_best(choice: Cited?, members: [Member], field: Field) -> Bool {
 spec fn beats(a: Member, b: Member, field: Field) -> Bool {
   a_value = a.source.value_of(field) else return false
   b_value = b.source.value_of(field) else return true
-  if is_blank(a_value) != is_blank(b_value) { return is_blank(b_value) }
+  if is_real(a_value, field) != is_real(b_value, field) { return is_real(a_value, field) }
   if a.trust != b.trust { return a.trust > b.trust }
-  a.source.updated > b.source.updated
+  if a.source.updated != b.source.updated { return a.source.updated > b.source.updated }
+  a.source.id < b.source.id
+}
+
+spec fn is_real(value: Value?, field: Field) -> Bool {
+  value is some(text) and not is_placeholder(text, field)
 }
 
 // A blank value comes last instead of being dropped, so that a source on its own is shown whole.
@@ -81,6 +87,17 @@ fn emptiness(value: Value?) -> Int {
 }
 
 fn is_blank(value: Str) -> Bool { unicode.trim(value).is_empty() }
+
+// Whatever a merge chooses, it doesn't lose a way to name or reach the customer.
+pub proof fn real_value_is_never_hidden(members: [Member], member: Member) {
+  require members.has(member)
+
+  spec record = combine(members)
+  claim if is_real(member.source.name, :name) { is_real(record.name?.value, :name) }
+  claim if is_real(member.source.address, :address) { is_real(record.address?.value, :address) }
+  claim if is_real(member.source.phone, :phone) { is_real(record.phone?.value, :phone) }
+  claim if is_real(member.source.email, :email) { is_real(record.email?.value, :email) }
+}
 
 // Once it's on its own again, a source is shown with each of its values and no others.
 pub proof fn lone_source_is_shown_whole(member: Member) {
