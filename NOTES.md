@@ -8,8 +8,8 @@
 
 ## Rules that must always hold
 1. Two records that were declared different never end up together, even through a chain of merges.
-2. Every field of a combined record names the source it came from, and no other source of that record has a more trusted value, or an equally trusted and more recent one.
-3. Separating a record gives back its sources exactly as they were imported, and touches no other record.
+2. Every field of a combined record names the source it came from, and has exactly that source's value. A blank or a placeholder never hides a real value that another source of the record has. Apart from that, no other source has a more trusted value, or an equally trusted and more recent one.
+3. Separating a record gives back its sources exactly as they were imported, and touches no other record. A source on its own shows just what was imported, placeholders included.
 4. Nobody sees my decisions until I commit. Then all of them are saved or none are, and a confirmed commit survives a crash.
 5. My commit is refused if another reviewer's decisions contradict mine. It never silently undoes theirs.
 6. A cursor gives me the best pairs first, never the same pair twice, and none that's already settled.
@@ -23,5 +23,6 @@
 - Pairs aren't reserved, so two reviewers may be offered the same one.
 - A new source is compared only with those whose name sounds the same, whose house number and street agree, or whose phone number ends alike, and with at most 32 of each kind. So a duplicate can go unoffered. JOIN accepts any two sources.
 - Only the first 16 words of a name or an address are scored, and the email isn't scored at all.
-- Placeholders such as "N/A" and 999-999-9999 count as missing for a score. A combined record treats them as values.
+- Placeholders such as "N/A" and 999-999-9999 count as missing for a score. So do some values that are real in a combined record, such as a short phone number.
+- In telling a placeholder, accents count, so "Noné" is real. So does every digit of a phone number, in any script, so "+1 999 999 9999" and "999-9999 x12" are real.
 - A pair keeps the score that it got at import, even if a later version scores differently.

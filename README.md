@@ -56,7 +56,11 @@ JOIN, DIFFER and SEPARATE need a transaction, and TRUST and ADD can't be in one.
 
 **Sources** have an `id` and a `system` of 1 to 64 visible ASCII characters, and an `updated` date that's no later than tomorrow. They may have a `name`, `address`, `phone` and `email`, of up to 500 bytes each. Any other field is refused.
 
-**A combined record** takes each field from the most trusted system that has it, then from the latest source, and then from the lowest id. A blank value is used only if there's no other.
+**A combined record** takes each field from the most trusted system that has it, then from the latest source, and then from the lowest id. A blank or a placeholder is used only if no source of the record has a real value, and then the same order decides among them. A value is a *placeholder* in just these cases:
+- In any field: with case ignored, and punctuation and symbols read as spaces, it has no words, or its words are exactly "n a", "none", "null" or "unknown".
+- In the phone field: it has seven or more digits, and they're all the same digit.
+
+This list can't know every filler. Any other value counts as real, even "TBD", "NA" or a short phone number.
 
 **Scores** are half for the name, and a quarter each for the address and the phone number. They ignore case, accents, punctuation, word order, and common English titles, nicknames and abbreviations, and allow for initials and typos. Pairs under 60 aren't offered, nor are those that are merged or kept apart. Between two merged records, only the best pair is offered.
 
@@ -76,13 +80,15 @@ These take the store's tables on trust.
 - No saved change alters or removes a source.
 - Joining two records makes one of just their sources. It's refused exactly when a declaration or the size limit stands in the way.
 - Separating a record leaves each of its sources on its own, and every other record as it was. A source on its own combines to exactly its own values.
-- Given a record's sources, each combined field has the value of the source that it names, and no other source beats that one on trust and then date, where a blank value loses to any other. A field is missing only if no source has it.
+- Given a record's sources, each combined field has the value of the source that it names, and no other source beats that one on trust, then date, then lowest id, where a blank or a placeholder loses to any real value. A field is missing only if no source has it.
+- A blank or a placeholder never hides a real value that another of those sources has. Telling which values are placeholders is only tested.
 - A fetch never finds a pair that's merged or kept apart.
 
 ## What's only tested
 - That transactions are private and which commits conflict, against a slow model and with reviewers committing at once.
 - That a commit is saved whole or not at all, and survives crashes, power losses and a failing disk.
 - That a cursor gives every open pair once and best first, against a version that scores all pairs.
-- Normalizing and scoring, what counts as blank, looking up a record's sources and their trust, signing in, parsing, replies, and that each request calls the right function.
+- Which values are blanks or placeholders, on examples and against a plain version of the list above.
+- Normalizing and scoring, looking up a record's sources and their trust, signing in, parsing, replies, and that each request calls the right function.
 
 test/load.py runs the built server. With a million sources it took about 40 s to import them, 5 s to restart and 400 MB of memory.

@@ -1,7 +1,6 @@
 // Builds one record from several sources. It's worked out whenever it's asked for and never stored,
 // so a merge has nothing to overwrite.
 import json { Json }
-import unicode
 import ./placeholders { is_placeholder }
 import ./sources { Field, Source, SourceId, SystemName, Trust, Value }
 
@@ -62,14 +61,14 @@ spec fn is_real(value: Value?, field: Field) -> Bool {
   value is some(text) and not is_placeholder(text, field)
 }
 
-// A blank value comes last instead of being dropped, so that a source on its own is shown whole.
+// A placeholder comes last instead of being dropped, so that a source on its own is shown whole.
 // The id settles a tie, so that the order of the merges doesn't matter.
 fn choose(members: [Member], field: Field) -> Cited? {
   claim is_best(result, members, field)
 
   winner = try members.min_by(
     member => (
-      emptiness(member.source.value_of(field)),
+      emptiness(member.source.value_of(field), field),
       -member.trust,
       -member.source.updated.day_number(),
       member.source.id[..],
@@ -82,11 +81,9 @@ fn choose(members: [Member], field: Field) -> Cited? {
   }
 }
 
-fn emptiness(value: Value?) -> Int {
-  if is_blank(value else return 2) { 1 } else { 0 }
+fn emptiness(value: Value?, field: Field) -> Int {
+  if is_placeholder(value else return 2, field) { 1 } else { 0 }
 }
-
-fn is_blank(value: Str) -> Bool { unicode.trim(value).is_empty() }
 
 // Whatever a merge chooses, it doesn't lose a way to name or reach the customer.
 pub proof fn real_value_is_never_hidden(members: [Member], member: Member) {
