@@ -1,10 +1,7 @@
 # Notes
 
 ## Open questions
-- **Can a mistaken "different" be taken back?** SPEC.md says that such records never end up together, so it can't, once it's committed.
-- **What does "different" cover when a record is already merged?** Here it binds the two sources that were named. It keeps their whole records apart, but a source that's later separated from them is free again, since its merge may have been the mistake.
-- **Which wins, trust or recency?** Here trust does, and the date only decides between equally trusted systems.
-- **Can a source be corrected?** Not here, since a separation has to restore it exactly. Import the correction under a new id, and join the two.
+None.
 
 ## Rules that must always hold
 1. Two records that were declared different never end up together, even through a chain of merges.
@@ -13,6 +10,10 @@
 4. Nobody sees my decisions until I commit. Then all of them are saved or none are, and a confirmed commit survives a crash.
 5. My commit is refused if another reviewer's decisions contradict mine. It never silently undoes theirs.
 6. A cursor gives me the best pairs first, never the same pair twice, and none that's already settled.
+7. A committed "different" is for good, and can't be taken back.
+8. A "different" binds the two sources that were named. It keeps their whole records apart, but a source that's later separated from them is free again.
+9. Trust outranks recency. The date only decides between equally trusted systems.
+10. A source is never corrected in place. A correction is imported under a new id, and joined to it.
 
 ## Other rules
 - A commit's decisions count one by one, in order. So a join that's separated again in the same transaction can still conflict, and ROLLBACK is the way to drop a trial.
