@@ -150,6 +150,24 @@ def merge_and_separate_the_largest_records(client):
         client.ok("COMMIT")
 
 
+def show_the_slowest_record(client):
+    """Of 1,000 sources, only the last has real values. The rest have the longest placeholders."""
+    real = {"name": "Ann Lee", "address": "7 Oak Rd", "phone": "212 555 0100", "email": "ann@example.com"}
+    filler = "unknown".center(500, "-")
+    ids = [f"filler{n:03}" for n in range(1000)]
+    client.add([source(id, name=filler, address=filler, phone="-" * 493 + "9" * 7, email=filler) for id in ids[:-1]])
+    client.add([source(ids[-1], **real)])
+    client.ok("BEGIN")
+    for step in [2**power for power in range(10)]:
+        for n in range(0, 1000 - step, 2 * step):
+            client.ok(f"JOIN {ids[n]} {ids[n + step]}")
+    with timed("show the slowest record"):
+        record = client.ok(f"SHOW {ids[0]}")
+    assert record["sources"] == ids
+    assert {field: record[field]["value"] for field in real} == real
+    client.ok("ROLLBACK")
+
+
 with server():
     client = Client()
     client.ok("TRUST crm 50")
@@ -160,6 +178,7 @@ with server():
     review_a_large_list(client)
     import_the_slowest_batches(client)
     merge_and_separate_the_largest_records(client)
+    show_the_slowest_record(client)
     patient.ok("COMMIT")
 
 with server():
