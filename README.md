@@ -67,6 +67,7 @@ This list can't know every filler. Any other value counts as real, even "TBD", "
 **A commit conflicts,** saves nothing and ends the transaction if, because of a commit since its BEGIN:
 - a JOIN would bring together two sources that are declared different, or make too large a record
 - a JOIN names a source whose record has been separated
+- a JOIN would merge two records that each hold such a source
 - a DIFFER names two sources that are now together
 - a SEPARATE covers a source that another JOIN has named
 

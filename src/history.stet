@@ -31,6 +31,10 @@ pub fn History.check_not_joined_since(self, commit: Int, ids: [Text]) {
   }
 }
 
+pub fn History.is_separated_since(self, commit: Int, id: Text) -> Bool {
+  @separations.get(id) is some(stamp) and stamp.commit > commit
+}
+
 pub fn History.check_not_separated_since(self, commit: Int, ids: [Text]) {
   for id in ids {
     if @separations.get(id) is some(stamp) and stamp.commit > commit {

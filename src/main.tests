@@ -356,6 +356,38 @@ test "a join doesn't redo a merge that was made and undone in the meantime" {
   })
 }
 
+// Starts the server with a and b merged.
+fn with_merged_pair(scenario: fn()) {
+  with_sources(() => {
+    send_all("ann", ["BEGIN", "JOIN a b", "COMMIT"])
+    scenario()
+  })
+}
+
+test "a join doesn't put a separated record back together through other sources" {
+  with_merged_pair(() => {
+    send_all("ann", ["BEGIN", "JOIN c d"])
+    send_all("bob", ["BEGIN", "SEPARATE a", "JOIN a c", "JOIN b d", "COMMIT"])
+    expect send("ann", "COMMIT") == "ERR conflict decision 1: bob has separated a since you began"
+    expect sources_of("ann", "a") == "a c" and sources_of("ann", "b") == "b d"
+
+    send_all("ann", ["BEGIN", "JOIN c d", "COMMIT"])  // Now she has seen what she's joining.
+    expect sources_of("bob", "a") == "a b c d"
+  })
+}
+
+test "a join may reach one half of a separated record, or halves that are together again" {
+  with_merged_pair(() => {
+    send_all("ann", ["BEGIN", "JOIN c d"])
+    send_all("bob", ["BEGIN", "SEPARATE a", "JOIN a c"])
+    is_rejoined = each(false, true)
+    if is_rejoined { send_all("bob", ["JOIN b d", "JOIN a b"]) }
+    send_all("bob", ["COMMIT"])
+    expect send("ann", "COMMIT") == "OK 1"
+    expect sources_of("ann", "a") == if is_rejoined { "a b c d" } else { "a c d" }
+  })
+}
+
 test "two reviewers may separate the same record" {
   with_sources(() => {
     send_all("ann", ["BEGIN", "JOIN a b", "COMMIT", "BEGIN", "SEPARATE a"])

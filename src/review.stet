@@ -84,7 +84,7 @@ pub fn Transaction.commit(self, edit state: State) {
 
   for index, decision in @decisions {
     {
-      @check_against(state.history, decision)
+      @check_against(state, decision)
       apply(edit state, decision, @reviewer)
     } catch reason {
       fail Rejection.conflict(index + 1, reason)
@@ -102,12 +102,25 @@ spec fn has_declarations(state: State, decisions: [Decision]) -> Bool {
 }
 
 // Finds the contradictions that `apply` wouldn't, since it can always redo or undo a merge.
-fn Transaction.check_against(self, history: History, decision: Decision) {
+fn Transaction.check_against(self, state: State, decision: Decision) {
   begun = @draft.history.last_commit
   match decision {
-    :join(a, b) => history.check_not_separated_since(begun, [a, b])
-    :separate(_, ids) => history.check_not_joined_since(begun, ids)
+    :join(a, b) => {
+      state.history.check_not_separated_since(begun, [a, b])
+      check_no_reunion(state, begun, a, b)
+    }
+    :separate(_, ids) => state.history.check_not_joined_since(begun, ids)
     :differ(_, _) => {}
+  }
+}
+
+// A separated source may since have been joined to a, and another to b. The history doesn't say
+// whether the two came from one record, so any two count.
+fn check_no_reunion(state: State, begun: Int, a: Text, b: Text) {
+  if state.groups.leader(a) == state.groups.leader(b) { return }
+  (near, far) = state.groups.smaller_first(a, b)
+  if state.groups.members(near).any(id => state.history.is_separated_since(begun, id)) {
+    state.history.check_not_separated_since(begun, state.groups.members(far))
   }
 }
 

@@ -64,19 +64,22 @@ type Trial { real: Transaction, view: Model, actions: List<Action> = [], missed:
 
 fn Trial.decide_at_random(edit self) {
   (a, b) = (sim.one_of(ids), sim.one_of(ids))
-  action: Action = match Sim.below(6) {
-    0 => :declared(a, b)
-    1 | 2 => :separated(@view.record(a))
-    else => :joined(a, b)
+  match Sim.below(6) {
+    0 => @decide(:declared(a, b))
+    1 | 2 => @decide(:separated([a] + @view.record(a).filter(other => other != a)))
+    else => @decide(:joined(a, b))
   }
+}
 
+// A separation is asked for by the first of its sources.
+fn Trial.decide(edit self, action: Action) {
   was_accepted = {
     match action {
-      :joined(_, _) => @real.join(a, b)
-      :declared(_, _) => @real.differ(a, b)
+      :joined(a, b) => @real.join(a, b)
+      :declared(a, b) => @real.differ(a, b)
       :separated(sources) => {
-        restored = @real.separate(a)
-        expect restored.map(source => source.id) == sources
+        restored = @real.separate(sources[0])
+        expect restored.map(source => source.id) == sources.sorted()
       }
     }
 
@@ -85,7 +88,12 @@ fn Trial.decide_at_random(edit self) {
     false
   }
 
-  expected = if action == :separated([a]) { none } else { @view.after(action) }
+  expected = if action is :separated(sources) and sources.size == 1 {
+    none
+  } else {
+    @view.after(action)
+  }
+
   expect was_accepted == (expected is not none)
   @view = expected else return
   @actions.push(action)
@@ -96,21 +104,43 @@ fn Trial.model_commit(self, saved: Model) -> Model? {
   var next = copy saved
   for action in @actions {
     if @missed.any(other => are_opposed(action, other)) { return none }
+    if action is :joined(a, b) and not next.record(a).has(b) {
+      if @missed_separation_in(next.record(a)) and @missed_separation_in(next.record(b)) {
+        return none
+      }
+    }
+
     next = try next.after(action)
   }
 
   next
 }
 
+fn Trial.missed_separation_in(self, record: [Text]) -> Bool {
+  @missed.any(other => other is :separated(sources) and sources.any(id => record.has(id)))
+}
+
 // This doesn't use the rule for conflicts, but says what a reviewer would object to.
 fn Trial.expect_no_harm(self, before: State, after: State) {
   for action in @missed {
-    if action is :joined(a, b) and are_together(before, a, b) { expect are_together(after, a, b) }
+    match action {
+      :joined(a, b) => if are_together(before, a, b) { expect are_together(after, a, b) }
+      :separated(sources) => expect_still_apart(sources, before, after)
+      :declared(a, b) => expect not are_together(after, a, b)
+    }
   }
 
   for action in @actions {
     if action is :joined(a, _) {
       for b in @view.record(a) { expect are_together(after, a, b) }
+    }
+  }
+}
+
+fn expect_still_apart(sources: [Text], before: State, after: State) {
+  for a in sources {
+    for b in sources {
+      if not are_together(before, a, b) { expect not are_together(after, a, b) }
     }
   }
 }
@@ -121,32 +151,92 @@ fn expect_same_records(state: State, model: Model) {
   for id in ids { expect state.record_of(id).sources == model.record(id) }
 }
 
+// The saved data beside its model, and each reviewer's open transaction.
+type Desk { state: State, saved: Model, trials: List<Trial> }
+
+fn Desk.new(reviewers: Size) -> Desk {
+  state = state_with(ids)
+  trial = Trial { real: Transaction("ann", copy state), view: Model {} }
+  Desk { state, saved: Model {}, trials: List.filled(reviewers, trial) }
+}
+
+fn Desk.begin(edit self, turn: Size) {
+  @trials[turn] = Trial { real: Transaction("ann", copy @state), view: @saved }
+}
+
+fn Desk.commit(edit self, turn: Size) {
+  before = copy @state
+  expected = @trials[turn].model_commit(@saved)
+  expect try_commit(edit @state, @trials[turn].real) == (expected is not none)
+  if expected is some(next) {
+    @trials[turn].expect_no_harm(before, @state)
+    @saved = next
+    actions = @trials[turn].actions
+    for edit trial in @trials { trial.missed.extend(actions) }
+  }
+
+  expect_same_records(@state, @saved)
+  @begin(turn)
+}
+
 test "three reviewers' interleaved transactions agree with the model" {
   simulate(() => {
-    var state = state_with(ids), saved = Model {}
-    var trials = List.filled_by(3, _ => Trial { real: Transaction("ann", copy state), view: saved })
+    var desk = Desk(3)
     for _ in 0..80 {
       turn = Sim.below(3)
       if Sim.below(3) > 0 {
-        trials[turn].decide_at_random()
-        expect_same_records(trials[turn].real.draft, trials[turn].view)
-        continue
+        desk.trials[turn].decide_at_random()
+        expect_same_records(desk.trials[turn].real.draft, desk.trials[turn].view)
+      } else {
+        desk.commit(turn)
       }
-
-      before = copy state
-      expected = trials[turn].model_commit(saved)
-      expect try_commit(edit state, trials[turn].real) == (expected is not none)
-      if expected is some(next) {
-        trials[turn].expect_no_harm(before, state)
-        saved = next
-        actions = trials[turn].actions
-        for edit trial in trials { trial.missed.extend(actions) }
-      }
-
-      expect_same_records(state, saved)
-      trials[turn] = Trial { real: Transaction("ann", copy state), view: saved }
     }
   })
+}
+
+// Each way to go on from a trial by one join or separation that changes the records of a to d.
+fn Trial.next_trials(self) -> List<Trial> {
+  var actions = List<Action>()
+  for i, a in ids[..4] {
+    record = @view.record(a)
+    if record.size > 1 and record[0] == a { actions.push(:separated(record)) }
+    for b in ids[i + 1..4] {
+      if not record.has(b) { actions.push(:joined(a, b)) }
+    }
+  }
+
+  actions.map(action => {
+    var next = copy self
+    next.decide(action)
+    next
+  })
+}
+
+// Random steps seldom separate a record and then reach both of its halves by other sources.
+test "every transaction of up to three decisions agrees with the model beside every single one" {
+  var start = Desk(2)
+  for (a, b) in each<List<(Text, Text)>>(
+    [("a", "b")],
+    [("a", "b"), ("c", "d")],
+    [("a", "b"), ("b", "c")],
+  ) {
+    start.trials[0].decide(:joined(a, b))
+  }
+
+  start.commit(0)
+  start.begin(1)
+
+  first = each(0, 1)
+  ones = start.trials[0].next_trials()
+  twos = ones.flat_map(trial => trial.next_trials())
+  threes = twos.flat_map(trial => trial.next_trials())
+  for long in (copy ones) + twos + threes {
+    for short in ones {
+      var desk = Desk { ..copy start, trials: [copy long, copy short] }
+      desk.commit(first)
+      desk.commit(1 - first)
+    }
+  }
 }
 
 test "a full transaction refuses more decisions, and can still be committed" {
