@@ -70,6 +70,7 @@ This list can't know every filler. Any other value counts as real, even "TBD", "
 - a JOIN would merge two records that each hold such a source
 - a DIFFER names two sources that are now together
 - a SEPARATE covers a source that another JOIN has named
+- two sources that a SEPARATE left apart would end up together after all
 
 The reply says which decision, as in `ERR conflict decision 2: bob declared a and c different`. Decisions that agree don't conflict, so if Ann joins a to b while Bob joins b to c, all three end up together.
 

@@ -376,6 +376,16 @@ test "a join doesn't put a separated record back together through other sources"
   })
 }
 
+test "a separation isn't undone by a join that its reviewer never saw" {
+  with_merged_pair(() => {
+    send_all("bob", ["BEGIN", "SEPARATE a", "JOIN a c", "JOIN b d"])
+    send_all("ann", ["BEGIN", "JOIN c d", "COMMIT"])
+    expect send("bob", "COMMIT")
+      == "ERR conflict decision 1: a join since you began would put a and b back together"
+    expect sources_of("bob", "a") == "a b" and sources_of("bob", "c") == "c d"
+  })
+}
+
 test "a join may reach one half of a separated record, or halves that are together again" {
   with_merged_pair(() => {
     send_all("ann", ["BEGIN", "JOIN c d"])
@@ -403,6 +413,16 @@ test "of a join and a separation of one record at once, exactly one succeeds" {
     replies = simulate(only: [], () => tasks.map(["ann", "bob"], name => send(name, "COMMIT")))
     expect replies.count(reply => reply.starts_with("ERR conflict ")) == 1
     expect sources_of("ann", "b") == if replies[0] == "OK 1" { "b" } else { "a b c" }
+  })
+}
+
+test "of a separation and a join that would undo it at once, exactly one succeeds" {
+  with_merged_pair(() => {
+    send_all("ann", ["BEGIN", "JOIN c d"])
+    send_all("bob", ["BEGIN", "SEPARATE a", "JOIN a c", "JOIN b d"])
+    replies = simulate(only: [], () => tasks.map(["ann", "bob"], name => send(name, "COMMIT")))
+    expect replies.count(reply => reply.starts_with("ERR conflict ")) == 1
+    expect sources_of("ann", "a") == if replies[0] == "OK 1" { "a b" } else { "a c" }
   })
 }
 

@@ -17,6 +17,7 @@ pub type Rejection =
   | not_merged(id: Text)
   | joined_since(id: Text, reviewer: Text)
   | separated_since(id: Text, reviewer: Text)
+  | reunited(a: Text, b: Text)
   | no_cursor
   | no_transaction
   | in_transaction
@@ -45,7 +46,7 @@ fn Rejection.code(self) -> Str {
     :no_transaction => "no_transaction"
     :in_transaction => "in_transaction"
     :transaction_full => "transaction_full"
-    :conflict(_, _) | :joined_since(_, _) | :separated_since(_, _) => "conflict"
+    :conflict(_, _) | :joined_since(_, _) | :separated_since(_, _) | :reunited(_, _) => "conflict"
     :busy => "busy"
     :not_saved => "not_saved"
     :maybe_saved => "maybe_saved"
@@ -67,6 +68,7 @@ fn Rejection.explanation(self) -> Text {
     :not_merged(id) => "{id} is on its own"
     :joined_since(id, reviewer) => "{reviewer} has joined {id} since you began"
     :separated_since(id, reviewer) => "{reviewer} has separated {id} since you began"
+    :reunited(a, b) => "a join since you began would put {a} and {b} back together"
     :no_cursor => "send CURSOR first"
     :no_transaction => "send BEGIN first"
     :in_transaction => "send COMMIT or ROLLBACK first"

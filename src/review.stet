@@ -1,5 +1,6 @@
 // A reviewer's transaction. Its decisions are tried on a private copy of the data as it was at
 // BEGIN, and a commit makes them again on the data as it is by then.
+import ./groups { Groups }
 import ./history { History }
 import ./rejection { Rejection }
 import ./sources { Source }
@@ -91,6 +92,15 @@ pub fn Transaction.commit(self, edit state: State) {
     }
   }
 
+  // These wait for the end, since the reviewer may have joined some of the sources again.
+  for index, decision in @decisions {
+    if decision is :separate(_, ids) {
+      @check_still_apart(state.groups, ids) catch reason {
+        fail Rejection.conflict(index + 1, reason)
+      }
+    }
+  }
+
   // This comes last, or the transaction would conflict with itself.
   @record_in(edit state.history)
 }
@@ -121,6 +131,17 @@ fn check_no_reunion(state: State, begun: Int, a: Text, b: Text) {
   (near, far) = state.groups.smaller_first(a, b)
   if state.groups.members(near).any(id => state.history.is_separated_since(begun, id)) {
     state.history.check_not_separated_since(begun, state.groups.members(far))
+  }
+}
+
+// The reviewer may have joined two separated sources to records that another has since merged.
+fn Transaction.check_still_apart(self, groups: Groups, ids: [Text]) {
+  var first_by_leader = Map<Text, Text>()
+  for id in ids {
+    first = first_by_leader.get_or_insert(groups.leader(id), id)
+    if @draft.groups.leader(first) != @draft.groups.leader(id) {
+      fail Rejection.reunited(first, id)
+    }
   }
 }
 

@@ -113,6 +113,13 @@ fn Trial.model_commit(self, saved: Model) -> Model? {
     next = try next.after(action)
   }
 
+  for action in @actions {
+    :separated(sources) = action else continue
+    for a in sources {
+      if next.record(a).any(b => sources.has(b) and not @view.record(a).has(b)) { return none }
+    }
+  }
+
   next
 }
 
@@ -131,8 +138,10 @@ fn Trial.expect_no_harm(self, before: State, after: State) {
   }
 
   for action in @actions {
-    if action is :joined(a, _) {
-      for b in @view.record(a) { expect are_together(after, a, b) }
+    match action {
+      :joined(a, _) => for b in @view.record(a) { expect are_together(after, a, b) }
+      :separated(sources) => expect_still_apart(sources, @real.draft, after)
+      :declared(a, b) => expect not are_together(after, a, b)
     }
   }
 }
