@@ -65,7 +65,13 @@ pub fn Groups.leader(self, id: Text) -> Text {
   @links.get(id)?.leader else id
 }
 
-pub fn Groups.size(self, id: Text) -> Int { 1 + @links.count_by(it => it.leader, @leader(id)) }
+pub fn Groups.size(self, id: Text) -> Int {
+  claim if @is_valid() and result <= 1 {
+    every x: Text { @same(x, id) == (x == id) }
+  }
+
+  1 + @links.count_by(it => it.leader, @leader(id))
+}
 
 // The sources in id's group, with its leader last.
 pub fn Groups.members(self, id: Text) -> List<Text> {
@@ -162,6 +168,13 @@ pub fn Groups.declare_different(edit self, a: Text, b: Text, reviewer: Str) {
   claim fails == old @same(a, b)
   claim if succeeds { @declared(a, b) } else { identical(self, old self) }
   claim @keeps_declarations_of(old self)
+
+  // It binds no other sources.
+  claim every x: Text, y: Text {
+    if @declared(x, y) {
+      (old self).declared(x, y) or (x == a and y == b) or (x == b and y == a)
+    }
+  }
 
   if @leader(a) == @leader(b) { fail Rejection.together(a, b) }
   if @differences.has((a, b)) { return }

@@ -1,5 +1,6 @@
 // A reviewer's transaction. Its decisions are tried on a private copy of the data as it was at
 // BEGIN, and a commit makes them again on the data as it is by then.
+import ./decisions { Decision, is_outcome }
 import ./groups { Groups }
 import ./history { History }
 import ./rejection { Rejection }
@@ -8,12 +9,6 @@ import ./state { State }
 
 // Other writers wait for a commit, so this limits how many sources it may move.
 const max_weight = 10_000
-
-// A separation keeps the sources that the reviewer saw in the record.
-type Decision =
-  | join(a: Text, b: Text)
-  | differ(a: Text, b: Text)
-  | separate(id: Text, sources: List<Text>)
 
 pub type Transaction {
   reviewer: Text,
@@ -30,49 +25,46 @@ pub fn Transaction.decision_count(self) -> Size { @decisions.size }
 
 // ## Deciding
 
-pub fn Transaction.join(edit self, a: Text, b: Text) { @decide(:join(a, b)) }
-pub fn Transaction.differ(edit self, a: Text, b: Text) { @decide(:differ(a, b)) }
+pub fn Transaction.join(edit self, a: Text, b: Text) {
+  claim if succeeds { @decisions == old @decisions + [:join(a, b)] }
+
+  @decide(:join(a, b))
+}
+
+pub fn Transaction.differ(edit self, a: Text, b: Text) {
+  claim if succeeds { @decisions == old @decisions + [:differ(a, b)] }
+
+  @decide(:differ(a, b))
+}
 
 // Returns the sources that are on their own again, in order of id.
 pub fn Transaction.separate(edit self, id: Text) -> List<Source> {
+  claim if old @draft.groups.is_valid() and succeeds {
+    @decisions.last() is some(last)
+      and @decisions == old @decisions + [last]
+      and every x: Text { last.separates(x) == (old @draft).groups.same(x, id) }
+  }
+
   ids = @draft.groups.members(id).sorted()
   originals = ids.map(each => @draft.source(each))
   if ids.size == 1 { fail Rejection.not_merged(id) }
-  @decide(:separate(id, ids))
+  @decide(:separate(ids))
   originals
 }
 
 // Tries a decision on the draft. One that's refused leaves the transaction as it was.
 fn Transaction.decide(edit self, decision: Decision) {
   claim if fails { identical(self, old self) }
+  claim if succeeds { @decisions == old @decisions + [decision] }
+  claim if old @draft.groups.is_valid() and succeeds {
+    @draft.groups.is_valid() and is_outcome(@draft.groups, old @draft.groups, [decision])
+  }
 
-  weight = @weight + weigh(@draft, decision)
+  weight = @weight + decision.weight(@draft.groups)
   if weight > max_weight { fail Rejection.transaction_full }
-  apply(edit @draft, decision, @reviewer)
+  decision.apply(edit @draft, @reviewer)
   @decisions.push(decision)
   @weight = weight
-}
-
-fn weigh(state: State, decision: Decision) -> Int {
-  match decision {
-    :join(a, b) => min(state.groups.size(a), state.groups.size(b))
-    :differ(_, _) => 1
-    :separate(_, ids) => ids.size
-  }
-}
-
-fn apply(edit state: State, decision: Decision, reviewer: Str) {
-  match decision {
-    :join(a, b) => {
-      state.check_imported([a, b])
-      state.groups.join(a, b)
-    }
-    :differ(a, b) => {
-      state.check_imported([a, b])
-      state.groups.declare_different(a, b, reviewer)
-    }
-    :separate(id, _) => state.groups.separate(id)
-  }
 }
 
 // ## Committing
@@ -81,12 +73,25 @@ fn apply(edit state: State, decision: Decision, reviewer: Str) {
 // ones will have been applied, so discard `state` after a failure.
 pub fn Transaction.commit(self, edit state: State) {
   // No declaration is dropped on the way, so the rule in `State.rules` covers each one from now on.
-  claim if succeeds { has_declarations(state, @decisions) }
+  claim if succeeds {
+    every decision in @decisions {
+      if decision is :differ(a, b) { state.groups.declared(a, b) }
+    }
+  }
+
+  // It makes all of its decisions, and changes no record or declaration in any other way.
+  claim if old state.groups.is_valid() and succeeds {
+    state.groups.is_valid() and is_outcome(state.groups, old state.groups, @decisions)
+  }
 
   for index, decision in @decisions {
+    invariant if old state.groups.is_valid() {
+      state.groups.is_valid() and is_outcome(state.groups, old state.groups, @decisions[..index])
+    }
+
     {
       @check_against(state, decision)
-      apply(edit state, decision, @reviewer)
+      decision.apply(edit state, @reviewer)
     } catch reason {
       fail Rejection.conflict(index + 1, reason)
     }
@@ -94,7 +99,7 @@ pub fn Transaction.commit(self, edit state: State) {
 
   // These wait for the end, since the reviewer may have joined some of the sources again.
   for index, decision in @decisions {
-    if decision is :separate(_, ids) {
+    if decision is :separate(ids) {
       @check_still_apart(state.groups, ids) catch reason {
         fail Rejection.conflict(index + 1, reason)
       }
@@ -105,12 +110,6 @@ pub fn Transaction.commit(self, edit state: State) {
   @record_in(edit state.history)
 }
 
-spec fn has_declarations(state: State, decisions: [Decision]) -> Bool {
-  every decision in decisions {
-    if decision is :differ(a, b) { state.groups.declared(a, b) }
-  }
-}
-
 // Finds the contradictions that `apply` wouldn't, since it can always redo or undo a merge.
 fn Transaction.check_against(self, state: State, decision: Decision) {
   begun = @draft.history.last_commit
@@ -119,7 +118,7 @@ fn Transaction.check_against(self, state: State, decision: Decision) {
       state.history.check_not_separated_since(begun, [a, b])
       check_no_reunion(state, begun, a, b)
     }
-    :separate(_, ids) => state.history.check_not_joined_since(begun, ids)
+    :separate(ids) => state.history.check_not_joined_since(begun, ids)
     :differ(_, _) => {}
   }
 }
@@ -150,7 +149,7 @@ fn Transaction.record_in(self, edit history: History) {
   for decision in @decisions {
     match decision {
       :join(a, b) => joined.extend([a, b])
-      :separate(_, ids) => separated.extend(ids)
+      :separate(ids) => separated.extend(ids)
       :differ(_, _) => {}
     }
   }

@@ -1,0 +1,101 @@
+// What a reviewer can decide, and what a list of decisions does to the records.
+import ./groups { Groups }
+import ./state { State }
+
+// A separation has the sources that the reviewer saw in the record, in order of id.
+pub type Decision =
+  | join(a: Text, b: Text)
+  | differ(a: Text, b: Text)
+  | separate(sources: List<Text>)
+
+// ## What decisions mean
+
+// Whether x and y are in one record once the decisions have been made, in order.
+pub spec fn together_after(start: Groups, made: [Decision], x: Text, y: Text) -> Bool {
+  claim if x == y { result }
+
+  last = made.last() else return start.same(x, y)
+  earlier = made[..made.size - 1]
+  match last {
+    :join(a, b) => together_after(start, earlier, x, y)
+      or (together_after(start, earlier, x, a) and together_after(start, earlier, y, b))
+      or (together_after(start, earlier, x, b) and together_after(start, earlier, y, a))
+    :differ(_, _) => together_after(start, earlier, x, y)
+    :separate(ids) => if ids.has(x) or ids.has(y) {
+      x == y
+    } else {
+      together_after(start, earlier, x, y)
+    }
+  }
+}
+
+pub spec fn Decision.joins(self, id: Text) -> Bool { self is :join(a, b) and (id == a or id == b) }
+pub spec fn Decision.separates(self, id: Text) -> Bool { self is :separate(ids) and ids.has(id) }
+
+pub spec fn Decision.declares(self, x: Text, y: Text) -> Bool {
+  self is :differ(a, b) and ((x == a and y == b) or (x == b and y == a))
+}
+
+// The records and the declarations are just what the decisions make of those at the start.
+pub spec fn is_outcome(end: Groups, start: Groups, made: [Decision]) -> Bool {
+  every x: Text, y: Text {
+    end.same(x, y) == together_after(start, made, x, y)
+      and end.declared(x, y)
+        == (start.declared(x, y) or any decision in made { decision.declares(x, y) })
+  }
+}
+
+// A join holds, unless a later decision separates one of its sources.
+pub proof fn join_is_made(start: Groups, made: [Decision], at: Size, a: Text, b: Text) {
+  require at < made.size and made[at] == :join(a, b)
+  require every i in at + 1..made.size { not made[i].separates(a) and not made[i].separates(b) }
+  claim together_after(start, made, a, b)
+}
+
+// A separated source is on its own, unless a later decision joins it.
+pub proof fn separation_is_made(start: Groups, made: [Decision], at: Size, id: Text) {
+  require at < made.size and made[at].separates(id)
+  require every i in at + 1..made.size { not made[i].joins(id) }
+  claim every other: Text { together_after(start, made, id, other) == (other == id) }
+}
+
+// ## Making them
+
+// How many sources the decision moves.
+pub fn Decision.weight(self, groups: Groups) -> Int {
+  match self {
+    :join(a, b) => min(groups.size(a), groups.size(b))
+    :differ(_, _) => 1
+    :separate(ids) => ids.size
+  }
+}
+
+pub fn Decision.apply(self, edit state: State, reviewer: Str) {
+  claim if old state.groups.is_valid() { state.groups.is_valid() }
+  claim if old state.groups.is_valid() and succeeds {
+    is_outcome(state.groups, old state.groups, [self])
+  }
+
+  claim if fails { identical(state, old state) }
+
+  match self {
+    :join(a, b) => {
+      state.check_imported([a, b])
+      state.groups.join(a, b)
+    }
+    :differ(a, b) => {
+      state.check_imported([a, b])
+      state.groups.declare_different(a, b, reviewer)
+    }
+    :separate(ids) => {
+      // Another reviewer may have separated the record already. Any other change is a conflict,
+      // which has been ruled out by now.
+      merged = ids.first_where(id => state.groups.size(id) > 1) else return
+      if state.groups.members(merged).sorted() != ids {
+        panic("the record is as its reviewer saw it")
+      }
+
+      state.groups.separate(merged)
+    }
+  }
+}
