@@ -78,6 +78,13 @@ pub fn Decision.apply(self, edit state: State, reviewer: Str) {
 
   claim if fails { identical(state, old state) }
 
+  // A separation covers whole records, so it touches no other source.
+  claim if old state.groups.is_valid() and succeeds {
+    every x: Text, y: Text {
+      if (old state).groups.same(x, y) and @separates(x) { @separates(y) }
+    }
+  }
+
   match self {
     :join(a, b) => {
       state.check_imported([a, b])

@@ -16,12 +16,18 @@ pub type Transaction {
   decisions: List<Decision> = [],
   weight: Int = 0,
 }
+  claim every method { @begun() == (old self).begun() }
 
 pub fn Transaction.new(reviewer: Text, take snapshot: State) -> Transaction {
+  claim identical(result.draft, snapshot) and result.decisions == []
+
   Transaction { reviewer, draft: snapshot }
 }
 
 pub fn Transaction.decision_count(self) -> Size { @decisions.size }
+
+// The last commit that this transaction has seen.
+fn Transaction.begun(self) -> Int { @draft.history.last_commit }
 
 // ## Deciding
 
@@ -84,9 +90,37 @@ pub fn Transaction.commit(self, edit state: State) {
     state.groups.is_valid() and is_outcome(state.groups, old state.groups, @decisions)
   }
 
+  // It undoes nothing that was committed after it began, and nor is it undone by that.
+  claim if old state.groups.is_valid() and succeeds {
+    keeps_missed_decisions(state.groups, old state, @begun())
+  }
+
+  claim if succeeds {
+    every decision in @decisions {
+      if decision is :separate(ids) { @stay_apart(state.groups, ids) }
+    }
+  }
+
+  claim if old state.groups.is_valid() and succeeds { state.has_history_since(old state) }
+
+  // The history gains just these decisions, for the transactions that are still open.
+  claim if succeeds { has_recorded(state.history, old state.history, @decisions) }
+
   for index, decision in @decisions {
     invariant if old state.groups.is_valid() {
       state.groups.is_valid() and is_outcome(state.groups, old state.groups, @decisions[..index])
+    }
+
+    invariant if old state.groups.is_valid() {
+      every x: Text, y: Text {
+        if (old state).groups.same(x, y) and not state.groups.same(x, y) {
+          any earlier in @decisions[..index] { earlier.separates(x) }
+        }
+      }
+    }
+
+    invariant if old state.groups.is_valid() {
+      keeps_missed_decisions(state.groups, old state, @begun())
     }
 
     {
@@ -110,9 +144,62 @@ pub fn Transaction.commit(self, edit state: State) {
   @record_in(edit state.history)
 }
 
+// A source that's been joined since that commit keeps its whole record, and no two sources that
+// have been separated since then are brought together.
+spec fn keeps_missed_decisions(after: Groups, before: State, begun: Int) -> Bool {
+  every x: Text, y: Text {
+    if before.groups.same(x, y) {
+      if before.history.joined_since(begun, x) { after.same(x, y) }
+    } else {
+      if before.history.separated_since(begun, x) and before.history.separated_since(begun, y) {
+        not after.same(x, y)
+      }
+    }
+  }
+}
+
+// These sources are only together if the reviewer has seen them together in the draft.
+spec fn Transaction.stay_apart(self, groups: Groups, ids: [Text]) -> Bool {
+  every x in ids {
+    every y in ids {
+      if groups.same(x, y) { @draft.groups.same(x, y) }
+    }
+  }
+}
+
+spec fn has_recorded(after: History, before: History, made: [Decision]) -> Bool {
+  after.last_commit == before.last_commit + 1 and every begun: Int, id: Text {
+    if begun <= before.last_commit {
+      after.joined_since(begun, id)
+          == (before.joined_since(begun, id) or any decision in made { decision.joins(id) })
+        and after.separated_since(begun, id)
+          == (before.separated_since(begun, id) or any decision in made { decision.separates(id) })
+    }
+  }
+}
+
+// Whether the record of id holds a source that's been separated since that commit.
+spec fn holds_separated(state: State, begun: Int, id: Text) -> Bool {
+  any x: Text {
+    state.groups.same(x, id) and state.history.separated_since(begun, x)
+  }
+}
+
 // Finds the contradictions that `apply` wouldn't, since it can always redo or undo a merge.
 fn Transaction.check_against(self, state: State, decision: Decision) {
-  begun = @draft.history.last_commit
+  claim if state.groups.is_valid() {
+    fails == match decision {
+      :join(a, b) => state.history.separated_since(@begun(), a)
+        or state.history.separated_since(@begun(), b)
+        or (not state.groups.same(a, b)
+          and holds_separated(state, @begun(), a)
+          and holds_separated(state, @begun(), b))
+      :separate(ids) => any id in ids { state.history.joined_since(@begun(), id) }
+      :differ(_, _) => false
+    }
+  }
+
+  begun = @begun()
   match decision {
     :join(a, b) => {
       state.history.check_not_separated_since(begun, [a, b])
@@ -135,8 +222,18 @@ fn check_no_reunion(state: State, begun: Int, a: Text, b: Text) {
 
 // The reviewer may have joined two separated sources to records that another has since merged.
 fn Transaction.check_still_apart(self, groups: Groups, ids: [Text]) {
+  claim succeeds == @stay_apart(groups, ids)
+
   var first_by_leader = Map<Text, Text>()
-  for id in ids {
+  for done, id in ids {
+    invariant every x in ids[..done] {
+      first_by_leader.get(groups.leader_of(x)) is some(met) and @draft.groups.same(met, x)
+    }
+
+    invariant every leader, met in first_by_leader {
+      ids.has(met) and groups.leader_of(met) == leader
+    }
+
     first = first_by_leader.get_or_insert(groups.leader(id), id)
     if @draft.groups.leader(first) != @draft.groups.leader(id) {
       fail Rejection.reunited(first, id)
@@ -145,8 +242,15 @@ fn Transaction.check_still_apart(self, groups: Groups, ids: [Text]) {
 }
 
 fn Transaction.record_in(self, edit history: History) {
+  claim has_recorded(history, old history, @decisions)
+
   var joined = List<Text>(), separated = List<Text>()
-  for decision in @decisions {
+  for done, decision in @decisions {
+    invariant every id: Text {
+      joined.has(id) == (any earlier in @decisions[..done] { earlier.joins(id) })
+        and separated.has(id) == (any earlier in @decisions[..done] { earlier.separates(id) })
+    }
+
     match decision {
       :join(a, b) => joined.extend([a, b])
       :separate(ids) => separated.extend(ids)

@@ -36,8 +36,28 @@ pub State is saved_state.Stored {
       proved require if before.groups.is_valid() {
         after.groups.is_valid() and after.groups.keeps_declarations_of(before.groups)
       }
+
+      // Commits find their conflicts in the history, so no change may go around it.
+      proved require if before.groups.is_valid() { after.has_history_since(before) }
     }
   }
+}
+
+// The history has forgotten nothing, and has each source that's been parted from another. The
+// records only change in a commit.
+pub spec fn State.has_history_since(self, earlier: State) -> Bool {
+  @history.remembers(earlier.history) and every x: Text, y: Text {
+    if earlier.groups.same(x, y) != @groups.same(x, y) {
+      @history.last_commit > earlier.history.last_commit
+        and (@groups.same(x, y) or @history.separated_since(earlier.history.last_commit, x))
+    }
+  }
+}
+
+// So that holds across any number of changes.
+pub proof fn history_adds_up(first: State, second: State, third: State) {
+  require second.has_history_since(first) and third.has_history_since(second)
+  claim third.has_history_since(first)
 }
 
 pub proof fn new_state_is_valid() { claim State {}.groups.is_valid() }
