@@ -61,6 +61,15 @@ pub proof fn separation_is_made(start: Groups, made: [Decision], at: Size, id: T
 
 // ## Making them
 
+spec fn Decision.is_refused(self, state: State) -> Bool {
+  match self {
+    :join(a, b) =>
+      not state.has_source(a) or not state.has_source(b) or state.groups.refuses_join(a, b)
+    :differ(a, b) => not state.has_source(a) or not state.has_source(b) or state.groups.same(a, b)
+    :separate(_) => false
+  }
+}
+
 // How many sources the decision moves.
 pub fn Decision.weight(self, groups: Groups) -> Int {
   match self {
@@ -77,6 +86,7 @@ pub fn Decision.apply(self, edit state: State, reviewer: Str) {
   }
 
   claim if fails { identical(state, old state) }
+  claim if old state.groups.is_valid() { fails == @is_refused(old state) }
 
   // A separation covers whole records, so it touches no other source.
   claim if old state.groups.is_valid() and succeeds {

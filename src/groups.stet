@@ -57,6 +57,14 @@ pub spec fn Groups.clash(self, a: Text, b: Text) -> Bool {
   any x: Text, y: Text { @same(x, a) and @same(y, b) and @declared(x, y) }
 }
 
+pub spec fn Groups.size_of(self, id: Text) -> Int {
+  1 + @links.rows_with(it => it.leader, @leader_of(id)).size()
+}
+
+pub spec fn Groups.refuses_join(self, a: Text, b: Text) -> Bool {
+  not @same(a, b) and (@clash(a, b) or @size_of(a) + @size_of(b) > 1_000)
+}
+
 // ## Reading
 
 pub fn Groups.leader(self, id: Text) -> Text {
@@ -66,6 +74,7 @@ pub fn Groups.leader(self, id: Text) -> Text {
 }
 
 pub fn Groups.size(self, id: Text) -> Int {
+  claim result == min(@size_of(id), 1 + (1 << 50))
   claim if @is_valid() and result <= 1 {
     every x: Text { @same(x, id) == (x == id) }
   }
@@ -126,11 +135,7 @@ pub fn Groups.join(edit self, a: Text, b: Text) {
   claim identical(@differences, old @differences)
 
   // It's refused only for a declared difference or for size, and then nothing changes.
-  spec is_too_large = old @size(a) + old @size(b) > max_group_size
-  claim if old @is_valid() {
-    fails == (not old @same(a, b) and (old @clash(a, b) or is_too_large))
-  }
-
+  claim if old @is_valid() { fails == old @refuses_join(a, b) }
   claim if fails { identical(self, old self) }
 
   // The two groups become one, and no other group changes.

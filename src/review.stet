@@ -260,3 +260,43 @@ fn Transaction.record_in(self, edit history: History) {
 
   history.record(@reviewer, joined, separated)
 }
+
+// ## What another reviewer can rely on
+//
+// In each, their commit took the data from `was` to `theirs`, at some time after mine began. Any
+// number of changes later it was `now`, and my commit took its records to `mine`.
+
+// Sources that they parted are only together again if someone else had joined them before me.
+pub proof fn separation_is_never_undone(
+  begun: Int,
+  was: State,
+  theirs: State,
+  now: State,
+  mine: Groups,
+) {
+  require begun <= was.history.last_commit
+  require theirs.has_history_since(was) and now.has_history_since(theirs)
+  require keeps_missed_decisions(mine, now, begun)
+  claim every x: Text, y: Text {
+    if was.groups.same(x, y) and not theirs.groups.same(x, y) and mine.same(x, y) {
+      now.groups.same(x, y)
+    }
+  }
+}
+
+// Sources that they joined are only apart again if someone else had separated them before me.
+pub proof fn join_is_never_undone(
+  begun: Int,
+  was: State,
+  made: [Decision],
+  theirs: State,
+  now: State,
+  mine: Groups,
+) {
+  require begun <= was.history.last_commit
+  require has_recorded(theirs.history, was.history, made) and now.has_history_since(theirs)
+  require keeps_missed_decisions(mine, now, begun)
+  claim every decision in made {
+    if decision is :join(a, b) and now.groups.same(a, b) { mine.same(a, b) }
+  }
+}

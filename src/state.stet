@@ -74,6 +74,8 @@ pub fn State.trust_levels(self) -> Map<Text, Trust> {
 
 // ## Sources
 
+pub spec fn State.has_source(self, id: Text) -> Bool { @sources.row(id) is not none }
+
 pub fn State.source(self, id: Str) -> Source { @sources.get(id) else fail Rejection.no_source(id) }
 
 pub fn State.check_imported(self, ids: [Text]) {
