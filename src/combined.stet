@@ -38,7 +38,7 @@ pub fn combine(members: [Member]) -> Combined {
 
 // A field is only missing if no source has it. Otherwise the source that it names has that very
 // value, and no other source beats that one.
-spec fn is_best(choice: Cited?, members: [Member], field: Field) -> Bool {
+pub spec fn is_best(choice: Cited?, members: [Member], field: Field) -> Bool {
   cited = choice else return every member in members { member.source.value_of(field) is none }
   any winner in members {
     winner.source.id == cited.source

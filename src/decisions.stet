@@ -80,6 +80,7 @@ pub fn Decision.weight(self, groups: Groups) -> Int {
 }
 
 pub fn Decision.apply(self, edit state: State, reviewer: Str) {
+  claim if old state.is_valid() { state.is_valid() }
   claim if old state.groups.is_valid() { state.groups.is_valid() }
   claim if old state.groups.is_valid() and succeeds {
     is_outcome(state.groups, old state.groups, [self])

@@ -88,6 +88,12 @@ pub fn Groups.members(self, id: Text) -> List<Text> {
     every x: Text { result.has(x) == @same(x, id) }
   }
 
+  claim if @is_valid() {
+    every j in 0..result.size {
+      every i in 0..j { result[i] != result[j] }
+    }
+  }
+
   leader = @leader(id)
   @links.all_with_key(it => it.leader, leader).keys() + [leader]
 }

@@ -17,6 +17,9 @@ pub type Transaction {
   weight: Int = 0,
 }
   claim every method { @begun() == (old self).begun() }
+  claim every method {
+    if (old @draft).is_valid() { @draft.is_valid() }
+  }
 
 pub fn Transaction.new(reviewer: Text, take snapshot: State) -> Transaction {
   claim identical(result.draft, snapshot) and result.decisions == []
@@ -49,6 +52,14 @@ pub fn Transaction.separate(edit self, id: Text) -> List<Source> {
     @decisions.last() is some(last)
       and @decisions == old @decisions + [last]
       and every x: Text { last.separates(x) == (old @draft).groups.same(x, id) }
+  }
+
+  // It gives back all of the record's sources as they were imported, and no others.
+  claim if old @draft.is_valid() and succeeds {
+    every source: Source {
+      result.has(source)
+        == ((old @draft).is_imported(source) and (old @draft).groups.same(source.id, id))
+    }
   }
 
   ids = @draft.groups.members(id).sorted()
@@ -103,10 +114,13 @@ pub fn Transaction.commit(self, edit state: State) {
 
   claim if old state.groups.is_valid() and succeeds { state.has_history_since(old state) }
 
+  claim if old state.is_valid() { state.is_valid() }
+
   // The history gains just these decisions, for the transactions that are still open.
   claim if succeeds { has_recorded(state.history, old state.history, @decisions) }
 
   for index, decision in @decisions {
+    invariant if old state.is_valid() { state.is_valid() }
     invariant if old state.groups.is_valid() {
       state.groups.is_valid() and is_outcome(state.groups, old state.groups, @decisions[..index])
     }

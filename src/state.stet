@@ -2,7 +2,7 @@
 import time
 import server/saved_state
 import server/store
-import ./combined { Combined, Member }
+import ./combined { Combined, is_best, Member }
 import ./groups { Groups }
 import ./history { History }
 import ./pairs { Found, PairTable, SourceTable }
@@ -37,6 +37,8 @@ pub State is saved_state.Stored {
         after.groups.is_valid() and after.groups.keeps_declarations_of(before.groups)
       }
 
+      proved require if before.is_valid() { after.is_valid() }
+
       // Commits find their conflicts in the history, so no change may go around it.
       proved require if before.groups.is_valid() { after.has_history_since(before) }
     }
@@ -60,11 +62,27 @@ pub proof fn history_adds_up(first: State, second: State, third: State) {
   claim third.has_history_since(first)
 }
 
-pub proof fn new_state_is_valid() { claim State {}.groups.is_valid() }
+// Each source is stored under its own id and has a system, and only those sources are merged.
+pub spec fn State.is_valid(self) -> Bool {
+  @groups.is_valid()
+    and (every id: Text {
+      if @sources.row(id) is some(source) {
+        source.id == id and @systems.row(source.system) is not none
+      }
+    })
+    and every x: Text, y: Text {
+      if @groups.same(x, y) and x != y { @has_source(x) }
+    }
+}
+
+pub proof fn new_state_is_valid() { claim State {}.is_valid() }
 
 // ## Systems
 
 pub fn State.set_trust(edit self, system: SystemName, trust: Trust) {
+  claim @systems.row(system)?.trust == trust
+  claim @systems.differs_only_at(old @systems, system)
+
   @systems.put(system, System { trust })
 }
 
@@ -76,7 +94,14 @@ pub fn State.trust_levels(self) -> Map<Text, Trust> {
 
 pub spec fn State.has_source(self, id: Text) -> Bool { @sources.row(id) is not none }
 
-pub fn State.source(self, id: Str) -> Source { @sources.get(id) else fail Rejection.no_source(id) }
+pub spec fn State.is_imported(self, source: Source) -> Bool { @sources.row(source.id) == source }
+
+pub fn State.source(self, id: Str) -> Source {
+  claim fails == not @has_source(id)
+  claim if @is_valid() and succeeds { result.id == id and @is_imported(result) }
+
+  @sources.get(id) else fail Rejection.no_source(id)
+}
 
 pub fn State.check_imported(self, ids: [Text]) {
   for id in ids {
@@ -86,6 +111,13 @@ pub fn State.check_imported(self, ids: [Text]) {
 
 // Returns false if just this source is here already, so that an import is safe to send again.
 pub fn State.add_source(edit self, source: Source, today: time.Date) -> Bool {
+  // It's stored just as it came, so a correction under the same id is refused.
+  claim if succeeds {
+    @is_imported(source) and result == not (old self).has_source(source.id)
+  }
+
+  claim if (old self).has_source(source.id) { succeeds == (old self).is_imported(source) }
+
   if @sources.get(source.id) is some(existing) {
     if existing != source { fail Rejection.id_taken(source.id) }
     return false
@@ -102,8 +134,42 @@ pub fn State.add_source(edit self, source: Source, today: time.Date) -> Bool {
 
 // ## Combined records
 
+// A source of id's record, as it was imported and with its own system's trust.
+spec fn State.is_member(self, member: Member, id: Text) -> Bool {
+  @groups.same(member.source.id, id)
+    and @is_imported(member.source)
+    and @systems.row(member.source.system)?.trust == member.trust
+}
+
 pub fn State.record_of(self, id: Str) -> Combined {
-  combined.combine(@groups.members(id).sorted().map(each => @member(each)))
+  claim if @is_valid() { fails == not @has_source(id) }
+  claim if succeeds {
+    is_best(result.name, @members(id), :name)
+      and is_best(result.address, @members(id), :address)
+      and is_best(result.phone, @members(id), :phone)
+      and is_best(result.email, @members(id), :email)
+  }
+
+  // It lists each of the record's sources once, and no others.
+  claim if @is_valid() and succeeds {
+    every x: Text {
+      (any listed in result.sources { listed == x }) == @groups.same(x, id)
+    }
+  }
+
+  claim if @is_valid() and succeeds {
+    every i in 1..result.sources.size { result.sources[i - 1] < result.sources[i] }
+  }
+
+  combined.combine(@members(id))
+}
+
+fn State.members(self, id: Str) -> List<Member> {
+  claim if @is_valid() and succeeds {
+    every member: Member { result.has(member) == @is_member(member, id) }
+  }
+
+  @groups.members(id).sorted().map(each => @member(each))
 }
 
 fn State.member(self, id: Str) -> Member {
