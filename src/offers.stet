@@ -13,6 +13,14 @@ pub data Cursor { min_score: Percent, passed: Pair? = none }
 // The pairs that a fetch found, and the cursor for the next one.
 pub data Page { pairs: List<Pair>, cursor: Cursor }
 
+spec fn Cursor.has_passed(self, pair: Pair) -> Bool { @passed is some(last) and pair <= last }
+
+spec fn is_in_order(pairs: [Pair]) -> Bool {
+  every j in 0..pairs.size {
+    every i in 0..j { pairs[i] < pairs[j] }
+  }
+}
+
 pub fn Cursor.fetch(self, state: State, count: FetchSize) -> Page {
   // Nothing is offered that has been merged, or that a declaration would stop from being merged.
   claim if state.groups.is_valid() {
@@ -21,15 +29,57 @@ pub fn Cursor.fetch(self, state: State, count: FetchSize) -> Page {
     }
   }
 
+  // The pairs come in order from between the old position and the new one, which never goes back.
+  claim result.cursor.min_score == @min_score and result.pairs.size <= count
+  claim every pair: Pair {
+    if @has_passed(pair) { result.cursor.has_passed(pair) }
+  }
+
+  claim every pair in result.pairs {
+    pair.score() >= @min_score and not @has_passed(pair) and result.cursor.has_passed(pair)
+  }
+
+  claim is_in_order(result.pairs)
+
   var found = List<Pair>(), passed = @passed, met = Set<(Text, Text)>()
   for row in state.pairs.all().after(@passed) {
+    invariant every pair: Pair {
+      if @has_passed(pair) { passed is some(last) and pair <= last }
+    }
+
+    invariant every pair in found {
+      not @has_passed(pair) and passed is some(last) and pair <= last
+    }
+
+    invariant is_in_order(found)
+
     pair = row.key()
+
+    // A proof doesn't know how `after` compares keys.
+    if passed is some(last) and pair <= last { panic("the store gives its keys in order") }
     if found.size == count or pair.score() < @min_score { break }
     if is_worth_offering(state, pair, edit met) { found.push(pair) }
     passed = pair
   }
 
   Page { pairs: found, cursor: Cursor { ..self, passed } }
+}
+
+// Whatever changes between two fetches, the second has no pair of the first, and no better one.
+pub proof fn later_pairs_are_new_and_no_better(
+  cursor: Cursor,
+  before: State,
+  after: State,
+  count: FetchSize,
+  next_count: FetchSize,
+) {
+  claim if cursor.fetch(before, count) returns first {
+    if first.cursor.fetch(after, next_count) returns second {
+      every earlier in first.pairs {
+        every later in second.pairs { later != earlier and later.score() <= earlier.score() }
+      }
+    }
+  }
 }
 
 // `met` has the leaders of the merged records that this fetch has already considered together. It
