@@ -8,8 +8,12 @@ import tasks
 import server/config
 import server/listener
 import server/saved_state
+import ./session
 import ./state { database }
 import ./talk
+
+// Only a request changes the saved data, so the claims of `Session.run` cover every change.
+claim never uses saved_state.Database.change except [session.Session.run]
 
 data Options is cli.Cli {
   listen: net.Address,  // where reviewers connect

@@ -4,6 +4,7 @@ import error
 import json
 import time
 import server/rules
+import server/saved_state
 import ./offers { Cursor, FetchSize }
 import ./protocol { Request }
 import ./rejection { Rejection }
@@ -18,6 +19,18 @@ pub fn Session.new(reviewer: Text) -> Session { Session { reviewer } }
 
 // Returns the reply.
 pub fn Session.run(edit self, request: Request) -> Text {
+  // A trial stays private, since no other request reaches the saved data.
+  claim before saved_state.Database.change {
+    request is :commit
+      or (request is :set_trust(_, _) | :add_sources(_) and old @transaction is none)
+  }
+
+  // A write is one change, and is only answered with OK once the store has confirmed it.
+  claim saved_state.Database.change.calls.size <= 1
+  claim if succeeds and request is :commit | :set_trust(_, _) | :add_sources(_) {
+    saved_state.Database.change returned _
+  }
+
   match request {
     :set_trust(system, trust) => {
       @check_no_transaction()
