@@ -289,6 +289,15 @@ test "a commit that couldn't be saved stays private, and can be tried again" {
   })
 }
 
+test "a commit whose sync fails isn't called unsaved, and ends the transaction" {
+  with_sources(() => {
+    send_all("ann", ["BEGIN", "JOIN a b"])
+    set_disk_fault(:error)
+    expect send("ann", "COMMIT").starts_with("ERR maybe_saved ")
+    expect send("ann", "COMMIT") == "ERR no_transaction send BEGIN first"
+  })
+}
+
 // This runs many times, with a crash, a power loss or a bad disk at each write and sync in turn.
 test "whatever fails, a commit is saved whole or not at all, and a confirmed one is kept" {
   with_sources(() => {
@@ -327,6 +336,22 @@ test "separating a record restores its sources exactly, even after a restart" {
 
     restart_after_power_loss()
     expect ["a", "b", "c"].map(id => send("ann", "SHOW {id}")) == records_before
+  })
+}
+
+// The same faults as for a join, since a separation removes rows where a join adds them.
+test "whatever fails, a source is taken out whole or not at all, and stays out once confirmed" {
+  with_sources(() => {
+    send_all("ann", ["BEGIN", "JOIN a b", "JOIN b c", "COMMIT"])
+    send_all("ann", ["BEGIN", "SEPARATE a", "JOIN b c"])
+    reply = simulate(() => send("ann", "COMMIT"))
+
+    send_all("later", ["LOGIN bob-0123456789abcdef"])
+    records = ["a", "b", "c"].map(id => sources_of("later", id))
+    is_saved = records == ["a", "b c", "b c"]
+    expect is_saved or records.all(record => record == "a b c")
+    if reply == "OK 2" { expect is_saved }
+    if reply.starts_with("ERR not_saved ") { expect not is_saved }
   })
 }
 

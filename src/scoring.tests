@@ -11,6 +11,7 @@ test "scores fall as the evidence does" {
   for (other, expected) in [
     (person("FISCHER, Bob", "12 Elm St.", "+1 212 555 0100"), 100),
     (person("Robert Fisher", "12 Elm St", "555-0100"), 96),
+    (person("Robert Fysher", "12 Elm St", "555-0100"), 92),  // Two typos in a long word.
     (person("R. Fischer", "12 Elm St", "212 555 0100"), 90),
     (person("Robert Fischer", "12 Elm St"), 80),
     (person("Robert Fischer", "7 Oak Road", "212 555 0100"), 75),  // He has moved.

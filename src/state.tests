@@ -1,3 +1,12 @@
+test "a source may be dated tomorrow, but no later" {
+  var state = State.new()
+  state.set_trust("crm", 50)
+  today = time.Date { year: 2020, month: 1, day: 1 }
+  source = Source { id: "a", system: "crm", updated: time.Date { year: 2020, month: 1, day: 3 } }
+  expect state.add_source(source, today) fails :future_date("a")
+  expect state.add_source(source, time.Date { year: 2020, month: 1, day: 2 })
+}
+
 // Breaks the stored rule on purpose, which no request can do.
 test "a source can be added, but not changed or removed" {
   today = time.Date { year: 2020, month: 1, day: 1 }
