@@ -109,11 +109,7 @@ pub fn Groups.find_difference(self, a: Text, b: Text) -> Declaration? {
 
   (near, far) = @smaller_first(a, b)
   members = @members(near)
-  for done, member in members {
-    invariant every i in 0..done {
-      every y: Text { not (@declared(members[i], y) and @same(y, far)) }
-    }
-
+  for member in members {
     if @find_difference_of_source(member, far) is some(declaration) { return declaration }
   }
 

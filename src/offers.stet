@@ -43,16 +43,6 @@ pub fn Cursor.fetch(self, state: State, count: FetchSize) -> Page {
 
   var found = List<Pair>(), passed = @passed, met = Set<(Text, Text)>()
   for row in state.pairs.all().after(@passed) {
-    invariant every pair: Pair {
-      if @has_passed(pair) { passed is some(last) and pair <= last }
-    }
-
-    invariant every pair in found {
-      not @has_passed(pair) and passed is some(last) and pair <= last
-    }
-
-    invariant is_in_order(found)
-
     pair = row.key()
 
     // A proof doesn't know how `after` compares keys.

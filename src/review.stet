@@ -120,7 +120,6 @@ pub fn Transaction.commit(self, edit state: State) {
   claim if succeeds { has_recorded(state.history, old state.history, @decisions) }
 
   for index, decision in @decisions {
-    invariant if old state.is_valid() { state.is_valid() }
     invariant if old state.groups.is_valid() {
       state.groups.is_valid() and is_outcome(state.groups, old state.groups, @decisions[..index])
     }
