@@ -77,20 +77,46 @@ The reply says which decision, as in `ERR conflict decision 2: bob declared a an
 **Other errors** change nothing and leave the transaction open: `unknown_command`, `bad_request`, `no_system`, `no_source`, `id_taken`, `future_date`, `no_cursor`, `no_transaction`, `in_transaction`, `different`, `together`, `not_merged`, `too_many_sources` (over 1,000 in a record), `transaction_full`, `busy` and `not_saved`. The connection closes after `not_signed_in` and `too_long`, and after `busy` if the server has no room for it. After `maybe_saved`, or no reply, the transaction is over and the write may or may not have happened.
 
 ## What's proved
-These take the store's tables on trust.
-- No saved change puts two sources that were declared different in one record, or forgets a declaration. A successful commit has made all of its declarations.
-- No saved change alters or removes a source.
-- Joining two records makes one of just their sources. It's refused exactly when a declaration or the size limit stands in the way.
-- Separating a record leaves each of its sources on its own, and every other record as it was. A source on its own combines to exactly its own values.
-- Given a record's sources, each combined field has the value of the source that it names, and no other source beats that one on trust, then date, then lowest id, where a blank or a placeholder loses to any real value. A field is missing only if no source has it.
+These take the store's tables on trust. They hold for data that began empty and was written by this server, and nothing checks a data folder that came from elsewhere.
+
+**Saved data**
+- No saved change puts two sources that were declared different in one record, or forgets a declaration.
+- No saved change alters or removes a source. An import that's accepted stores each source just as it was parsed, and other contents under a stored id are refused.
+- Only a COMMIT, or a TRUST or an ADD outside a transaction, changes the saved data. Each is one change, and succeeds only once the store has confirmed it. What the store then does with it is only tested.
+
+**Decisions**
+- Joining two records makes one of just their sources. It's refused exactly when a source is unknown, or a declaration or the size limit stands in the way. A full transaction refuses it too, and that limit is only tested.
+- A declaration binds the two sources that it names, and no others.
+- Separating a record gives back all of its sources as they were imported. It leaves each on its own, and every other record as it was.
+
+**Commits**
+- A successful commit has made all of its decisions, in order, and has changed no record or declaration in any other way. So its joins hold unless it later separated their sources, and a separated source is on its own unless it later joined it. This rests on the first check below.
+- A commit never parts sources that another commit has joined since its BEGIN, and never brings together sources that one has separated since then, even through other sources.
+- Sources that a commit separated are together afterwards only if they were together again in its own transaction.
+- Each check for a conflict fails in exactly the cases that the list above gives for it. That a commit which passes them all is accepted is only tested.
+
+These take it that a transaction begins from the saved data, and is committed to a later version of it. That's only tested.
+
+**Combined records**
+- A combined record is built from all of the record's sources and no others, each as it was imported and with its own system's trust. It lists each once, in order of id. SHOW's lookup is refused only for an unknown id.
+- Each field has the value of the source that it names, and no other source beats that one on trust, then date, then lowest id, where a blank or a placeholder loses to any real value. A field is missing only if no source has it.
 - A blank or a placeholder never hides a real value that another of those sources has. Telling which values are placeholders is only tested.
-- A fetch never finds a pair that's merged or kept apart.
+- A source on its own combines to exactly its own values.
+
+**Cursors**
+- A fetch never finds a pair that's merged, kept apart or under the cursor's lowest score.
+- Pairs come best first, and no stored pair comes twice, whatever changes between fetches. This rests on the second check below. That no open pair is left out is only tested.
+
+## What's checked as it runs
+Neither should ever fail. If one did, nothing would be saved and the connection would end.
+1. A separation checks that the record is as its reviewer saw it, or has been separated already.
+2. A fetch checks that the store gives it the pairs in order.
 
 ## What's only tested
-- That transactions are private and which commits conflict, against a slow model and with reviewers committing at once.
+- That a transaction sees the data as it was at BEGIN, and that commits with no conflict are accepted. Both are compared with a slow model, on random transactions and on every pairing of a short one with a single join or separation. Reviewers also commit at once.
 - That a commit is saved whole or not at all, and survives crashes, power losses and a failing disk.
-- That a cursor gives every open pair once and best first, against a version that scores all pairs.
+- That a cursor gives every open pair, and just one between two records, against a version that scores all pairs.
 - Which values are blanks or placeholders, on examples and against a plain version of the list above.
-- Normalizing and scoring, looking up a record's sources and their trust, signing in, parsing, replies, and that each request calls the right function.
+- Normalizing and scoring, the limit on dates, signing in, parsing, replies, and that each request calls the right function.
 
 test/load.py runs the built server. With a million sources it took about 40 s to import them, 5 s to restart and 400 MB of memory.

@@ -101,20 +101,21 @@ pub fn Transaction.commit(self, edit state: State) {
     state.groups.is_valid() and is_outcome(state.groups, old state.groups, @decisions)
   }
 
-  // It undoes nothing that was committed after it began, and nor is it undone by that.
+  // It undoes nothing that was committed after it began.
   claim if old state.groups.is_valid() and succeeds {
     keeps_missed_decisions(state.groups, old state, @begun())
   }
 
+  // Nor do those commits undo its own separations.
   claim if succeeds {
     every decision in @decisions {
       if decision is :separate(ids) { @stay_apart(state.groups, ids) }
     }
   }
 
-  claim if old state.groups.is_valid() and succeeds { state.has_history_since(old state) }
-
+  // It keeps the rules in `State.rules`.
   claim if old state.is_valid() { state.is_valid() }
+  claim if old state.groups.is_valid() and succeeds { state.has_history_since(old state) }
 
   // The history gains just these decisions, for the transactions that are still open.
   claim if succeeds { has_recorded(state.history, old state.history, @decisions) }
