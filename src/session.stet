@@ -115,6 +115,10 @@ fn Session.commit(edit self) -> Text {
 
 // Returns how many were new.
 fn add_sources(edit state: State, batch: [Source], today: time.Date) -> Int {
+  claim if succeeds {
+    every source in batch { state.is_imported(source) }
+  }
+
   var added = 0
   for source in batch {
     if state.add_source(source, today) { added += 1 }
