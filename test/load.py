@@ -20,20 +20,26 @@ def timed(what):
 
 
 @contextlib.contextmanager
-def server():
+def server(data="data"):
     """Runs the server, and kills it without warning at the end."""
     process = subprocess.Popen(
-        [os.environ["PROGRAM"], "--listen", f"127.0.0.1:{PORT}"],
+        [os.environ["PROGRAM"], "--listen", f"127.0.0.1:{PORT}", "--data", data],
         env={**os.environ, "REVIEWERS": f"ann:{TOKEN}"},
         stdout=subprocess.PIPE,
     )
     try:
         with timed("start"):
             assert process.stdout.readline().startswith(b"listening")
-        yield
+        yield process
     finally:
         process.kill()
         process.wait()
+
+
+def cpu_seconds(process):
+    with open(f"/proc/{process.pid}/stat") as stat:
+        user, system = stat.read().rsplit(")", 1)[1].split()[11:13]
+    return (int(user) + int(system)) / os.sysconf("SC_CLK_TCK")
 
 
 class Client:
@@ -167,6 +173,27 @@ def show_the_slowest_record(client):
     assert {field: record[field]["value"] for field in real} == real
     client.ok("ROLLBACK")
 
+
+def cost_of_reviewing_a_crowd(order, ids):
+    """Imports sources of one name in the given order, and returns the CPU time of fetching them."""
+    with server(f"crowd-{order}") as process:
+        client = Client()
+        client.ok("TRUST crm 50")
+        client.add([source(id, name="Cash Customer") for id in ids])
+        start = cpu_seconds(process)
+        assert len(list(client.offers())) > 15 * len(ids)
+        return cpu_seconds(process) - start
+
+
+def review_crowds():
+    """The shop's first few sources are paired with every one of billing's."""
+    ids = [f"shop-{n:04}" for n in range(20)] + [f"billing-{n:04}" for n in range(2000)]
+    usual = cost_of_reviewing_a_crowd("shuffled", rng.sample(ids, len(ids)))
+    cost = cost_of_reviewing_a_crowd("by-system", ids)
+    assert cost < 4 * usual + 0.3, f"{cost:.2f} s by system, against {usual:.2f} s shuffled"
+
+
+review_crowds()
 
 with server():
     client = Client()
