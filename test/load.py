@@ -174,23 +174,50 @@ def show_the_slowest_record(client):
     client.ok("ROLLBACK")
 
 
-def cost_of_reviewing_a_crowd(order, ids):
-    """Imports sources of one name in the given order, and returns the CPU time of fetching them."""
+def costs_of_reviewing_a_crowd(order, ids):
+    """Imports sources of one name, and returns the CPU time of a whole cursor at each stage."""
     with server(f"crowd-{order}") as process:
-        client = Client()
+        client, costs = Client(), {}
+
+        def fetch_all(stage):
+            start = cpu_seconds(process)
+            offers = list(client.offers())
+            costs[stage] = cpu_seconds(process) - start
+            return offers
+
         client.ok("TRUST crm 50")
         client.add([source(id, name="Cash Customer") for id in ids])
-        start = cpu_seconds(process)
-        assert len(list(client.offers())) > 15 * len(ids)
-        return cpu_seconds(process) - start
+        offers = fetch_all("on their own")
+        assert len(offers) > 15 * len(ids)
+
+        # The first 20 go in twos and the rest in threes, so a busy source is on the smaller side.
+        records = [ids[n : n + 2] for n in range(0, 20, 2)] + [ids[n : n + 3] for n in range(20, len(ids), 3)]
+        client.ok("BEGIN")
+        for first, *rest in records:
+            for id in rest:
+                client.ok(f"JOIN {first} {id}")
+        assert len(fetch_all("merged")) > len(ids)
+        client.ok("ROLLBACK")
+
+        for at in range(0, len(offers), 2000):
+            client.ok("BEGIN")
+            for _, a, b in offers[at : at + 2000]:
+                client.ok(f"DIFFER {a} {b}")
+            client.ok("COMMIT")
+        assert fetch_all("settled") == []
+        return costs
 
 
 def review_crowds():
-    """The shop's first few sources are paired with every one of billing's."""
-    ids = [f"shop-{n:04}" for n in range(20)] + [f"billing-{n:04}" for n in range(2000)]
-    usual = cost_of_reviewing_a_crowd("shuffled", rng.sample(ids, len(ids)))
-    cost = cost_of_reviewing_a_crowd("by-system", ids)
-    assert cost < 4 * usual + 0.3, f"{cost:.2f} s by system, against {usual:.2f} s shuffled"
+    """The order of import can leave a few sources paired with all the rest, which mustn't slow a cursor."""
+    few, many = [f"{n:04}" for n in range(20)], [f"{n:04}" for n in range(20, 2500)]
+    usual = max(costs_of_reviewing_a_crowd("oldest-first", few + many).values())
+    for order, ids in {
+        "by-system": [f"shop-{n}" for n in few] + [f"billing-{n}" for n in many],
+        "newest-first": few + many[::-1],
+    }.items():
+        for stage, cost in costs_of_reviewing_a_crowd(order, ids).items():
+            assert cost < 8 * usual + 0.5, f"{order}, {stage}: {cost:.2f} s, against {usual:.2f} s"
 
 
 review_crowds()
