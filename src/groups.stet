@@ -117,16 +117,24 @@ pub fn Groups.find_difference(self, a: Text, b: Text) -> Declaration? {
 }
 
 fn Groups.find_difference_of_source(self, id: Text, group: Text) -> Declaration? {
-  claim if result is some(found) { @declared(id, found.b) and @same(found.b, group) }
-  claim if result is none {
+  claim if @is_valid() and result is some(found) {
+    @declared(id, found.b) and @same(found.b, group)
+  }
+
+  claim if @is_valid() and result is none {
     every y: Text { not (@declared(id, y) and @same(y, group)) }
   }
 
+  // One source may differ from a great many, so this walks whichever list is shorter.
   leader = @leader(group)
-  pairs = @differences.all().under(id).keys()
-  (a, b) = try pairs.first_where(((_, other)) => @leader(other) == leader)
-  difference = @differences.get((a, b)) else panic("the key was just read")
-  Declaration { a, b, reviewer: difference.reviewer }
+  other = try if @differences.count_under(id) > @size(group) {
+    @members(group).first_where(member => @differences.has((id, member)))
+  } else {
+    @differences.all().under(id).keys().first_where(((_, b)) => @leader(b) == leader)?.1
+  }
+
+  difference = @differences.get((id, other)) else panic("the key was just read")
+  Declaration { a: id, b: other, reviewer: difference.reviewer }
 }
 
 // ## Changing

@@ -86,7 +86,7 @@ fn is_worth_offering(state: State, pair: Pair, edit met: Set<(Text, Text)>) -> B
 // Several pairs may lie between two merged records. They ask one question, so the best stands for
 // all.
 fn has_better_pair(state: State, pair: Pair) -> Bool {
-  (near, far) = state.groups.smaller_first(pair.a, pair.b)
+  (near, far) = cheaper_first(state, pair)
   far_leader = state.groups.leader(far)
   for member in state.groups.members(near) {
     for row in state.pairs.all_with_key(it => it.source, member).before(pair) {
@@ -97,6 +97,21 @@ fn has_better_pair(state: State, pair: Pair) -> Bool {
   }
 
   false
+}
+
+// Returns the pair's sources, with the one whose record has fewer pairs to walk first. Size alone
+// doesn't tell, since one source of a crowded block can be paired with all of the others.
+fn cheaper_first(state: State, pair: Pair) -> (Text, Text) {
+  (small, large) = state.groups.smaller_first(pair.a, pair.b)
+  cost = pair_count(state, small)
+
+  // Counting takes a step for each source, so a large record is only counted if that could pay.
+  is_large_cheaper = state.groups.size(large) < cost and pair_count(state, large) < cost
+  if is_large_cheaper { (large, small) } else { (small, large) }
+}
+
+fn pair_count(state: State, id: Text) -> Int {
+  state.groups.members(id).sum(member => state.pairs.count_by(it => it.source, member))
 }
 
 // A pair as a reviewer sees it.
