@@ -598,3 +598,23 @@ test "a source that's imported under an open cursor is offered, and a refused on
     expect fetch("ann", 9) == ["76 d e", "70 a b", "70 a c"]
   })
 }
+
+// Imports two sources, and returns the pairs that a cursor offers.
+fn offered(a_fields: Str, b_fields: Str) -> List<Text> {
+  add_sources([source_json("a", a_fields), source_json("b", b_fields)])
+  send_all("ann", ["CURSOR"])
+  fetch("ann", 9)
+}
+
+test "a nickname is offered with its own initial or a typo, as any other name is" {
+  with_server(() => {
+    (a, b, expected) = each(
+      ("Ben Fischer", "B. Fischer", "70 a b"),
+      ("Bob Fischer", "B. Fischer", "70 a b"),
+      ("Karl Miller", "Carl Miller", "76 a b"),
+      ("Kathy Miller", "Cathy Miller", "76 a b"),
+    )
+    address = `"address":"12 Elm St"`
+    expect offered("\"name\":\"{a}\",{address}", "\"name\":\"{b}\",{address}") == [expected]
+  })
+}
