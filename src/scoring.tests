@@ -30,6 +30,38 @@ expect score(person(none), person(none)) < likely_score
 expect score(person("Unknown", "n/a", "0000000"), person("Unknown", "n/a", "0000000"))
   < likely_score
 
+// Every way to add, drop or change one letter, or to swap two.
+fn with_one_typo(word: Str) -> List<Text> {
+  var typos: List<Text> = ["{word}q"]
+  for at in 0..word.size {
+    (start, letter, end) = (word[..at], word[at..at + 1], word[at + 1..])
+    typos.extend(["{start}q{letter}{end}", "{start}{end}", "{start}q{end}"])
+    if not end.is_empty() { typos.push("{start}{end[..1]}{letter}{end[1..]}") }
+  }
+
+  typos
+}
+
+test "a word matches its initial and its typos at least as well for having another form" {
+  words = "andy beth betty liz bill billy will bob bobby rob dan danny dave dick rick jen jenny "
+    + "jim jimmy joe kate kathy katie maggie peggy mike sue tom tommy tony robert elizabeth "
+    + "street saint avenue av road drive lane court place square boulevard highway apartment "
+    + "flat unit suite north south east west blvd"
+  is_address = each(false, true)
+  for word in words.words() {
+    expect score_alone(word, word[..1], is_address) >= score_alone("karl", "k", is_address)
+    for typo in with_one_typo(word) {
+      if max(word.size, typo.size) < 4 { continue }
+      expect score_alone(word, typo, is_address) >= score_alone("karl", "carl", is_address)
+    }
+  }
+}
+
+// The score of two sources that have just a name, or just an address.
+fn score_alone(a: Str, b: Str, is_address: Bool) -> Percent {
+  if is_address { score(person(none, a), person(none, b)) } else { score(person(a), person(b)) }
+}
+
 test "the order of a pair doesn't matter" (a: Source, b: Source) {
   (first, second) = (normalize.profile(a), normalize.profile(b))
   expect score(first, second) == score(second, first)
