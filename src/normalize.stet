@@ -9,8 +9,14 @@ const max_words = 16
 
 const min_phone_digits = 7
 
+// A nickname or an abbreviation has a standard form, which its initial and its typos may not
+// resemble. For any other word the two are the same.
+pub data Word { written: Text, standard: Text }
+
+pub fn standard_forms(found: [Word]) -> List<Text> { found.map(word => word.standard) }
+
 // A field that's missing, or says nothing useful, is empty.
-pub data Profile { name: List<Text>, address: List<Text>, phone: Text }
+pub data Profile { name: List<Word>, address: List<Word>, phone: Text }
 
 pub fn profile(source: Source) -> Profile {
   Profile {
@@ -31,8 +37,10 @@ fn words(text: Str) -> List<Text> {
 fn is_placeholder(text: Str) -> Bool { text is "n a" | "none" | "null" | "unknown" }
 
 // The words are sorted, so that "Lee, Pat" is "Pat Lee".
-fn name(text: Str) -> List<Text> {
-  words(text).filter(word => not is_title(word)).map(word => Text(formal_name(word))).sorted()
+fn name(text: Str) -> List<Word> {
+  untitled = words(text).filter(word => not is_title(word))
+  found = untitled.map(word => Word { written: word, standard: formal_name(word) })
+  found.sorted_by(word => word.standard[..])
 }
 
 fn is_title(word: Str) -> Bool { word is "mr" | "mrs" | "ms" | "miss" | "mx" | "dr" | "prof" }
@@ -59,7 +67,9 @@ fn formal_name(word: Str) -> Str {
   }
 }
 
-fn address(text: Str) -> List<Text> { words(text).map(word => Text(abbreviation(word))) }
+fn address(text: Str) -> List<Word> {
+  words(text).map(word => Word { written: word, standard: abbreviation(word) })
+}
 
 fn abbreviation(word: Str) -> Str {
   match word {

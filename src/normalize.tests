@@ -1,15 +1,15 @@
 test "a name ignores case, accents, punctuation, order, titles and nicknames" {
   spelling = each("Robert O'Neil", "O’NEIL, Robert", " Dr. Bob  ONeil ", "Róbert O'Nei\u{308}l")
-  expect name(spelling) == ["oneil", "robert"]
+  expect standard_forms(name(spelling)) == ["oneil", "robert"]
 }
 
-expect name("李 小龙") == ["小龙", "李"]
+expect standard_forms(name("李 小龙")) == ["小龙", "李"]
 expect name("Jürgen Weiß") == name("JURGEN WEISS")
 expect name("Pat Lee Jr.") != name("Pat Lee Sr.")
 
 test "an address is abbreviated" {
   spelling = each("12 North Elm Street, Apartment 4", "12 n. elm st apt #4")
-  expect address(spelling) == ["12", "n", "elm", "st", "apt", "4"]
+  expect standard_forms(address(spelling)) == ["12", "n", "elm", "st", "apt", "4"]
 }
 
 test "a phone number is just its digits" {
@@ -28,6 +28,9 @@ test "a placeholder counts as missing" {
 
 test "any text can be normalized" (source: Source) {
   found = profile(source)
-  expect (found.name + found.address).all(word => not word.is_empty() and not word.has(' '))
+  for word in found.name + found.address {
+    expect [word.written, word.standard].all(form => not form.is_empty() and not form.has(' '))
+  }
+
   expect found.phone.bytes.all(c => c.is_digit())
 }

@@ -4,7 +4,7 @@
 // sound of the name, the start of the address and the end of the phone number, and only those that
 // share a block are compared.
 import server/store
-import ./normalize { Profile }
+import ./normalize { Profile, standard_forms }
 import ./scoring { Percent }
 import ./sources { Source }
 
@@ -61,8 +61,9 @@ pub fn find(stored: SourceTable, source: Source) -> List<Pair> {
 
 // Each block that a source is in, with its spelling and id for its position there.
 fn places(id: Text, profile: Profile) -> List<(Text, Text, Text)> {
-  spelling = "{profile.name.join(" ")} {profile.address.join(" ")} {profile.phone}"
-  [name_block(profile.name), address_block(profile.address), phone_block(profile.phone)].filter_map(
+  (name, address) = (standard_forms(profile.name), standard_forms(profile.address))
+  spelling = "{name.join(" ")} {address.join(" ")} {profile.phone}"
+  [name_block(name), address_block(address), phone_block(profile.phone)].filter_map(
     block => (try block, Text(spelling.first_bytes(spelling_size)), id)
   )
 }

@@ -1,5 +1,5 @@
 // Scores how likely it is that two sources are the same customer.
-import ./normalize { Profile }
+import ./normalize { Profile, Word }
 
 pub type Percent = Int where 0 <= it <= 100
 
@@ -23,22 +23,22 @@ fn phone_likeness(a: Str, b: Str) -> Percent {
 }
 
 // Neighbors have most of their addresses' words in common, so a different number counts for more.
-fn address_likeness(a: [Text], b: [Text]) -> Percent {
+fn address_likeness(a: [Word], b: [Word]) -> Percent {
   likeness = words_likeness(a, b)
   if has_own_number(a, b) and has_own_number(b, a) { likeness / 2 } else { likeness }
 }
 
-fn has_own_number(words: [Text], others: [Text]) -> Bool {
-  words.any(word => is_number(word) and not others.has(word))
+fn has_own_number(words: [Word], others: [Word]) -> Bool {
+  words.any(word => is_number(word.written) and not others.has(word))
 }
 
 pub fn is_number(word: Str) -> Bool { word.bytes.any(c => c.is_digit()) }
 
 // The average, over the words of both, of how well each matches a word of the other.
-fn words_likeness(a: [Text], b: [Text]) -> Percent {
+fn words_likeness(a: [Word], b: [Word]) -> Percent {
   if a.is_empty() or b.is_empty() { return unknown }
 
-  (a_words, b_words) = (a.map(word => word.char_list()), b.map(word => word.char_list()))
+  (a_words, b_words) = (a.map(word => spellings(word)), b.map(word => spellings(word)))
   var best = List.filled(a.size + b.size, 0)
   for i, a_word in a_words {
     for j, b_word in b_words {
@@ -51,7 +51,20 @@ fn words_likeness(a: [Text], b: [Text]) -> Percent {
   best.sum() / best.size
 }
 
-fn word_likeness(a: [Char], b: [Char]) -> Percent {
+type Spellings { written: List<Char>, standard: List<Char> }
+
+fn spellings(word: Word) -> Spellings {
+  Spellings { written: word.written.char_list(), standard: word.standard.char_list() }
+}
+
+// Bob is Robert, but he's also B.
+fn word_likeness(a: Spellings, b: Spellings) -> Percent {
+  likeness = spelling_likeness(a.standard, b.standard)
+  if a.written == a.standard and b.written == b.standard { return likeness }
+  max(likeness, spelling_likeness(a.written, b.written))
+}
+
+fn spelling_likeness(a: [Char], b: [Char]) -> Percent {
   if a == b { return 100 }
   if a[0].is_digit() or b[0].is_digit() { return 0 }
   if min(a.size, b.size) == 1 and a[0] == b[0] { return 60 }  // One is the other's initial.
