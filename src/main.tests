@@ -618,3 +618,15 @@ test "a nickname is offered with its own initial or a typo, as any other name is
     expect offered("\"name\":\"{a}\",{address}", "\"name\":\"{b}\",{address}") == [expected]
   })
 }
+
+test "a duplicate is offered whatever comes before its house number, and in any alphabet" {
+  with_server(() => {
+    (a, b, expected) = each(
+      (`"J. Smith","address":"Flat 4, 12 Elm St"`, `"John Smith","address":"12 Elm St Apt 4"`, 70),
+      (`"J. Smith","address":"Rose Cottage, 12 Elm St"`, `"John Smith","address":"12 Elm St"`, 63),
+      (`"I. Petrov","address":"ul. Lenina 12"`, `"Ivan Petrov","address":"Lenina 12"`, 65),
+      (`"И. Петров","address":"ул. Ленина 12"`, `"Иван Петров","address":"Ленина 12"`, 65),
+    )
+    expect offered("\"name\":{a}", "\"name\":{b}") == ["{expected} a b"]
+  })
+}
