@@ -23,7 +23,8 @@
 - A transaction holds decisions that weigh up to 10,000. A DIFFER weighs 1, a JOIN the sources in the smaller record, and a SEPARATE the sources in the record.
 - A cursor only moves forward. A pair that appears or reopens behind it, by an import, a separation or a rollback, waits for the next CURSOR.
 - Pairs aren't reserved, so two reviewers may be offered the same one.
-- A new source is compared only with those whose name sounds the same, whose house number and street agree, or whose phone number ends alike, and with at most 32 of each kind. So a duplicate can go unoffered. JOIN accepts any two sources.
+- A new source is compared only with those whose name sounds the same, whose house number and street agree, or whose phone number ends alike, and with at most 32 of each kind. An address is read in up to two ways, which count as two kinds. So a duplicate can go unoffered. JOIN accepts any two sources.
+- The house number is the first that doesn't follow "flat", "apartment", "unit" or "suite". The street is the first word of three or more characters after it, or in the whole address. So "4/12 Elm St" isn't seen to be at "12 Elm St".
 - Only the first 16 words of a name or an address are scored, and the email isn't scored at all.
 - Placeholders such as "N/A" and 999-999-9999 count as missing for a score. So do some values that are real in a combined record, such as a short phone number.
 - In telling a placeholder, accents count, so "Noné" is real. So does every digit of a phone number, in any script, so "+1 999 999 9999" and "999-9999 x12" are real.

@@ -1,8 +1,9 @@
 // Finds the likely duplicates of each source as it's imported.
 //
 // Comparing it with every other source would take too long. So sources are put in blocks by the
-// sound of the name, the start of the address and the end of the phone number, and only those that
-// share a block are compared.
+// sound of the name, the house number and street, and the end of the phone number, and only those
+// that share a block are compared.
+import unicode
 import server/store
 import ./normalize { Profile, standard_forms }
 import ./scoring { Percent }
@@ -63,15 +64,18 @@ pub fn find(stored: SourceTable, source: Source) -> List<Pair> {
 fn places(id: Text, profile: Profile) -> List<(Text, Text, Text)> {
   (name, address) = (standard_forms(profile.name), standard_forms(profile.address))
   spelling = "{name.join(" ")} {address.join(" ")} {profile.phone}"
-  [name_block(name), address_block(address), phone_block(profile.phone)].filter_map(
-    block => (try block, Text(spelling.first_bytes(spelling_size)), id)
-  )
+  var blocks = address_blocks(address)
+  blocks.extend([name_block(name), phone_block(profile.phone)].filter_map(block => block))
+  blocks.map(block => (block, Text(spelling.first_bytes(spelling_size)), id))
 }
+
+// How long a word looks. A letter counts as one in any alphabet, and a Chinese character as two.
+fn length(word: Str) -> Int { unicode.display_width(word) }
 
 // Initials are left out, since systems differ on whether to keep them.
 fn name_block(words: [Text]) -> Text? {
   if words.is_empty() { return none }
-  sounds = words.filter(word => word.size > 1).map(word => sound(word))
+  sounds = words.filter(word => length(word) > 1).map(word => sound(word))
   "n:{sounds.sorted().join(" ")}"
 }
 
@@ -89,12 +93,28 @@ fn sound(word: Str) -> Text {
   letters.map(c => "{c}").join("")
 }
 
-// The first number, and the sound of the first word that's likely to be the street's name.
-fn address_block(words: [Text]) -> Text? {
-  if words.is_empty() { return none }
+// A block is a number and the sound of a street's name. The street may come before the number or
+// after it, so there's a guess for each, and for most addresses the two are the same.
+fn address_blocks(words: [Text]) -> List<Text> {
+  if words.is_empty() { return [] }
   number = words.first_where(word => scoring.is_number(word)) else ""
-  street = words.first_where(word => word.size > 2 and not scoring.is_number(word)) else ""
-  "a:{number} {sound(street)}"
+  street = words.first_where(word => length(word) > 2 and not scoring.is_number(word)) else ""
+  var blocks: List<Text> = ["a:{number} {sound(street)}"]
+
+  house = find_house_number(words) else return blocks
+  street_after = words[house + 1..].first_where(word => length(word) > 2) else return blocks
+  blocks.push_unique("a:{words[house]} {sound(street_after)}")
+  blocks
+}
+
+// The position of the first number that isn't a flat's or a suite's.
+fn find_house_number(words: [Text]) -> Size? {
+  for at, word in words {
+    is_unit = at > 0 and words[at - 1] is "apt" | "ste"
+    if scoring.is_number(word) and not is_unit { return at }
+  }
+
+  none
 }
 
 fn phone_block(digits: Str) -> Text? {
