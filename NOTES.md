@@ -1,7 +1,11 @@
 # Notes
 
 ## Open questions
-- Should a separation also bind transactions that begin after it? Today it doesn't. Say x and y were separated and x was joined to a. Ann then joins a to c while Bob joins c to y. Both commit, and x and y are together again, though neither saw that. Only DIFFER keeps two sources apart for good.
+- Should a separation also bind transactions that begin after it? Today it doesn't. Say x and y were separated and x was joined to a. Ann then joins a to c while Bob joins c to y. Both commit, and x and y are together again, though neither saw that. Only DIFFER keeps two sources apart for good, and without one a cursor offers a separated pair again.
+- Should a DIFFER conflict if its record was separated since BEGIN? Today it doesn't, by rule 8. Ann sees a and b as one record, and sends DIFFER a c. Meanwhile Bob separates them and joins b to c. Both commit, and Ann isn't told.
+- Should stored sources be compared again when the matching improves? Today pairs are found only at import, so a pair that an earlier version missed is never offered. Finding those would take a pass over all of the sources.
+- Should an equal email count, or either of two phone numbers in one field? Today Ann Lee and Ann Jones aren't offered for sharing an email, and "212 555 0100 / 212 555 0199" counts against a match with "212 555 0100".
+- Should the server refuse a data folder whose journal was cut short, as by a bad copy? Today the store takes that for a torn write. It logs a warning and starts without the later commits.
 
 ## Rules that must always hold
 1. Two records that were declared different never end up together, even through a chain of merges.
@@ -25,6 +29,7 @@
 - Pairs aren't reserved, so two reviewers may be offered the same one.
 - A new source is compared only with those whose name sounds the same, whose house number and street agree, or whose phone number ends alike, and with at most 32 of each kind. An address is read in up to two ways, which count as two kinds. So a duplicate can go unoffered. JOIN accepts any two sources.
 - The house number is the first that doesn't follow "flat", "apartment", "unit" or "suite". The street is the first word of three or more characters after it, or in the whole address. So "4/12 Elm St" isn't seen to be at "12 Elm St".
+- For a score, punctuation other than an apostrophe separates words. So "J.R." is two words and "JR" is one.
 - Only the first 16 words of a name or an address are scored, and the email isn't scored at all.
 - Placeholders such as "N/A" and 999-999-9999 count as missing for a score. So do some values that are real in a combined record, such as a short phone number.
 - In telling a placeholder, accents count, so "Noné" is real. So does every digit of a phone number, in any script, so "+1 999 999 9999" and "999-9999 x12" are real.

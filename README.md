@@ -93,7 +93,7 @@ These take the store's tables on trust. They hold for data that began empty and 
 - A successful commit has made all of its decisions, in order, and has changed no record or declaration in any other way. So its joins hold unless it later separated their sources, and a separated source is on its own unless it later joined it. This rests on the first check below.
 - A commit never parts sources that another commit has joined since its BEGIN, and never brings together sources that one has separated since then, even through other sources.
 - Sources that a commit separated are together afterwards only if they were together again in its own transaction.
-- Each check for a conflict fails in exactly the cases that the list above gives for it. That a commit which passes them all is accepted is only tested.
+- Each check for a conflict fails in exactly the cases that the list above gives for it. That a commit makes every check, and is accepted if it passes them, is only tested.
 
 These take it that a transaction begins from the saved data, and is committed to a later version of it. That's only tested.
 
@@ -113,9 +113,10 @@ Neither should ever fail. If one did, nothing would be saved and the connection 
 2. A fetch checks that the store gives it the pairs in order.
 
 ## What's only tested
-- That a transaction sees the data as it was at BEGIN, and that commits with no conflict are accepted. Both are compared with a slow model, on random transactions and on every pairing of a short one with a single join or separation. Reviewers also commit at once.
+- That a transaction sees the data as it was at BEGIN, and that just the commits with no conflict are accepted. Both are compared with a slow model, on random transactions and on every pairing of a short one with a single join or separation. Reviewers also commit at once.
 - That a commit is saved whole or not at all, and survives crashes, power losses and a failing disk.
-- That a cursor gives every open pair, and just one between two records, against a version that scores all pairs.
+- That a cursor gives every open pair, and just one between two records, against a version that scores all pairs. Its speed is tested on thousands of sources with one name, imported in several orders.
+- Which sources are compared at import, on many layouts of an address and in several alphabets. A duplicate can still go unoffered, as NOTES.md explains.
 - Which values are blanks or placeholders, on examples and against a plain version of the list above.
 - Normalizing and scoring, the limit on dates, signing in, parsing, replies, and that each request calls the right function.
 
