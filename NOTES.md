@@ -23,6 +23,7 @@
 - A commit's decisions count one by one, in order. So a join that's separated again in the same transaction can still conflict, and ROLLBACK is the way to drop a trial.
 - Conflicts err on the safe side. A join conflicts with any separation of a source that it names, even one that left the join's own pair alone. It also conflicts if each of its two records holds a source that's been separated since BEGIN, even if those two came from different records.
 - A separation that would be undone by another's join is reported last, after any other conflict, since a later decision may have joined its sources again.
+- A write whose connection is lost may still take effect a moment later, once the disk has it.
 - Two connections of one reviewer conflict just as two reviewers do.
 - A transaction holds decisions that weigh up to 10,000. A DIFFER weighs 1, a JOIN the sources in the smaller record, and a SEPARATE the sources in the record.
 - A cursor only moves forward. A pair that appears or reopens behind it, by an import, a separation or a rollback, waits for the next CURSOR.

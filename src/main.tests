@@ -346,7 +346,8 @@ test "whatever fails, a source is taken out whole or not at all, and stays out o
     send_all("ann", ["BEGIN", "SEPARATE a", "JOIN b c"])
     reply = simulate(() => send("ann", "COMMIT"))
 
-    send_all("later", ["LOGIN bob-0123456789abcdef"])
+    // An unanswered commit may still be on its way to the disk, so read from one snapshot.
+    send_all("later", ["LOGIN bob-0123456789abcdef", "BEGIN"])
     records = ["a", "b", "c"].map(id => sources_of("later", id))
     is_saved = records == ["a", "b c", "b c"]
     expect is_saved or records.all(record => record == "a b c")
