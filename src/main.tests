@@ -631,3 +631,43 @@ test "a duplicate is offered whatever comes before its house number, and in any 
     expect offered("\"name\":{a}", "\"name\":{b}") == ["{expected} a b"]
   })
 }
+
+// ## Phone numbers
+
+// On a fresh server, and in either order of import, two sources are offered once at this score, or
+// not at all.
+fn expect_offered(a_fields: Str, b_fields: Str, score: Int?) {
+  with_server(() => {
+    (first, second) = each((a_fields, b_fields), (b_fields, a_fields))
+    expected: List<Text> = if score is some(percent) { ["{percent} a b"] } else { [] }
+    expect offered(first, second) == expected
+  })
+}
+
+fn with_phone(name: Str, phone: Str) -> Text { "\"name\":\"{name}\",\"phone\":\"{phone}\"" }
+
+test "a second phone number doesn't hide a duplicate" {
+  both = "212 555 0100{each(" / ", ", ", ";", " OR ")}212 555 0199"
+  one = each("212 555 0100", "212 555 0199")
+  expect_offered(with_phone("Ann Lee", both), with_phone("Ann Lee", one), 80)
+}
+
+test "a pair is found through the second number of each" {
+  expect_offered(
+    with_phone("A. Lee", "312 555 0177; 212 555 0100 x12"),
+    with_phone("Ann Lee", "415 555 0123 or 212 555 0100"),
+    70,
+  )
+}
+
+test "a slash inside one number doesn't cut it" {
+  expect_offered(with_phone("Ann Lee", "212/555-0100"), with_phone("Ann Lee", "212 555 0100"), 80)
+}
+
+test "a filler among the numbers agrees with nothing" {
+  expect_offered(
+    with_phone("Ann Lee", "999-999-9999, 212 555 0100"),
+    with_phone("Ann Lee", "999-999-9999, 312 555 0177"),
+    none,
+  )
+}
