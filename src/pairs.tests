@@ -85,3 +85,78 @@ fn spelled_in(letters: [Char], text: Str) -> Text {
 test "a one-character word of a Chinese name isn't taken for an initial" {
   expect name_block(["明", "李"]) != name_block(["伟", "王"])
 }
+
+// ## Several phone numbers
+
+table Line | digits: Str {
+  home     | "212 555 0100"
+  work     | "212 555 0199"
+  mobile   | "(415) 555-0123"
+  chicago  | "312.555.0100"
+  filler   | "999-999-9999"
+}
+
+table Wording   | start: Str | end: Str {
+  plain         | ""         | ""
+  labeled       | "Tel. 0"   | " (floor 2)"
+  extension     | ""         | " x12"
+  own_extension | ""         | ", ext. 7"
+}
+
+table Separator | spelling: Str {
+  slash         | "/"
+  spaced_slash  | " / "
+  comma         | ", "
+  semicolon     | ";"
+  word          | " or "
+  capitals      | " OR "
+  both          | ", Or "
+}
+
+data Listed { line: Line, wording: Wording, separator: Separator }
+
+fn phone_field(listed: [Listed]) -> Text {
+  var field = ""
+  for at, item in listed {
+    if at > 0 { field.add(item.separator.spelling) }
+    field.add("{item.wording.start}{item.line.digits}{item.wording.end}")
+  }
+
+  field
+}
+
+fn lines_that_count(listed: [Listed]) -> List<Line> {
+  listed.first_items(3).map(item => item.line).filter(line => line != :filler)
+}
+
+type Listing = List<Listed> where it.size <= 5
+
+// Only a phone number can bring these two names together.
+test "phones agree, and are found, just if they share one of their first three numbers" (
+  a: Listing,
+  b: Listing,
+) {
+  first = person("a", "A. Lee", phone: phone_field(a))
+  second = person("b", "Ann Lee", phone: phone_field(b))
+  (a_lines, b_lines) = (lines_that_count(a), lines_that_count(b))
+  is_shared = a_lines.any(line => b_lines.has(line))
+  is_missing = a_lines.is_empty() or b_lines.is_empty()
+
+  score = scoring.score(normalize.profile(first), normalize.profile(second))
+  expect score == if is_shared { 70 } else if is_missing { 50 } else { 45 }
+  expected: List<Percent> = if is_shared { [70] } else { [] }
+  expect find(stored([first]), second).map(pair => pair.score()) == expected
+}
+
+test "a shared number is found in any place, even among a crowd whose numbers end alike" {
+  phone = each(
+    "500 555 0100 / 111 555 0177 / 999 555 0123",
+    "111 555 0177 / 500 555 0100 / 999 555 0123",
+    "999 555 0100 / 111 555 0100 / 500 555 0100",
+  )
+  crowd = List.filled_by(200, i => person("c{i}", "Ann Lee", phone: "{301 + 2 * i} 555 0100"))
+  several = person("a", "Ann Lee", phone: phone)
+  one = person("b", "Ann Lee", phone: "500 555 0100")
+  (earlier, later) = each((several, one), (one, several))
+  expect find(stored(crowd + [earlier]), later) == [Pair { shortfall: 20, a: "a", b: "b" }]
+}
