@@ -4,7 +4,7 @@
 - Should a separation also bind transactions that begin after it? Today it doesn't. Say x and y were separated and x was joined to a. Ann then joins a to c while Bob joins c to y. Both commit, and x and y are together again, though neither saw that. Only DIFFER keeps two sources apart for good, and without one a cursor offers a separated pair again.
 - Should a DIFFER conflict if its record was separated since BEGIN? Today it doesn't, by rule 8. Ann sees a and b as one record, and sends DIFFER a c. Meanwhile Bob separates them and joins b to c. Both commit, and Ann isn't told.
 - Should stored sources be compared again when the matching improves? Today pairs are found only at import, so a pair that an earlier version missed is never offered. Finding those would take a pass over all of the sources.
-- Should an equal email count, or either of two phone numbers in one field? Today Ann Lee and Ann Jones aren't offered for sharing an email, and "212 555 0100 / 212 555 0199" counts against a match with "212 555 0100".
+- Should an equal email count? Today Ann Lee and Ann Jones aren't offered for sharing an email.
 - Should the server refuse a data folder whose journal was cut short, as by a bad copy? Today the store takes that for a torn write. It logs a warning and starts without the later commits.
 
 ## Rules that must always hold
@@ -28,8 +28,9 @@
 - A transaction holds decisions that weigh up to 10,000. A DIFFER weighs 1, a JOIN the sources in the smaller record, and a SEPARATE the sources in the record.
 - A cursor only moves forward. A pair that appears or reopens behind it, by an import, a separation or a rollback, waits for the next CURSOR.
 - Pairs aren't reserved, so two reviewers may be offered the same one.
-- A new source is compared only with those whose name sounds the same, whose house number and street agree, or whose phone number ends alike, and with at most 32 of each kind. An address is read in up to two ways, which count as two kinds. So a duplicate can go unoffered. JOIN accepts any two sources.
+- A new source is compared only with those whose name sounds the same, whose house number and street agree, or who have a phone number that ends like one of its own, and with at most 32 of each kind. Each phone number is a kind, and so is each of the two ways in which an address may be read. So a duplicate can go unoffered. JOIN accepts any two sources.
 - The house number is the first that doesn't follow "flat", "apartment", "unit" or "suite". The street is the first word of three or more characters after it, or in the whole address. So "4/12 Elm St" isn't seen to be at "12 Elm St".
+- In a phone field, "or" is a word if no letter touches it, so "5550100or5550199" is two numbers. Every digit counts toward a piece's seven, even in a prefix or an extension, and a filler takes up one of the three places.
 - For a score, punctuation other than an apostrophe separates words. So "J.R." is two words and "JR" is one.
 - Only the first 16 words of a name or an address are scored, and the email isn't scored at all.
 - Placeholders such as "N/A" and 999-999-9999 count as missing for a score. So do some values that are real in a combined record, such as a short phone number.

@@ -64,6 +64,10 @@ This list can't know every filler. Any other value counts as real, even "TBD", "
 
 **Scores** are half for the name, and a quarter each for the address and the phone number. They ignore case, accents, punctuation, word order, and common English titles, nicknames and abbreviations, and allow for initials and typos. Pairs under 60 aren't offered, nor are those that are merged or kept apart. Between two merged records, only the best pair is offered.
 
+**A phone field** may hold several numbers. It's cut at each "/", "," and ";", and at the word "or" in any case. If two or more pieces have seven or more digits each, the first three of those are the source's numbers. Otherwise the whole field is one number. Either way, an extension is dropped and a filler counts as missing. Two phones agree if any number of one agrees with any number of the other.
+
+A field can't always show where a number ends, so this rule has limits. A fourth number is ignored. Numbers with only a space or "and" between them aren't told apart, nor is a short form such as "212 555 0100 / 0199". And "212/555-0100, 212/555-0199" loses its area codes.
+
 **A commit conflicts,** saves nothing and ends the transaction if, because of a commit since its BEGIN:
 - a JOIN would bring together two sources that are declared different, or make too large a record
 - a JOIN names a source whose record has been separated

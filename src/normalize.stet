@@ -8,6 +8,8 @@ import ./sources { Source }
 const max_words = 16
 
 const min_phone_digits = 7
+const max_phone_numbers = 3
+const phone_separators = ascii_set("/,;")
 
 // A nickname or an abbreviation has a standard form, which its initial and its typos may not
 // resemble. For any other word the two are the same.
@@ -16,13 +18,13 @@ pub data Word { written: Text, standard: Text }
 pub fn standard_forms(found: [Word]) -> List<Text> { found.map(word => word.standard) }
 
 // A field that's missing, or says nothing useful, is empty.
-pub data Profile { name: List<Word>, address: List<Word>, phone: Text }
+pub data Profile { name: List<Word>, address: List<Word>, phones: List<Text> }
 
 pub fn profile(source: Source) -> Profile {
   Profile {
     name: name(source.name else ""),
     address: address(source.address else ""),
-    phone: phone(source.phone else ""),
+    phones: phones(source.phone else ""),
   }
 }
 
@@ -93,8 +95,40 @@ fn abbreviation(word: Str) -> Str {
   }
 }
 
-// The digits, without a dialing prefix of zeros or an extension.
-fn phone(text: Str) -> Text {
+// A separator may also stand inside a number, as in 212/555-0100. So a field is only taken apart if
+// several of its pieces are long enough to be numbers.
+fn phones(text: Str) -> List<Text> {
+  pieces = text.split_in(phone_separators).flat_map(part => split_at_or(part))
+  numbers = pieces.filter(piece => digit_count(piece) >= min_phone_digits)
+  if numbers.size < 2 {
+    return if phone(text) is some(only) { [only] } else { [] }
+  }
+
+  numbers.first_items(max_phone_numbers).filter_map(number => phone(number))
+}
+
+// A word is a run of letters, so "floor" and "order" stay whole.
+fn split_at_or(text: Str) -> List<Str> {
+  var pieces = List<Str>(), start = 0, rest = text
+  while not rest.is_empty() {
+    (_, from_word) = unicode.split_prefix_where(rest, c => not unicode.is_letter(c))
+    (word, after_word) = unicode.split_prefix_where(from_word, c => unicode.is_letter(c))
+    if word.equals_no_case_ascii("or") {
+      pieces.push(text[start..text.size - from_word.size])
+      start = text.size - after_word.size
+    }
+
+    rest = after_word
+  }
+
+  pieces.push(text[start..])
+  pieces
+}
+
+fn digit_count(text: Str) -> Int { text.char_list().count(c => unicode.is_digit(c)) }
+
+// The digits of one number, without a dialing prefix of zeros or an extension.
+fn phone(text: Str) -> Text? {
   var digits = ""
   for c in text.replace("(0)", "").chars {
     if unicode.digit_value(c) is some(digit) {
@@ -106,5 +140,5 @@ fn phone(text: Str) -> Text {
 
   // A form that demands a number gets 999-999-9999.
   is_real = digits.size >= min_phone_digits and digits.bytes.any(c => c != digits[0])
-  if is_real { digits } else { "" }
+  if is_real { digits } else { none }
 }

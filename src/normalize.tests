@@ -15,15 +15,38 @@ test "an address is abbreviated" {
 test "a phone number is just its digits" {
   spelling =
     each("(212) 555-0100", "Tel. 212.555.0100 ext. 7", "0212 5550100", "２１２５５５０１００")
-  expect phone(spelling) == "2125550100"
+  expect phones(spelling) == ["2125550100"]
 }
 
-expect phone("+44 (0)20 7946 0000") == phone("0044 20 7946 0000")
+expect phones("+44 (0)20 7946 0000") == phones("0044 20 7946 0000")
+
+test "a field with several pieces of seven digits has the first three as its numbers" {
+  field = each(
+    "555 0100/555 0199",
+    "5550100oR5550199",
+    "or 555 0100 or or 555 0199 or",
+    "５５５０１００ / ٥٥٥٠١٩٩",
+    "212/555-0100, 212/555-0199",
+    "555 0100; 555 017; 555 0199",
+    "555 floor 0100 / 555 orø 0199",
+    "555 0100 / 000 0000 / 555 0199 / 555 0177",
+  )
+  expect phones(field) == ["5550100", "5550199"]
+}
+
+test "any other field is read whole" {
+  expect phones("212/555-0100") == ["2125550100"]
+  expect phones("212/555/0100") == ["2125550100"]
+  expect phones("555 0100, 123456") == ["5550100"]
+  expect phones("555 0100 / 0199") == ["55501000199"]
+  expect phones("555 0100 555 0199") == ["55501005550199"]
+  expect phones("555 0100 {each("and", "for", "order")} 555 0199") == ["5550100"]
+}
 
 test "a placeholder counts as missing" {
   text = each("", " ", "-", "N/A", "Unknown", "NULL")
   expect name(text) == [] and address(text) == []
-  expect phone(each("", "n/a", "12345", "000-000-0000", "999 999 9999")) == ""
+  expect phones(each("", "n/a", "12345", "000-000-0000", "999 999 9999", "1111111/2222222")) == []
 }
 
 test "any text can be normalized" (source: Source) {
@@ -32,5 +55,8 @@ test "any text can be normalized" (source: Source) {
     expect [word.written, word.standard].all(form => not form.is_empty() and not form.has(' '))
   }
 
-  expect found.phone.bytes.all(c => c.is_digit())
+  expect found.phones.size <= 3
+  for number in found.phones {
+    expect number.size >= 7 and number.bytes.all(c => c.is_digit())
+  }
 }

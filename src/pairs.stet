@@ -1,7 +1,7 @@
 // Finds the likely duplicates of each source as it's imported.
 //
 // Comparing it with every other source would take too long. So sources are put in blocks by the
-// sound of the name, the house number and street, and the end of the phone number, and only those
+// sound of the name, the house number and street, and the end of each phone number, and only those
 // that share a block are compared.
 import unicode
 import server/store
@@ -63,11 +63,20 @@ pub fn find(stored: SourceTable, source: Source) -> List<Pair> {
 // Each block that a source is in, with its spelling and id for its position there.
 fn places(id: Text, profile: Profile) -> List<(Text, Text, Text)> {
   (name, address) = (standard_forms(profile.name), standard_forms(profile.address))
-  spelling = "{name.join(" ")} {address.join(" ")} {profile.phone}"
+  words = "{name.join(" ")} {address.join(" ")}"
   var blocks = address_blocks(address)
-  blocks.extend([name_block(name), phone_block(profile.phone)].filter_map(block => block))
-  blocks.map(block => (block, Text(spelling.first_bytes(spelling_size)), id))
+  if name_block(name) is some(block) { blocks.push(block) }
+  var found = blocks.map(block => (block, spelling(words, profile.phones.first() else ""), id))
+
+  // In a number's block it's spelled with that number, to be next to the others that have it.
+  for number in profile.phones {
+    found.push_unique((phone_block(number), spelling(words, number), id))
+  }
+
+  found
 }
+
+fn spelling(words: Str, number: Str) -> Text { "{words} {number}".first_bytes(spelling_size) }
 
 // How long a word looks. A letter counts as one in any alphabet, and a Chinese character as two.
 fn length(word: Str) -> Int { unicode.display_width(word) }
@@ -117,6 +126,4 @@ fn find_house_number(words: [Text]) -> Size? {
   none
 }
 
-fn phone_block(digits: Str) -> Text? {
-  if digits.is_empty() { none } else { "p:{digits.last_bytes(7)}" }
-}
+fn phone_block(digits: Str) -> Text { "p:{digits.last_bytes(7)}" }

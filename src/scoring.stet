@@ -13,14 +13,16 @@ const unknown: Percent = 20
 // The name counts for half, and the address and the phone number for a quarter each.
 pub fn score(a: Profile, b: Profile) -> Percent {
   name = words_likeness(a.name, b.name)
-  (2 * name + address_likeness(a.address, b.address) + phone_likeness(a.phone, b.phone)) / 4
+  (2 * name + address_likeness(a.address, b.address) + phone_likeness(a.phones, b.phones)) / 4
+}
+
+fn phone_likeness(a: [Text], b: [Text]) -> Percent {
+  if a.is_empty() or b.is_empty() { return unknown }
+  if a.any(x => b.any(y => numbers_agree(x, y))) { 100 } else { 0 }
 }
 
 // One number may lack the other's country or area code.
-fn phone_likeness(a: Str, b: Str) -> Percent {
-  if a.is_empty() or b.is_empty() { return unknown }
-  if a.ends_with(b) or b.ends_with(a) { 100 } else { 0 }
-}
+fn numbers_agree(a: Str, b: Str) -> Bool { a.ends_with(b) or b.ends_with(a) }
 
 // Neighbors have most of their addresses' words in common, so a different number counts for more.
 fn address_likeness(a: [Word], b: [Word]) -> Percent {
