@@ -6,6 +6,8 @@ A TCP server on which reviewers clean up a customer list. It offers likely dupli
 
 REVIEWERS lists `name:token` pairs, with commas between them. Make each token from 16 random bytes. Any reviewer may send any request. Nothing is encrypted, so reach the server from other machines through a tunnel.
 
+Stop the server before you copy, move or replace its data folder. A journal that was cut short, as by a bad copy, still opens with a warning in the log, and the later commits are then lost.
+
 ## A session
 Connect with a client such as `nc 127.0.0.1 7000`, and type the lines after `>`.
 
@@ -67,6 +69,8 @@ This list can't know every filler. Any other value counts as real, even "TBD", "
 **A phone field** may hold several numbers. It's cut at each "/", "," and ";", and at the word "or" in any case. If two or more pieces have seven or more digits each, the first three of those are the source's numbers. Otherwise the whole field is one number. Either way, an extension is dropped and a filler counts as missing. Two phones agree if any number of one agrees with any number of the other.
 
 A field can't always show where a number ends, so this rule has limits. A fourth number is ignored. Numbers with only a space or "and" between them aren't told apart, nor is a short form such as "212 555 0100 / 0199". And "212/555-0100, 212/555-0199" loses its area codes.
+
+**Pairs are found at import.** When a new version matches differently, stored sources aren't compared with each other again, and stored pairs keep their scores. A new source is compared with the stored ones by the new rules.
 
 **A commit conflicts,** saves nothing and ends the transaction if, because of a commit since its BEGIN:
 - a JOIN would bring together two sources that are declared different, or make too large a record
