@@ -70,6 +70,8 @@ This list can't know every filler. Any other value counts as real, even "TBD", "
 
 A field can't always show where a number ends, so this rule has limits. A fourth number is ignored. Numbers with only a space or "and" between them aren't told apart, nor is a short form such as "212 555 0100 / 0199". And "212/555-0100, 212/555-0199" loses its area codes.
 
+**An equal email** makes a full match of whichever of the address and the phone scores lower, or of just one if they tie. The name is still half of the score. An email is usable if it isn't a placeholder and, without the spaces around it, has exactly one "@" with something on each side. Two usable emails are equal if they differ only in case and in those spaces, so dots, accents and "+" tags count. Different, missing or unusable emails change nothing.
+
 **Pairs are found at import.** When a new version matches differently, stored sources aren't compared with each other again, and stored pairs keep their scores. A new source is compared with the stored ones by the new rules.
 
 **A commit conflicts,** saves nothing and ends the transaction if, because of a commit since its BEGIN:

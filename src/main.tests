@@ -671,3 +671,51 @@ test "a filler among the numbers agrees with nothing" {
     none,
   )
 }
+
+// ## Emails
+
+fn with_email(name: Str, email: Str) -> Text { "\"name\":\"{name}\",\"email\":\"{email}\"" }
+
+test "a customer who has moved is offered for an equal email, and just once" {
+  (old_phone, new_phone, score) = each(
+    ("212 555 0100", "312 555 0177", 75),
+    ("212 555 0100 / 212 555 0199", "212 555 0100 / 212 555 0199", 100),
+  )
+  expect_offered(
+    contact("Ann Lee", "7 Oak Rd", old_phone, "ann@example.com"),
+    contact("Ann Lee", "12 Elm St", new_phone, " ANN@Example.com "),
+    score,
+  )
+}
+
+test "with an equal email, the name is still half of the score" {
+  lee = with_email("Ann Lee", "ann@example.com")
+  jones = with_email("Ann Jones", "ann@example.com")
+  address = `"address":"7 Oak Rd"`
+  match each("initial", "other name", "same house") {
+    "initial" => expect_offered(with_email("A. Lee", "ann@example.com"), lee, 70)
+    "other name" => expect_offered(jones, lee, none)
+    else => expect_offered("{jones},{address}", "{lee},{address}", 75)
+  }
+}
+
+test "emails that are unusable or different change nothing" {
+  (a, b) = each(
+    ("N/A", "N/A"),
+    ("n@a", "n@a"),
+    ("ann", "ann"),
+    ("ann.lee@example.com", "annlee@example.com"),
+  )
+  expect_offered(with_email("Ann Lee", a), with_email("Ann Lee", b), 60)
+}
+
+test "a phone field and an email are still given whole, as they were imported" {
+  with_server(() => {
+    (phone, email) = ("999-999-9999 OR 212 555 0100 x12", " ANN@Example.com ")
+    b1 = source_json("b1", contact("Ann Lee", "7 Oak Rd", phone, email), "billing")
+    c1 = source_json("c1", contact("Ann Lee", "7 Oak Rd", "212 555 0100", "ann@example.com"))
+    expect joined(b1, c1, "JOIN b1 c1")[2..] == ["b1: {phone}", "b1: {email}"]
+    expect send("ann", "SOURCE b1") == "OK {b1}"
+    expect send("ann", "SEPARATE b1") == "OK [{b1},{c1}]"
+  })
+}

@@ -1,7 +1,7 @@
-// Reduces names, addresses and phone numbers to forms that can be compared. Nothing here is ever
-// shown or saved.
+// Reduces a source's fields to forms that can be compared. Nothing here is ever shown or saved.
 import text_search
 import unicode
+import ./placeholders
 import ./sources { Source }
 
 // Comparing two fields takes time for each pair of their words, so later ones are left out.
@@ -17,14 +17,15 @@ pub data Word { written: Text, standard: Text }
 
 pub fn standard_forms(found: [Word]) -> List<Text> { found.map(word => word.standard) }
 
-// A field that's missing, or says nothing useful, is empty.
-pub data Profile { name: List<Word>, address: List<Word>, phones: List<Text> }
+// A field that's missing, or says nothing useful, is empty or none.
+pub data Profile { name: List<Word>, address: List<Word>, phones: List<Text>, email: Text? }
 
 pub fn profile(source: Source) -> Profile {
   Profile {
     name: name(source.name else ""),
     address: address(source.address else ""),
     phones: phones(source.phone else ""),
+    email: email(source.email else ""),
   }
 }
 
@@ -141,4 +142,13 @@ fn phone(text: Str) -> Text? {
   // A form that demands a number gets 999-999-9999.
   is_real = digits.size >= min_phone_digits and digits.bytes.any(c => c != digits[0])
   if is_real { digits } else { none }
+}
+
+// Dots, accents and "+" tags are kept, since they can tell two mailboxes apart.
+fn email(text: Str) -> Text? {
+  trimmed = unicode.trim(text)
+  (mailbox, rest) = trimmed.cut('@')
+  domain = try rest
+  if mailbox.is_empty() or domain.is_empty() or domain.has('@') { return none }
+  if placeholders.is_placeholder(trimmed, :email) { none } else { unicode.fold_simple(trimmed) }
 }

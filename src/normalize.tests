@@ -60,3 +60,17 @@ test "any text can be normalized" (source: Source) {
     expect number.size >= 7 and number.bytes.all(c => c.is_digit())
   }
 }
+
+test "an email ignores case and the spaces around it, and nothing else" {
+  spelling = each("é.lee+a@example.com", " É.Lee+A@Example.COM\t", "\u{a0}é.lee+a@example.com\n")
+  expect email(spelling) == "é.lee+a@example.com"
+
+  other = each("a@b", "ñ@a", "none@example.com", "ann lee @ example", "weiß@example.com")
+  expect email(other) == other
+}
+
+test "an email is unusable if it's a placeholder, or lacks just one @ with something on each side" {
+  text =
+    each("", "N/A", "n@a", " N.@A. ", "-@-", "unknown@.", "ann", "ann@ ", " @b", "a@@b", "a@b@c")
+  expect email(text) is none
+}

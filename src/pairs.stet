@@ -1,8 +1,8 @@
 // Finds the likely duplicates of each source as it's imported.
 //
 // Comparing it with every other source would take too long. So sources are put in blocks by the
-// sound of the name, the house number and street, and the end of each phone number, and only those
-// that share a block are compared.
+// sound of the name, the house number and street, the end of each phone number and the email, and
+// only those that share a block are compared.
 import unicode
 import server/store
 import ./normalize { Profile, standard_forms }
@@ -66,6 +66,7 @@ fn places(id: Text, profile: Profile) -> List<(Text, Text, Text)> {
   words = "{name.join(" ")} {address.join(" ")}"
   var blocks = address_blocks(address)
   if name_block(name) is some(block) { blocks.push(block) }
+  if profile.email is some(email) { blocks.push("e:{email}") }
   var found = blocks.map(block => (block, spelling(words, profile.phones.first() else ""), id))
 
   // In a number's block it's spelled with that number, to be next to the others that have it.

@@ -1,9 +1,15 @@
 import time
 import ./sources { SourceId, Value }
 
-fn person(id: SourceId, name: Value?, address: Value? = none, phone: Value? = none) -> Source {
+fn person(
+  id: SourceId,
+  name: Value?,
+  address: Value? = none,
+  phone: Value? = none,
+  email: Value? = none,
+) -> Source {
   updated = time.Date { year: 2020, month: 1, day: 1 }
-  Source { id, system: "crm", updated, name, address, phone }
+  Source { id, system: "crm", updated, name, address, phone, email }
 }
 
 fn stored(all: [Source]) -> SourceTable {
@@ -13,11 +19,12 @@ fn stored(all: [Source]) -> SourceTable {
 }
 
 test "a pair is found through any one of its blocks" {
-  rows = stored([person("m", "John Smith", "12 Elm St", "212 555 0100")])
+  rows = stored([person("m", "John Smith", "12 Elm St", "212 555 0100", "js@example.com")])
   other = each(
     person("z", "Jon Smyth", "Rose Cottage, 12 Elm St"),
     person("z", "J. Smith", "12 Elm Street"),
     person("z", "J. Smith", "7 Oak Rd", "+1 212 555 0100"),
+    person("z", "J. Smith", email: "JS@example.com"),
   )
   expect find(rows, other).map(pair => (pair.a, pair.b)) == [("m", "z")]
 }
@@ -159,4 +166,38 @@ test "a shared number is found in any place, even among a crowd whose numbers en
   one = person("b", "Ann Lee", phone: "500 555 0100")
   (earlier, later) = each((several, one), (one, several))
   expect find(stored(crowd + [earlier]), later) == [Pair { shortfall: 20, a: "a", b: "b" }]
+}
+
+// ## Emails
+
+test "a pair that shares three numbers and an email is found once" {
+  phone = each(
+    "212 555 0100 / 212 555 0199 / 415 555 0123",
+    "212 555 0100 / 312 555 0100 / 555 0100",
+    "212 555 0100 / 212 555 0100 / 212 555 0100",
+  )
+  first = person("a", "Ann Lee", "7 Oak Rd", phone, "ann@example.com")
+  expect find(stored([first]), Source { ..first, id: "b" })
+    == [Pair { shortfall: 0, a: "a", b: "b" }]
+}
+
+test "an office's mailbox gives the duplicate, and no strangers" {
+  email = "office@example.com"
+  crowd = List.filled_by(500, i => person("c{i}", "Worker {i}", email: email))
+  rows = stored(crowd + [person("m", "Mia Wong", email: email)])
+  expect find(rows, person("z", "M. Wong", email: email)).map(pair => pair.a) == ["m"]
+}
+
+test "32 sources are compared for the email, and 32 for each phone number" {
+  numbers = ["212 555 0100", "212 555 0199", "415 555 0123"]
+  var crowd = List<Source>()
+  for i in 0..100 {
+    name = if i < 50 { "A. Lee" } else { "Ann Leek" }  // These sort on each side of Ann Lee.
+    crowd.push(person("e-{i}", name, email: "ann@example.com"))
+    for at, number in numbers { crowd.push(person("{at}-{i}", name, phone: number)) }
+  }
+
+  ann = person("z", "Ann Lee", phone: numbers.join(" / "), email: "ann@example.com")
+  found = find(stored(crowd), ann)
+  for kind in ["0", "1", "2", "e"] { expect found.count(pair => pair.a.starts_with(kind)) == 32 }
 }

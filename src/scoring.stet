@@ -10,10 +10,15 @@ pub const likely_score = 60
 // What a field is worth if either source lacks it: a little more than if the two disagree.
 const unknown: Percent = 20
 
-// The name counts for half, and the address and the phone number for a quarter each.
+// The name counts for half, and the address and the phone number for a quarter each. An equal email
+// makes a full match of whichever of those two scores lower.
 pub fn score(a: Profile, b: Profile) -> Percent {
   name = words_likeness(a.name, b.name)
-  (2 * name + address_likeness(a.address, b.address) + phone_likeness(a.phones, b.phones)) / 4
+  address = address_likeness(a.address, b.address)
+  phone = phone_likeness(a.phones, b.phones)
+  has_equal_email = a.email is not none and a.email == b.email
+  weaker = if has_equal_email { 100 } else { min(address, phone) }
+  (2 * name + max(address, phone) + weaker) / 4
 }
 
 fn phone_likeness(a: [Text], b: [Text]) -> Percent {

@@ -1,9 +1,14 @@
 import time
 import ./sources { Source, Value }
 
-fn person(name: Value?, address: Value? = none, phone: Value? = none) -> Profile {
+fn person(
+  name: Value?,
+  address: Value? = none,
+  phone: Value? = none,
+  email: Value? = none,
+) -> Profile {
   updated = time.Date { year: 2020, month: 1, day: 1 }
-  normalize.profile(Source { id: "a", system: "crm", updated, name, address, phone })
+  normalize.profile(Source { id: "a", system: "crm", updated, name, address, phone, email })
 }
 
 test "scores fall as the evidence does" {
@@ -22,6 +27,25 @@ test "scores fall as the evidence does" {
     (person("Ann Lee", "7 Oak Road", "312 555 0100"), 0),
   ] {
     expect score(robert, other) == expected
+  }
+}
+
+test "an equal email makes a full match of the address or the phone, whichever is weaker" {
+  ann = person("Ann Lee", "12 Elm St", "212 555 0100", "ann@example.com")
+  for (address, phone, without_email, with_email) in [
+    ("7 Oak Rd", "312 555 0177", 50, 75),  // In a tie, just one is raised.
+    ("", "", 60, 80),
+    ("7 Oak Rd", "", 55, 80),
+    ("", "312 555 0177", 55, 80),
+    ("14 Elm St", "", 63, 83),
+    ("14 Elm St", "212 555 0100", 83, 100),
+    ("12 Elm St", "312 555 0177", 75, 100),
+    ("12 Elm St", "212 555 0100", 100, 100),
+  ] {
+    expect score(ann, person("Ann Lee", address, phone, "ann@example.com")) == with_email
+    for other in ["", "N/A", "ann", "ann+shop@example.com", "ánn@example.com"] {
+      expect score(ann, person("Ann Lee", address, phone, other)) == without_email
+    }
   }
 }
 
