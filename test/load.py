@@ -1,9 +1,10 @@
 #!/usr/bin/env python3
 """Runs the built server on a large list and on the largest requests, and prints how long they take.
+It also opens a data folder that an earlier version wrote.
 
 CUSTOMERS sets the size of the list.
 """
-import contextlib, json, os, random, socket, subprocess, time
+import contextlib, json, os, random, shutil, socket, subprocess, time
 from concurrent.futures import ThreadPoolExecutor
 
 PORT = int(os.environ["PORT"])
@@ -220,6 +221,18 @@ def review_crowds():
             assert cost < 8 * usual + 0.5, f"{order}, {stage}: {cost:.2f} s, against {usual:.2f} s"
 
 
+def open_data_from_before_emails_counted():
+    """The build of commit 4f959e3 imported a and b, both Ann Lee of ann@example.com, and was stopped."""
+    shutil.unpack_archive(os.path.join(os.path.dirname(__file__), "saved/before-emails.tar.xz"), "earlier")
+    with server("earlier"):
+        client = Client()
+        assert list(client.offers()) == [(60, "a", "b")]
+        client.add([source("a", name="Ann Lee", email="ann@example.com")])  # Sending it again changes nothing.
+        client.add([source("c", name="A. Lee", email="ann@example.com")])
+        assert list(client.offers()) == [(70, "a", "c"), (70, "b", "c"), (60, "a", "b")]
+
+
+open_data_from_before_emails_counted()
 review_crowds()
 
 with server():
