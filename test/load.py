@@ -124,7 +124,9 @@ def import_the_slowest_batches(client):
         return " ".join("b" + "a" * 26 + "".join(rng.choices("aeiou", k=3)) for _ in range(16))
 
     def batch(name):
-        return [source(f"{name}{n}", name=field(), address=field(), phone="1" * 499 + "2") for n in range(100)]
+        phones = ["1" * 499 + "2", " or ".join("1" * 163 + last for last in "234")]
+        email = "@example.com".rjust(500, "A")
+        return [source(f"{name}{n}", name=field(), address=field(), phone=phones[n % 2], email=email) for n in range(100)]
 
     client.add(batch("slow"))
     with timed("the slowest batch"):
@@ -221,6 +223,42 @@ def review_crowds():
             assert cost < 8 * usual + 0.5, f"{order}, {stage}: {cost:.2f} s, against {usual:.2f} s"
 
 
+def import_the_most_pairs():
+    """Each source of a full batch has 32 duplicates in each of its seven blocks, and the longest id."""
+
+    def customer(id, blocks):
+        """Is in a block from 0 to 10 of each kind, or None.
+
+        The long word puts each block in order of id, and the short ones keep every score up to 60.
+        """
+        name, flat, house, email, *lines = blocks
+        address = ("" if flat is None else f"Apt {flat}") + ("" if house is None else f" {100 + house} Elm")
+        return source(
+            id.ljust(64, "."),
+            name=f"{'a' * 48} B C D E Miller{'' if name is None else 'bdfgjkmnpst'[name]}",
+            address=address and address + " St" * 12,
+            email=None if email is None else f"{email}@example.com",
+            phone="/".join(f"555 0{n}{line:02}" for n, line in enumerate(lines) if line is not None),
+        )
+
+    duplicates = [
+        customer(f"{n:02}-{kind}-{block}", [block if each == kind else None for each in range(7)])
+        for kind in range(7)
+        for block in range(11)
+        for n in range(32)
+    ]
+    # Since 11 is prime, no two of these share more than one block, so none is met twice.
+    batch = [customer(f"15-last{n}", [(n + n // 11 * kind) % 11 for kind in range(7)]) for n in range(100)]
+    with server("most-pairs"):
+        client = Client()
+        client.ok("TRUST crm 50")
+        client.add(duplicates)
+        with timed("the batch with the most pairs"):
+            client.add(batch)
+        pairs = [(a, b) for _, a, b in client.offers() if "last" in a + b]
+        assert len(pairs) == len(set(pairs)) == 100 * 7 * 32, len(pairs)
+
+
 def open_data_from_before_emails_counted():
     """The build of commit 4f959e3 imported a and b, both Ann Lee of ann@example.com, and was stopped."""
     shutil.unpack_archive(os.path.join(os.path.dirname(__file__), "saved/before-emails.tar.xz"), "earlier")
@@ -233,6 +271,7 @@ def open_data_from_before_emails_counted():
 
 
 open_data_from_before_emails_counted()
+import_the_most_pairs()
 review_crowds()
 
 with server():
