@@ -113,6 +113,13 @@ These take it that a transaction begins from the saved data, and is committed to
 - A blank or a placeholder never hides a real value that another of those sources has. Telling which values are placeholders is only tested.
 - A source on its own combines to exactly its own values.
 
+**Scores**
+- An email never lowers a score, and only changes it if both sources have the same usable one.
+- Two sources whose names score 0 never reach 60, whatever else they share.
+- The order of a source's phone numbers makes no difference to a score.
+
+These are about the words, numbers and email that were read from the fields. Reading them is only tested, and so is how much a match adds.
+
 **Cursors**
 - A fetch never finds a pair that's merged, kept apart or under the cursor's lowest score.
 - Pairs come best first, and no stored pair comes twice, whatever changes between fetches. This rests on the second check below. That no open pair is left out is only tested.
@@ -126,7 +133,8 @@ Neither should ever fail. If one did, nothing would be saved and the connection 
 - That a transaction sees the data as it was at BEGIN, and that just the commits with no conflict are accepted. Both are compared with a slow model, on random transactions and on every pairing of a short one with a single join or separation. Reviewers also commit at once.
 - That a commit is saved whole or not at all, and survives crashes, power losses and a failing disk.
 - That a cursor gives every open pair, and just one between two records, against a version that scores all pairs. Its speed is tested on thousands of sources with one name, imported in several orders.
-- Which sources are compared at import, on many layouts of an address and in several alphabets. A duplicate can still go unoffered, as NOTES.md explains.
+- Which sources are compared at import, on many layouts of an address, in several alphabets and on random lists of phone numbers, and that a pair which shares several numbers and an email is found once. A duplicate can still go unoffered, as NOTES.md explains.
+- That a data folder from before emails counted opens, and keeps its scores.
 - Which values are blanks or placeholders, on examples and against a plain version of the list above.
 - Normalizing and scoring, the limit on dates, signing in, parsing, replies, and that each request calls the right function.
 

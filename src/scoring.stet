@@ -21,6 +21,24 @@ pub fn score(a: Profile, b: Profile) -> Percent {
   (2 * name + max(address, phone) + weaker) / 4
 }
 
+// An email never lowers a score, and only changes it if both sources have the same one.
+pub proof fn only_an_equal_email_counts(a: Profile, b: Profile) {
+  spec without = score(Profile { ..a, email: none }, Profile { ..b, email: none })
+  claim score(a, b) >= without
+  claim if a.email is none or a.email != b.email { score(a, b) == without }
+}
+
+// A shared mailbox doesn't pair strangers, even along with an address and a switchboard.
+pub proof fn unlike_names_are_never_likely(a: Profile, b: Profile) {
+  claim if words_likeness(a.name, b.name) == 0 { score(a, b) < likely_score }
+}
+
+pub proof fn order_of_numbers_is_ignored(a: Profile, b: Profile, phones: List<Text>) {
+  require is_permutation(a.phones, phones)
+  claim score(Profile { ..a, phones }, b) == score(a, b)
+  claim score(b, Profile { ..a, phones }) == score(b, a)
+}
+
 fn phone_likeness(a: [Text], b: [Text]) -> Percent {
   if a.is_empty() or b.is_empty() { return unknown }
   if a.any(x => b.any(y => numbers_agree(x, y))) { 100 } else { 0 }
