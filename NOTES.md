@@ -35,4 +35,4 @@
 - Placeholders such as "N/A" and 999-999-9999 count as missing for a score. So do some values that are real in a combined record, such as a short phone number.
 - In telling a placeholder, accents count, so "Noné" is real. So does every digit of a phone number, in any script, so "+1 999 999 9999" and "999-9999 x12" are real.
 - Stored sources aren't compared with each other again when the matching changes, and a stored pair keeps its score. A new source is compared with them by the new rules.
-- A journal that was cut short still opens, with a warning, and without its later commits.
+- A journal that was cut short still opens, with a warning, and without its later commits. After a clean stop, `state.end` has to be removed first.

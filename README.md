@@ -6,7 +6,7 @@ A TCP server on which reviewers clean up a customer list. It offers likely dupli
 
 REVIEWERS lists `name:token` pairs, with commas between them. Make each token from 16 random bytes. Any reviewer may send any request. Nothing is encrypted, so reach the server from other machines through a tunnel.
 
-Stop the server before you copy, move or replace its data folder. A journal that was cut short, as by a bad copy, still opens with a warning in the log, and the later commits are then lost.
+Stop the server before you copy, move or replace its data folder. A journal that was cut short, as by a bad copy, still opens with a warning in the log, and the later commits are then lost. But if the server was stopped cleanly it can tell that commits are missing, and won't start until you copy the folder again, or remove its `state.end` to go on without them.
 
 ## A session
 Connect with a client such as `nc 127.0.0.1 7000`, and type the lines after `>`.
@@ -134,7 +134,7 @@ Neither should ever fail. If one did, nothing would be saved and the connection 
 - That a commit is saved whole or not at all, and survives crashes, power losses and a failing disk.
 - That a cursor gives every open pair, and just one between two records, against a version that scores all pairs. Its speed is tested on thousands of sources with one name, imported in several orders.
 - Which sources are compared at import, on many layouts of an address, in several alphabets and on random lists of phone numbers, and that a pair which shares several numbers and an email is found once. A duplicate can still go unoffered, as NOTES.md explains.
-- That a data folder from before emails counted opens, and keeps its scores.
+- That a data folder from before emails counted opens, and keeps its scores, and what happens to a journal that was cut short.
 - Which values are blanks or placeholders, on examples and against a plain version of the list above.
 - Normalizing and scoring, the limit on dates, signing in, parsing, replies, and that each request calls the right function.
 

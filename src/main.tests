@@ -424,6 +424,36 @@ test "a join may reach one half of a separated record, or halves that are togeth
   })
 }
 
+test "a separation doesn't bind transactions that begin after it" {
+  with_merged_pair(() => {
+    send_all("ann", ["BEGIN", "SEPARATE a", "COMMIT", "BEGIN", "JOIN a c"])
+    send_all("bob", ["BEGIN", "JOIN c b", "COMMIT"])
+    expect send("ann", "COMMIT") == "OK 1"
+    expect sources_of("ann", "a") == "a b c"
+  })
+}
+
+test "a join across two unrelated separations conflicts, and a retry gets through" {
+  with_merged_pair(() => {
+    send_all("ann", ["ADD [{source_json("x")},{source_json("y")}]", "BEGIN", "JOIN c d", "COMMIT"])
+    send_all("ann", ["BEGIN", "JOIN x y"])
+    send_all("bob", ["BEGIN", "SEPARATE a", "SEPARATE c", "JOIN a x", "JOIN c y", "COMMIT"])
+    expect send("ann", "COMMIT") == "ERR conflict decision 1: bob has separated a since you began"
+    send_all("ann", ["BEGIN", "JOIN x y", "COMMIT"])
+  })
+}
+
+test "a declaration outlasts a separation of its record, and binds just the sources that it names" {
+  with_merged_pair(() => {
+    send_all("ann", ["BEGIN", "DIFFER a c"])
+    send_all("bob", ["BEGIN", "SEPARATE a", "JOIN b c", "COMMIT"])
+    expect send("ann", "COMMIT") == "OK 1"
+    expect sources_of("bob", "b") == "b c"
+    send_all("bob", ["BEGIN"])
+    expect send("bob", "JOIN a c") == "ERR different ann declared a and c different"
+  })
+}
+
 test "two reviewers may separate the same record" {
   with_sources(() => {
     send_all("ann", ["BEGIN", "JOIN a b", "COMMIT", "BEGIN", "SEPARATE a"])

@@ -1,6 +1,6 @@
 #!/usr/bin/env python3
 """Runs the built server on a large list and on the largest requests, and prints how long they take.
-It also opens a data folder that an earlier version wrote.
+It also opens a data folder that an earlier version wrote, and one that was cut short.
 
 CUSTOMERS sets the size of the list.
 """
@@ -20,14 +20,18 @@ def timed(what):
     print(f"{what}: {time.monotonic() - start:.2f} s", flush=True)
 
 
-@contextlib.contextmanager
-def server(data="data"):
-    """Runs the server, and kills it without warning at the end."""
-    process = subprocess.Popen(
+def launch(data):
+    return subprocess.Popen(
         [os.environ["PROGRAM"], "--listen", f"127.0.0.1:{PORT}", "--data", data],
         env={**os.environ, "REVIEWERS": f"ann:{TOKEN}"},
         stdout=subprocess.PIPE,
     )
+
+
+@contextlib.contextmanager
+def server(data="data"):
+    """Runs the server, and kills it without warning at the end."""
+    process = launch(data)
     try:
         with timed("start"):
             assert process.stdout.readline().startswith(b"listening")
@@ -270,7 +274,25 @@ def open_data_from_before_emails_counted():
         assert list(client.offers()) == [(70, "a", "c"), (70, "b", "c"), (60, "a", "b")]
 
 
+def open_a_journal_that_was_cut_short():
+    """It opens without its last write, though not while state.end has the mark of a clean stop."""
+    with server("cut") as process:
+        client = Client()
+        client.ok("TRUST kept 50")
+        client.ok("TRUST lost 50")
+        process.terminate()
+        assert process.wait() == 0
+    with open("cut/state.1", "r+b") as journal:
+        journal.truncate(journal.read().index(b"lost"))
+
+    assert launch("cut").wait(timeout=60) == 4
+    os.remove("cut/state.end")
+    with server("cut"):
+        assert Client().ok("SYSTEMS") == {"kept": 50}
+
+
 open_data_from_before_emails_counted()
+open_a_journal_that_was_cut_short()
 import_the_most_pairs()
 review_crowds()
 
