@@ -138,4 +138,4 @@ Neither should ever fail. If one did, nothing would be saved and the connection 
 - Which values are blanks or placeholders, on examples and against a plain version of the list above.
 - Normalizing and scoring, the limit on dates, signing in, parsing, replies, and that each request calls the right function.
 
-test/load.py runs the built server. With a million sources it took about 40 s to import them, 5 s to restart and 400 MB of memory.
+test/load.py runs the built server. With a million sources it took about 40 s to import them, 5 s to restart and 400 MB of memory. An email on every source adds about a sixth to the import, and a quarter to the restart and the memory.
