@@ -99,7 +99,11 @@ pub fn Decision.apply(self, edit state: State, reviewer: Str) {
   match self {
     :join(a, b) => {
       state.check_imported([a, b])
+      if state.groups.leader(a) == state.groups.leader(b) { return }
       state.groups.join(a, b)
+
+      // One source stands for the record, since a separation notes any that leave it.
+      state.changes.note_record(a)
     }
     :differ(a, b) => {
       state.check_imported([a, b])
@@ -114,6 +118,7 @@ pub fn Decision.apply(self, edit state: State, reviewer: Str) {
       }
 
       state.groups.separate(merged)
+      for id in ids { state.changes.note_record(id) }
     }
   }
 }

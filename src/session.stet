@@ -9,7 +9,6 @@ import ./offers { Cursor, FetchSize }
 import ./protocol { Request }
 import ./rejection { Rejection }
 import ./review { Transaction }
-import ./sources { Source }
 import ./state { database, State }
 
 // The connection's task owns this, so a transaction is rolled back when its connection ends.
@@ -42,7 +41,7 @@ pub fn Session.run(edit self, request: Request) -> Text {
     :list_systems => "OK {json.encode(@view().trust_levels())}"
     :add_sources(batch) => {
       @check_no_transaction()
-      save((state, now) => "OK {add_sources(edit state, batch, time.date(now))}")
+      save((state, now) => "OK {state.add_sources(batch, time.date(now))}")
     }
     :source(id) => "OK {json.encode(@view().source(id))}"
     :show(id) => @show(id)
@@ -111,20 +110,6 @@ fn Session.commit(edit self) -> Text {
     @transaction = transaction  // The reviewer's work is kept for another try.
     fail Rejection.not_saved
   }
-}
-
-// Returns how many were new.
-fn add_sources(edit state: State, batch: [Source], today: time.Date) -> Int {
-  claim if succeeds {
-    every source in batch { state.is_imported(source) }
-  }
-
-  var added = 0
-  for source in batch {
-    if state.add_source(source, today) { added += 1 }
-  }
-
-  added
 }
 
 // Saves all of the edits that `change` makes, or none if it fails. Returns its reply.

@@ -2,6 +2,7 @@
 import time
 import server/saved_state
 import server/store
+import ./changes { Changes }
 import ./combined { Combined, is_best, Member }
 import ./groups { Groups }
 import ./history { History }
@@ -15,6 +16,7 @@ pub type State {
   pub readonly pairs: PairTable = store.Table(),
   pub groups: Groups = Groups.new(),
   pub history: History = History.new(),
+  pub changes: Changes = Changes.new(),
 }
 
 pub State is store.Tables
@@ -83,6 +85,7 @@ pub fn State.set_trust(edit self, system: SystemName, trust: Trust) {
   claim @systems.row(system)?.trust == trust
   claim @systems.differs_only_at(old @systems, system)
 
+  if @systems.get(system) is some(known) and known.trust != trust { @changes.note_trust(system) }
   @systems.put(system, System { trust })
 }
 
@@ -107,6 +110,21 @@ pub fn State.check_imported(self, ids: [Text]) {
   for id in ids {
     if not @sources.has(id) { fail Rejection.no_source(id) }
   }
+}
+
+// Imports a batch, and notes it for exports. Returns how many of its sources were new.
+pub fn State.add_sources(edit self, batch: [Source], today: time.Date) -> Int {
+  claim if succeeds {
+    every source in batch { @is_imported(source) }
+  }
+
+  var added = List<Text>()
+  for source in batch {
+    if @add_source(source, today) { added.push(source.id) }
+  }
+
+  if not added.is_empty() { @changes.note_import(added) }
+  added.size
 }
 
 // Returns false if just this source is here already, so that an import is safe to send again.
