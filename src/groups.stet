@@ -98,6 +98,13 @@ pub fn Groups.members(self, id: Text) -> List<Text> {
   @links.all_with_key(it => it.leader, leader).keys() + [leader]
 }
 
+// The lowest id in id's group, found without walking the group.
+pub fn Groups.lowest(self, id: Text) -> Text {
+  leader = @leader(id)
+  first = @links.all_with_key(it => it.leader, leader).first() else return leader
+  min(first.key(), leader)
+}
+
 // Returns the two sources with the one from the smaller group first, which is the cheaper to walk.
 pub fn Groups.smaller_first(self, a: Text, b: Text) -> (Text, Text) {
   if @size(a) < @size(b) { (a, b) } else { (b, a) }

@@ -749,3 +749,91 @@ test "a phone field and an email are still given whole, as they were imported" {
     expect send("ann", "SEPARATE b1") == "OK [{b1},{c1}]"
   })
 }
+
+// ## Exports
+
+fn customer(id: Str) -> Text {
+  (system, updated, fields) = match id {
+    "a" => ("billing", "2019-03-01", `"name":"Ann Lee","address":"7 Oak Rd"`)
+    "b" => ("shop", "2024-06-09", `"name":"Ann Lee","address":"12 Elm St","phone":"212 555 0100"`)
+    "c" => ("shop", "2024-06-09", `"name":"Bob Ray"`)
+    "d" => ("shop", "2022-01-01", `"name":"A. Lee"`)
+    "e" => ("billing", "2020-01-01", `"name":"Cy Young"`)
+    else => ("shop", "2023-01-01", `"name":"Di Fox"`)
+  }
+
+  source_json(id, fields, system, updated)
+}
+
+fn import_customers() {
+  batch = ["e", "d", "c", "b", "a"].map(id => customer(id)).join(",")
+  send_all("ann", ["TRUST billing 90", "TRUST shop 40", "ADD [{batch}]"])
+}
+
+// Sends an EXPORT, and returns its mark.
+fn mark_of(connection: Str, request: Str) -> Int {
+  json.decode<Int>(send(connection, request).trim_prefix("OK "))
+}
+
+fn next_page(connection: Str, count: Int) -> List<combined.Combined> {
+  json.decode<List<combined.Combined>>(send(connection, "NEXT {count}").trim_prefix("OK "))
+}
+
+// The next records, as in "a+b c".
+fn next_ids(connection: Str, count: Int = 100) -> Text {
+  next_page(connection, count).map(record => record.sources.join("+")).join(" ")
+}
+
+test "an export lists the records in order of id, and survives a bad request" {
+  with_server(() => {
+    expect send("ann", "NEXT 1") == "ERR no_export send EXPORT first"
+    send_all("ann", ["EXPORT"])
+    expect send("ann", "NEXT 1") == "OK []"
+    import_customers()
+    expect send("ann", "NEXT 1") == "OK []"
+
+    m1 = mark_of("ann", "EXPORT")
+    expect next_ids("ann", 3) == "a b c"
+    for request in ["NEXT 0", "NEXT 101", "NEXT", "EXPORT -1", "EXPORT x", "EXPORT 1 1"] {
+      expect send("ann", request).starts_with("ERR bad_request ")
+    }
+
+    expect next_ids("ann", 3) == "d e"
+    for _ in 0..2 { expect send("ann", "NEXT 3") == "OK []" }
+    expect mark_of("bob", "EXPORT") == m1
+  })
+}
+
+test "a merged record is exported once, at its lowest id, just as SHOW gives it" {
+  with_server(() => {
+    import_customers()
+    send_all("ann", ["BEGIN", each("JOIN b d", "JOIN d b"), each("JOIN e b", "JOIN d e"), "COMMIT"])
+    shown = ["a", "b", "c"].map(id => Text(send("bob", "SHOW {id}").trim_prefix("OK ")))
+    send_all("bob", ["EXPORT"])
+    send_all("ann", ["TRUST shop 95", "BEGIN", "SEPARATE b", "JOIN a c", "COMMIT"])
+    for record in shown { expect send("bob", "NEXT 1") == "OK [{record}]" }
+    expect send("bob", "NEXT 1") == "OK []"
+  })
+}
+
+test "an export belongs to its connection, which may replace it, and needs no room on the disk" {
+  with_sources(() => {
+    set_disk_fault(:full, optional: true)  // Nothing should run into it.
+    send_all("ann", ["EXPORT", "NEXT 2", "EXPORT"])
+    expect next_ids("ann", 1) == "a"
+    expect send("bob", "NEXT 1").starts_with("ERR no_export ")
+    close("ann")
+    send_all("ann", ["LOGIN ann-0123456789abcdef"])
+    expect send("ann", "NEXT 1").starts_with("ERR no_export ")
+  })
+}
+
+test "an export and a cursor don't disturb each other" {
+  with_duplicates(() => {
+    send_all("ann", ["CURSOR", "FETCH 1", "EXPORT", "NEXT 1"])
+    expect fetch("ann", 1) == ["70 a b"]
+    expect next_ids("ann", 1) == "b"
+    send_all("ann", ["CURSOR"])
+    expect next_ids("ann") == "c d"
+  })
+}

@@ -1,5 +1,6 @@
 // Parses a line into a request. README.md describes each one.
 import json
+import ./exports { PageSize }
 import ./offers { FetchSize }
 import ./rejection { Rejection }
 import ./scoring { Percent }
@@ -22,6 +23,8 @@ pub type Request =
   | separate(id: SourceId)
   | commit
   | rollback
+  | export
+  | next(count: PageSize)
 
 table Verb | usage: Str {
   trust    | "TRUST system 0-100"
@@ -37,6 +40,8 @@ table Verb | usage: Str {
   separate | "SEPARATE id"
   commit   | "COMMIT"
   rollback | "ROLLBACK"
+  export   | "EXPORT"
+  next     | "NEXT 1-100"
 }
 
 // Returns the token in a connection's first line.
@@ -72,6 +77,8 @@ fn parse_arguments(verb: Verb, arguments: Str) -> Request? {
     (:separate, [id]) => :separate(try SourceId.of(id))
     (:commit, []) => :commit
     (:rollback, []) => :rollback
+    (:export, []) => :export
+    (:next, [count]) => :next(try PageSize.of(try count.parse_digits(10)))
     else => none
   }
 }

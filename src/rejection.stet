@@ -19,6 +19,7 @@ pub type Rejection =
   | separated_since(id: Text, reviewer: Text)
   | reunited(a: Text, b: Text)
   | no_cursor
+  | no_export
   | no_transaction
   | in_transaction
   | transaction_full
@@ -43,6 +44,7 @@ fn Rejection.code(self) -> Str {
     :too_many_sources(_) => "too_many_sources"
     :not_merged(_) => "not_merged"
     :no_cursor => "no_cursor"
+    :no_export => "no_export"
     :no_transaction => "no_transaction"
     :in_transaction => "in_transaction"
     :transaction_full => "transaction_full"
@@ -70,6 +72,7 @@ fn Rejection.explanation(self) -> Text {
     :separated_since(id, reviewer) => "{reviewer} has separated {id} since you began"
     :reunited(a, b) => "a join since you began would put {a} and {b} back together"
     :no_cursor => "send CURSOR first"
+    :no_export => "send EXPORT first"
     :no_transaction => "send BEGIN first"
     :in_transaction => "send COMMIT or ROLLBACK first"
     :transaction_full => "commit these decisions before making more"

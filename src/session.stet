@@ -5,6 +5,7 @@ import json
 import time
 import server/rules
 import server/saved_state
+import ./exports { Export, PageSize }
 import ./offers { Cursor, FetchSize }
 import ./protocol { Request }
 import ./rejection { Rejection }
@@ -12,7 +13,12 @@ import ./review { Transaction }
 import ./state { database, State }
 
 // The connection's task owns this, so a transaction is rolled back when its connection ends.
-pub type Session { reviewer: Text, transaction: Transaction? = none, cursor: Cursor? = none }
+pub type Session {
+  reviewer: Text,
+  transaction: Transaction? = none,
+  cursor: Cursor? = none,
+  export: Export? = none,
+}
 
 pub fn Session.new(reviewer: Text) -> Session { Session { reviewer } }
 
@@ -69,6 +75,8 @@ pub fn Session.run(edit self, request: Request) -> Text {
       if @transaction.take() is none { fail Rejection.no_transaction }
       "OK"
     }
+    :export => @start_export()
+    :next(count) => @next_records(count)
   }
 }
 
@@ -90,6 +98,22 @@ fn Session.fetch(edit self, count: FetchSize) -> Text {
   page = cores.compute(() => cursor.fetch(state, count)) else fail Rejection.busy
   @cursor = page.cursor
   "OK {json.encode(page.offers(state))}"
+}
+
+fn Session.start_export(edit self) -> Text {
+  @check_no_transaction()
+  saved = @view()
+  mark = saved.changes.mark
+  @export = Export(saved)
+  "OK {mark}"
+}
+
+// A page can hold 100,000 sources, so other reviewers are served meanwhile.
+fn Session.next_records(edit self, count: PageSize) -> Text {
+  edit export = @export else fail Rejection.no_export
+  page = cores.compute(() => export.page(count)) else fail Rejection.busy
+  export.pass(page)
+  "OK {json.encode(page)}"
 }
 
 fn Session.open_transaction(edit self) -> edit Transaction fails Rejection {

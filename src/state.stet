@@ -195,3 +195,17 @@ fn State.member(self, id: Str) -> Member {
   system = @systems.get(source.system) else panic("a system is never removed")
   Member { source, trust: system.trust }
 }
+
+// ## Listing records
+
+// The lowest source ids of the records that come after that one, in order.
+pub fn State.record_ids_after(self, passed: Text?, count: Size) -> List<Text> {
+  var found = List<Text>()
+  for row in @sources.all().after(passed) {
+    if found.size == count { break }
+    id = row.key()
+    if @groups.lowest(id) == id { found.push(id) }
+  }
+
+  found
+}
