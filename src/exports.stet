@@ -1,23 +1,43 @@
 // An export lists the records of one snapshot of the saved data, a page at a time. A record goes by
 // its lowest source id, which also gives the order.
 import ./combined { Combined }
+import ./rejection { Rejection }
 import ./state { State }
 
 pub type PageSize = Int where 1 <= it <= 100
 
-pub type Export { snapshot: State, passed: Text? = none }
+// A whole export walks the sources as it goes, so it needs no list of its own.
+type Scope = whole | changed(ids: List<Text>)
 
-pub fn Export.new(take snapshot: State) -> Export { Export { snapshot } }
+pub type Export { snapshot: State, scope: Scope, passed: Text? = none }
+
+// Lists the records that have changed since that mark, or all of them if it's 0.
+pub fn Export.new(take snapshot: State, since: Size) -> Export {
+  if since > snapshot.changes.mark { fail Rejection.no_mark(snapshot.changes.mark) }
+  scope: Scope = if since == 0 { :whole } else { :changed(snapshot.changed_record_ids(since)) }
+  Export { snapshot, scope }
+}
 
 // The next records. They come again until they're passed.
 pub fn Export.page(self, count: PageSize) -> List<Combined> {
-  @snapshot.record_ids_after(@passed, count).map(id => @snapshot.record_of(id))
+  @next_ids(count).map(id => @snapshot.record_of(id))
+}
+
+fn Export.next_ids(self, count: PageSize) -> List<Text> {
+  match @scope {
+    :whole => @snapshot.record_ids_after(@passed, count)
+    :changed(ids) => {
+      start = ids.partition_point(id => @passed is some(last) and id <= last)
+      ids[start..].first_items(count)
+    }
+  }
 }
 
 pub fn Export.pass(edit self, page: [Combined]) {
   if page.last() is some(last) {
     @passed = last.sources[0]
   } else {
-    self = Export(State.new())  // The connection may stay for days, so let go of the old rows.
+    // The connection may stay for days, so let go of the old rows.
+    self = Export { snapshot: State.new(), scope: :whole }
   }
 }

@@ -105,6 +105,13 @@ pub fn Groups.lowest(self, id: Text) -> Text {
   min(first.key(), leader)
 }
 
+// The leader of each group that has two or more sources.
+pub fn Groups.merged_leaders(self) -> Set<Text> {
+  var leaders = Set<Text>()
+  for row in @links.all() { leaders.add(row.value().leader) }
+  leaders
+}
+
 // Returns the two sources with the one from the smaller group first, which is the cheaper to walk.
 pub fn Groups.smaller_first(self, a: Text, b: Text) -> (Text, Text) {
   if @size(a) < @size(b) { (a, b) } else { (b, a) }

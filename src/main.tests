@@ -2,7 +2,7 @@
 import json
 import tasks
 import server/scenarios {
-  checkpoint, close, power_loss, send_sigterm, set_disk_fault, start, wait, write_bytes,
+  checkpoint, close, kill, power_loss, send_sigterm, set_disk_fault, start, wait, write_bytes,
 }
 import ./combined
 import ./offers
@@ -26,6 +26,10 @@ fn sign_in_both() {
 
 fn restart_after_power_loss() {
   power_loss()
+  restart()
+}
+
+fn restart() {
   for name in ["ann", "bob"] { close(name) }
   start([])
   sign_in_both()
@@ -798,6 +802,10 @@ test "an export lists the records in order of id, and survives a bad request" {
       expect send("ann", request).starts_with("ERR bad_request ")
     }
 
+    for request in ["EXPORT {m1 + 1}", "EXPORT {"9".repeat(30)}"] {
+      expect send("ann", request) == "ERR no_mark the present mark is {m1}, so take a whole export"
+    }
+
     expect next_ids("ann", 3) == "d e"
     for _ in 0..2 { expect send("ann", "NEXT 3") == "OK []" }
     expect mark_of("bob", "EXPORT") == m1
@@ -835,5 +843,107 @@ test "an export and a cursor don't disturb each other" {
     expect next_ids("ann", 1) == "b"
     send_all("ann", ["CURSOR"])
     expect next_ids("ann") == "c d"
+  })
+}
+
+// What Bob's export of the changes since that mark lists.
+fn changed_since(mark: Int) -> Text {
+  send_all("bob", ["EXPORT {mark}"])
+  next_ids("bob")
+}
+
+// The next record's sources and its address, as in "a+b at 7 Oak Rd from a".
+fn next_address(connection: Str) -> Text {
+  [record] = next_page(connection, 1)[..] else panic("the export has ended")
+  address = record.address else panic("the record has no address")
+  "{record.sources.join("+")} at {address.value} from {address.source}"
+}
+
+test "an export since a mark lists just what has changed, even after a crash" {
+  with_server(() => {
+    m0 = mark_of("ann", "EXPORT")
+    import_customers()
+    m1 = mark_of("ann", "EXPORT")
+
+    // A decision isn't exported until it's committed.
+    send_all("ann", ["BEGIN", "JOIN a b"])
+    for request in ["EXPORT 0", "EXPORT 999"] {
+      expect send("ann", request).starts_with("ERR in_transaction ")
+    }
+
+    expect send("ann", "EXPORT") == "ERR in_transaction send COMMIT or ROLLBACK first"
+    expect next_ids("ann", 2) == "a b"
+    expect changed_since(m1) == ""
+    send_all("ann", ["COMMIT"])
+    m2 = mark_of("bob", "EXPORT {m1}")
+    expect send("bob", "NEXT 10")
+      == `OK [{"sources":["a","b"],"name":{"value":"Ann Lee","source":"a","system":"billing"},`
+        + `"address":{"value":"7 Oak Rd","source":"a","system":"billing"},`
+        + `"phone":{"value":"212 555 0100","source":"b","system":"shop"}}]`
+
+    // What's saved during an export waits for the next one.
+    send_all("bob", ["EXPORT"])
+    expect next_ids("bob", 1) == "a+b"
+    send_all("ann", ["BEGIN", "JOIN b d", "COMMIT", "ADD [{customer("f")}]"])
+    expect next_ids("bob", 10) == "c d e"
+    m3 = mark_of("bob", "EXPORT {m2}")
+    expect next_ids("bob") == "a+b+d f"
+
+    // None of these counts.
+    send_all("ann", ["ADD [{customer("f")}]", "TRUST shop 40"])
+    send_all("ann", ["BEGIN", "DIFFER c e", "JOIN a d", "COMMIT", "BEGIN", "JOIN c f", "ROLLBACK"])
+    expect changed_since(m3) == ""
+
+    // A trust only counts for merged records.
+    send_all("bob", ["EXPORT"])
+    send_all("ann", ["TRUST shop 95"])
+    expect next_address("bob") == "a+b+d at 7 Oak Rd from a"
+    m4 = mark_of("bob", "EXPORT {m3}")
+    expect next_address("bob") == "a+b+d at 12 Elm St from b"
+    expect next_ids("bob") == ""
+
+    send_all("ann", ["BEGIN", "SEPARATE a", "JOIN a b", "COMMIT"])
+    kill()
+    restart()
+    expect changed_since(m4) == "a+b d"
+    expect changed_since(m1) == "a+b d f"
+    for mark in [0, m0] { expect changed_since(mark) == "a+b c d e f" }
+  })
+}
+
+test "a change counts even if it was undone" {
+  with_merged_pair(() => {
+    mark = mark_of("ann", "EXPORT")
+    (requests, listed) = each(
+      ("TRUST crm 60;TRUST crm 50", "a+b"),
+      ("BEGIN;SEPARATE a;JOIN a b;COMMIT", "a+b"),
+      ("BEGIN;JOIN c d;SEPARATE c;COMMIT", "c d"),
+      ("BEGIN;JOIN c d;COMMIT;BEGIN;SEPARATE c;COMMIT", "c d"),
+    )
+    send_all("ann", requests.split(';').list())
+    expect changed_since(mark) == listed
+  })
+}
+
+test "a decision doesn't count if another reviewer had committed it first" {
+  with_merged_pair(() => {
+    decision = each("JOIN c d", "SEPARATE a")
+    send_all("ann", ["BEGIN", decision])
+    send_all("bob", ["BEGIN", decision, "COMMIT"])
+    mark = mark_of("bob", "EXPORT")
+    expect send("ann", "COMMIT") == "OK 1"
+    expect changed_since(mark) == ""
+  })
+}
+
+test "no part of a refused commit or import counts" {
+  with_sources(() => {
+    mark = mark_of("bob", "EXPORT")
+    send_all("ann", ["BEGIN", "JOIN a b", "JOIN c d"])
+    send_all("bob", ["BEGIN", "DIFFER c d", "COMMIT"])
+    expect send("ann", "COMMIT").starts_with("ERR conflict decision 2")
+    batch = "{source_json("e")},{source_json("f", system: "shop")}"
+    expect send("ann", "ADD [{batch}]").starts_with("ERR no_system ")
+    expect changed_since(mark) == "" and mark_of("bob", "EXPORT") == mark
   })
 }

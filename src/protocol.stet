@@ -23,7 +23,7 @@ pub type Request =
   | separate(id: SourceId)
   | commit
   | rollback
-  | export
+  | export(since: Size)
   | next(count: PageSize)
 
 table Verb | usage: Str {
@@ -40,7 +40,7 @@ table Verb | usage: Str {
   separate | "SEPARATE id"
   commit   | "COMMIT"
   rollback | "ROLLBACK"
-  export   | "EXPORT"
+  export   | "EXPORT [mark]"
   next     | "NEXT 1-100"
 }
 
@@ -77,7 +77,9 @@ fn parse_arguments(verb: Verb, arguments: Str) -> Request? {
     (:separate, [id]) => :separate(try SourceId.of(id))
     (:commit, []) => :commit
     (:rollback, []) => :rollback
-    (:export, []) => :export
+    (:export, []) => :export(0)
+    // A number that's too long to hold is still higher than any mark, and is refused as that.
+    (:export, [mark]) => :export(try mark.bytes.parse_size_clamped())
     (:next, [count]) => :next(try PageSize.of(try count.parse_digits(10)))
     else => none
   }

@@ -20,6 +20,7 @@ pub type Rejection =
   | reunited(a: Text, b: Text)
   | no_cursor
   | no_export
+  | no_mark(present: Int)
   | no_transaction
   | in_transaction
   | transaction_full
@@ -45,6 +46,7 @@ fn Rejection.code(self) -> Str {
     :not_merged(_) => "not_merged"
     :no_cursor => "no_cursor"
     :no_export => "no_export"
+    :no_mark(_) => "no_mark"
     :no_transaction => "no_transaction"
     :in_transaction => "in_transaction"
     :transaction_full => "transaction_full"
@@ -73,6 +75,7 @@ fn Rejection.explanation(self) -> Text {
     :reunited(a, b) => "a join since you began would put {a} and {b} back together"
     :no_cursor => "send CURSOR first"
     :no_export => "send EXPORT first"
+    :no_mark(present) => "the present mark is {present}, so take a whole export"
     :no_transaction => "send BEGIN first"
     :in_transaction => "send COMMIT or ROLLBACK first"
     :transaction_full => "commit these decisions before making more"

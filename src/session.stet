@@ -75,7 +75,7 @@ pub fn Session.run(edit self, request: Request) -> Text {
       if @transaction.take() is none { fail Rejection.no_transaction }
       "OK"
     }
-    :export => @start_export()
+    :export(since) => @start_export(since)
     :next(count) => @next_records(count)
   }
 }
@@ -100,12 +100,13 @@ fn Session.fetch(edit self, count: FetchSize) -> Text {
   "OK {json.encode(page.offers(state))}"
 }
 
-fn Session.start_export(edit self) -> Text {
+// Every record may have changed, so other reviewers are served while those are found.
+fn Session.start_export(edit self, since: Size) -> Text {
   @check_no_transaction()
   saved = @view()
-  mark = saved.changes.mark
-  @export = Export(saved)
-  "OK {mark}"
+  export = cores.compute(() => Export(copy saved, since)) else fail Rejection.busy
+  @export = export
+  "OK {saved.changes.mark}"
 }
 
 // A page can hold 100,000 sources, so other reviewers are served meanwhile.

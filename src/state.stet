@@ -209,3 +209,21 @@ pub fn State.record_ids_after(self, passed: Text?, count: Size) -> List<Text> {
 
   found
 }
+
+// The lowest source ids of the records that have changed since that mark, in order.
+pub fn State.changed_record_ids(self, mark: Int) -> List<Text> {
+  changed = @changes.sources_since(mark) + @leaders_with_new_trust(mark)
+  var ids = changed.map(id => @groups.lowest(id))
+  ids.sort()
+  ids.dedup()
+  ids
+}
+
+// Trust only chooses among a record's sources, so it can't change a source that's on its own.
+fn State.leaders_with_new_trust(self, mark: Int) -> List<Text> {
+  systems = Set.of(@changes.systems_since(mark))
+  if systems.is_empty() { return [] }
+  @groups.merged_leaders().keys().filter(leader => {
+    @groups.members(leader).any(id => systems.has(@source(id).system))
+  })
+}
