@@ -947,3 +947,51 @@ test "no part of a refused commit or import counts" {
     expect changed_since(mark) == "" and mark_of("bob", "EXPORT") == mark
   })
 }
+
+// The owner's nightly routine, on lists such as "a+b c".
+fn updated(mine: Str, listed: Str) -> Text {
+  replaced = listed.replace("+", " ")
+  kept = mine.words().filter(record => not record.split('+').any(id => replaced.words().has(id)))
+  (kept + listed.words().list()).sorted().join(" ")
+}
+
+test "an export during a commit and an import has all of each or none, and the next has the rest" {
+  with_merged_pair(() => {
+    send_all("importer", ["LOGIN ann-0123456789abcdef"])
+    send_all("ann", ["BEGIN", "SEPARATE a", "JOIN a c", "JOIN b d"])
+    requests: List<(Text, Text)> = [
+      ("ann", "COMMIT"),
+      ("importer", "ADD [{source_json("e")}]"),
+      ("bob", "EXPORT"),
+    ]
+    replies =
+      simulate(only: [], () => tasks.map(requests, ((name, request)) => send(name, request)))
+
+    whole = next_ids("bob")
+    expect whole.trim_suffix(" e") is "a+b c d" | "a+c b+d"
+    mark = json.decode<Int>(replies[2].trim_prefix("OK "))
+    expect updated(whole, changed_since(mark)) == "a+c b+d e"
+  })
+}
+
+// A mark that got ahead of the disk could be given out again, for other data.
+test "whatever fails during a commit, a mark that was given out still brings its copy up to date" {
+  with_merged_pair(() => {
+    first = mark_of("bob", "EXPORT")
+    send_all("ann", ["BEGIN", "SEPARATE a", "JOIN a c"])
+    requests: List<(Text, Text)> = [("ann", "COMMIT"), ("bob", "EXPORT")]
+    replies = simulate(() => tasks.map(requests, ((name, request)) => send(name, request)))
+
+    send_all("later", ["LOGIN bob-0123456789abcdef"])
+    second = mark_of("later", "EXPORT")
+    second_list = next_ids("later")
+    expect second_list is "a+b c d" | "a+c b d"
+    if replies[1].trim_prefix("OK ").to_int() is some(during) { expect first <= during <= second }
+
+    restart_after_power_loss()
+    send_all("ann", ["ADD [{source_json("e")}]", "EXPORT"])
+    whole = next_ids("ann")
+    expect updated("a+b c d", changed_since(first)) == whole
+    expect updated(second_list, changed_since(second)) == whole
+  })
+}

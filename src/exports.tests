@@ -1,0 +1,118 @@
+// Compares exports with a slow model that has no marks: it keeps every event in a list.
+import sim
+import time
+import ./review { Transaction }
+import ./sources { Source }
+
+// One id begins with another, which a walk by key mustn't skip.
+const all_ids: List<Text> = ["a", "a1", "b", "c", "d", "e"]
+const all_systems: List<Text> = ["billing", "crm", "shop"]
+
+type Event = touched(ids: List<Text>) | trusted(system: Text)
+
+// The owner's copy of the list, and how many events there had been when it was taken.
+type Taken { mark: Size, event_count: Size, records: List<Combined> }
+
+type Desk { saved: State, events: List<Event> = [] }
+
+fn Desk.import_at_random(edit self) {
+  (id, today) = (sim.one_of(all_ids), time.Date { year: 2020, month: 1, day: 1 })
+  source = Source { id, system: sim.one_of(all_systems), updated: today, name: "Pat {id}" }
+  added = @saved.add_sources([source], today) catch :id_taken(_) { 0 }
+  if added == 1 { @events.push(:touched([id])) }
+}
+
+fn Desk.trust_at_random(edit self) {
+  (system, trust) = (sim.one_of(all_systems), Sim.below(3))
+  if @saved.trust_levels().get(system) != trust { @events.push(:trusted(system)) }
+  @saved.set_trust(system, trust)
+}
+
+fn Desk.review_at_random(edit self) {
+  var transaction = Transaction("ann", copy @saved), events = List<Event>()
+  for _ in 0..=Sim.below(3) {
+    before = shown_records(transaction.draft)
+    (a, b) = (sim.one_of(all_ids), sim.one_of(all_ids))
+    {
+      match Sim.below(8) {
+        0 => transaction.differ(a, b)
+        1 | 2 => _ = transaction.separate(a)
+        else => transaction.join(a, b)
+      }
+    } catch _ {}  // Many of these are refused.
+
+    after = shown_records(transaction.draft)
+    for record in before {
+      if not after.has(record) { events.push(:touched(record.sources.map(id => Text(id)))) }
+    }
+  }
+
+  if Sim.below(5) == 0 { return }  // It's rolled back.
+  transaction.commit(edit @saved)
+  @events.append(events)
+}
+
+// The way to get the list before exports: show every id, and drop the repeats.
+fn shown_records(state: State) -> List<Combined> {
+  var records = List<Combined>()
+  for id in all_ids {
+    record = state.record_of(id) catch :no_source(_) { continue }
+    records.push_unique(record)
+  }
+
+  records
+}
+
+fn Desk.counts_for(self, event: Event, record: Combined) -> Bool {
+  match event {
+    :touched(ids) => record.sources.any(id => ids.has(id))
+    :trusted(system) =>
+      record.sources.size > 1 and record.sources.any(id => @saved.source(id).system == system)
+  }
+}
+
+// Reads an export to its end, in pages of any size.
+fn Desk.exported(self, since: Size) -> List<Combined> {
+  var export = Export(copy @saved, since), records = List<Combined>()
+  loop {
+    count = 1 + Sim.below(3)
+    page = export.page(count)
+    expect page.size <= count
+    export.pass(page)
+    records.extend(page)
+    if page.size < count { break }
+  }
+
+  expect export.page(1) == []
+  records
+}
+
+fn Desk.expect_to_update(self, earlier: Taken, whole: List<Combined>) {
+  listed = @exported(earlier.mark)
+  events = @events[earlier.event_count..]
+  expect listed == whole.filter(record => events.any(event => @counts_for(event, record)))
+
+  // The owner's nightly routine, which doesn't depend on the rule for what has changed.
+  replaced = listed.flat_map(record => record.sources)
+  kept = earlier.records.filter(record => not record.sources.any(id => replaced.has(id)))
+  expect (kept + listed).sorted_by(record => record.sources[0][..]) == whole
+}
+
+test "the changes since any earlier mark agree with the model, and bring that copy up to date" {
+  simulate(() => {
+    var desk = Desk { saved: State.new() }, copies = List<Taken>()
+    for system in all_systems { desk.saved.set_trust(system, 1) }
+    for _ in 0..40 {
+      match Sim.below(6) {
+        0 | 1 => desk.import_at_random()
+        2 => desk.trust_at_random()
+        else => desk.review_at_random()
+      }
+
+      records = desk.exported(0)
+      expect records == shown_records(desk.saved)
+      copies.push(Taken { mark: desk.saved.changes.mark, event_count: desk.events.size, records })
+      for earlier in copies { desk.expect_to_update(earlier, records) }
+    }
+  })
+}
