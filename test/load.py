@@ -291,26 +291,27 @@ def open_a_journal_that_was_cut_short():
         assert Client().ok("SYSTEMS") == {"kept": 50}
 
 
-open_data_from_before_emails_counted()
-open_a_journal_that_was_cut_short()
-import_the_most_pairs()
-review_crowds()
+if __name__ == "__main__":
+    open_data_from_before_emails_counted()
+    open_a_journal_that_was_cut_short()
+    import_the_most_pairs()
+    review_crowds()
 
-with server():
-    client = Client()
-    client.ok("TRUST crm 50")
-    client.add([source("early1"), source("early2")])
-    patient = Client()  # Its transaction stays open through all of the work below.
-    patient.ok("BEGIN")
-    patient.ok("JOIN early1 early2")
-    review_a_large_list(client)
-    import_the_slowest_batches(client)
-    merge_and_separate_the_largest_records(client)
-    show_the_slowest_record(client)
-    patient.ok("COMMIT")
+    with server():
+        client = Client()
+        client.ok("TRUST crm 50")
+        client.add([source("early1"), source("early2")])
+        patient = Client()  # Its transaction stays open through all of the work below.
+        patient.ok("BEGIN")
+        patient.ok("JOIN early1 early2")
+        review_a_large_list(client)
+        import_the_slowest_batches(client)
+        merge_and_separate_the_largest_records(client)
+        show_the_slowest_record(client)
+        patient.ok("COMMIT")
 
-with server():
-    client = Client()
-    assert client.ok("SHOW early1")["sources"] == ["early1", "early2"]
-    assert client.ok("SHOW 0a")["sources"] == ["0a", "0b"]
-    assert client.ok("SHOW clone00000")["sources"] == ["clone00000"]
+    with server():
+        client = Client()
+        assert client.ok("SHOW early1")["sources"] == ["early1", "early2"]
+        assert client.ok("SHOW 0a")["sources"] == ["0a", "0b"]
+        assert client.ok("SHOW clone00000")["sources"] == ["clone00000"]
