@@ -24,7 +24,39 @@ pub Changes is store.Tables
 
 pub fn Changes.new() -> Changes { Changes {} }
 
+// ## What it remembers
+
+pub spec fn Changes.imported_since(self, mark: Int, id: Text) -> Bool {
+  any at: Int {
+    at > mark and @imports.row(at) is some(batch) and batch.ids.has(id)
+  }
+}
+
+pub spec fn Changes.decided_since(self, mark: Int, id: Text) -> Bool {
+  @records.row(id) is some(change) and change.mark > mark
+}
+
+pub spec fn Changes.trusted_since(self, mark: Int, system: Text) -> Bool {
+  @trusts.row(system) is some(change) and change.mark > mark
+}
+
+// The mark hasn't gone down, and no earlier one has lost any of its changes.
+pub spec fn Changes.remembers(self, earlier: Changes) -> Bool {
+  @mark >= earlier.mark and every mark: Int, key: Text {
+    if mark <= earlier.mark {
+      (not earlier.imported_since(mark, key) or @imported_since(mark, key))
+        and (not earlier.decided_since(mark, key) or @decided_since(mark, key))
+        and (not earlier.trusted_since(mark, key) or @trusted_since(mark, key))
+    }
+  }
+}
+
+// ## Writing and reading
+
 pub fn Changes.note_import(edit self, take ids: List<Text>) {
+  claim @remembers(old self)
+  claim every id in old ids { @imported_since(old @mark, id) }
+
   @mark += 1
   @imports.insert(@mark, Import { ids })
 }
@@ -42,10 +74,30 @@ pub fn Changes.note_trust(edit self, system: Text) {
 
 // The sources that were noted since that mark, for an import or a decision. One may come twice.
 pub fn Changes.sources_since(self, mark: Int) -> List<Text> {
-  @imports.all().after(mark).values().flat_map(batch => batch.ids)
-    + @records.all_by(it => it.mark).after(mark).keys()
+  claim every id: Text {
+    result.has(id) == (@imported_since(mark, id) or @decided_since(mark, id))
+  }
+
+  @imports_since(mark) + @decisions_since(mark)
+}
+
+fn Changes.imports_since(self, mark: Int) -> List<Text> {
+  claim every id: Text { result.has(id) == @imported_since(mark, id) }
+
+  batches = @imports.all().after(mark).to_list()
+  prove every entry in batches { entry.0 > mark }
+  prove every entry in batches { @imports.row(entry.0) == entry.1 }
+  batches.flat_map(((_, batch)) => batch.ids)
+}
+
+fn Changes.decisions_since(self, mark: Int) -> List<Text> {
+  claim every id: Text { result.has(id) == @decided_since(mark, id) }
+
+  @records.all_by(it => it.mark).after(mark).keys()
 }
 
 pub fn Changes.systems_since(self, mark: Int) -> List<Text> {
+  claim every system: Text { result.has(system) == @trusted_since(mark, system) }
+
   @trusts.all_by(it => it.mark).after(mark).keys()
 }

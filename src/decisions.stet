@@ -45,6 +45,19 @@ pub spec fn is_outcome(end: Groups, start: Groups, made: [Decision]) -> Bool {
   }
 }
 
+pub proof fn outcomes_add_up(
+  start: Groups,
+  middle: Groups,
+  end: Groups,
+  made: [Decision],
+  at: Size,
+) {
+  require at < made.size
+  claim if is_outcome(middle, start, made[..at]) and is_outcome(end, middle, [made[at]]) {
+    is_outcome(end, start, made[..at + 1])
+  }
+}
+
 // A join holds, unless a later decision separates one of its sources.
 pub proof fn join_is_made(start: Groups, made: [Decision], at: Size, a: Text, b: Text) {
   require at < made.size and made[at] == :join(a, b)
@@ -86,6 +99,9 @@ pub fn Decision.apply(self, edit state: State, reviewer: Str) {
     is_outcome(state.groups, old state.groups, [self])
   }
 
+  claim if old state.groups.is_valid() { state.has_noted_changes_since(old state) }
+  claim state.groups.keeps_declarations_of(old state.groups)
+  claim if succeeds and self is :differ(a, b) { state.groups.declared(a, b) }
   claim if fails { identical(state, old state) }
   claim if old state.groups.is_valid() { fails == @is_refused(old state) }
 

@@ -57,6 +57,16 @@ pub spec fn Groups.clash(self, a: Text, b: Text) -> Bool {
   any x: Text, y: Text { @same(x, a) and @same(y, b) and @declared(x, y) }
 }
 
+pub spec fn Groups.is_merged(self, id: Text) -> Bool {
+  any x: Text { x != id and @same(x, id) }
+}
+
+pub spec fn Groups.is_lowest(self, id: Text) -> Bool {
+  every x: Text {
+    if @same(x, id) { id <= x }
+  }
+}
+
 pub spec fn Groups.size_of(self, id: Text) -> Int {
   1 + @links.rows_with(it => it.leader, @leader_of(id)).size()
 }
@@ -100,6 +110,8 @@ pub fn Groups.members(self, id: Text) -> List<Text> {
 
 // The lowest id in id's group, found without walking the group.
 pub fn Groups.lowest(self, id: Text) -> Text {
+  claim if @is_valid() { @same(result, id) and @is_lowest(result) }
+
   leader = @leader(id)
   first = @links.all_with_key(it => it.leader, leader).first() else return leader
   min(first.key(), leader)
@@ -107,9 +119,11 @@ pub fn Groups.lowest(self, id: Text) -> Text {
 
 // The leader of each group that has two or more sources.
 pub fn Groups.merged_leaders(self) -> Set<Text> {
-  var leaders = Set<Text>()
-  for row in @links.all() { leaders.add(row.value().leader) }
-  leaders
+  claim if @is_valid() {
+    every id: Text { result.has(id) == (@leader_of(id) == id and @is_merged(id)) }
+  }
+
+  Set.of(@links.all().values().map(link => link.leader))
 }
 
 // Returns the two sources with the one from the smaller group first, which is the cheaper to walk.

@@ -1,11 +1,11 @@
 // A reviewer's transaction. Its decisions are tried on a private copy of the data as it was at
 // BEGIN, and a commit makes them again on the data as it is by then.
-import ./decisions { Decision, is_outcome }
+import ./decisions { Decision, is_outcome, outcomes_add_up }
 import ./groups { Groups }
 import ./history { History }
 import ./rejection { Rejection }
 import ./sources { Source }
-import ./state { State }
+import ./state { noted_changes_add_up, State }
 
 // Other writers wait for a commit, so this limits how many sources it may move.
 const max_weight = 10_000
@@ -116,6 +116,7 @@ pub fn Transaction.commit(self, edit state: State) {
   // It keeps the rules in `State.rules`.
   claim if old state.is_valid() { state.is_valid() }
   claim if old state.groups.is_valid() and succeeds { state.has_history_since(old state) }
+  claim if old state.groups.is_valid() and succeeds { state.has_noted_changes_since(old state) }
 
   // The history gains just these decisions, for the transactions that are still open.
   claim if succeeds { has_recorded(state.history, old state.history, @decisions) }
@@ -137,12 +138,22 @@ pub fn Transaction.commit(self, edit state: State) {
       keeps_missed_decisions(state.groups, old state, @begun())
     }
 
+    invariant if old state.groups.is_valid() { state.has_noted_changes_since(old state) }
+
+    invariant every earlier in @decisions[..index] {
+      if earlier is :differ(a, b) { state.groups.declared(a, b) }
+    }
+
+    spec before = state
     {
       @check_against(state, decision)
       decision.apply(edit state, @reviewer)
     } catch reason {
       fail Rejection.conflict(index + 1, reason)
     }
+
+    proof outcomes_add_up(old state.groups, before.groups, state.groups, @decisions, index)
+    proof noted_changes_add_up(old state, before, state)
   }
 
   // These wait for the end, since the reviewer may have joined some of the sources again.

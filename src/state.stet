@@ -43,6 +43,9 @@ pub State is saved_state.Stored {
 
       // Commits find their conflicts in the history, so no change may go around it.
       proved require if before.groups.is_valid() { after.has_history_since(before) }
+
+      // Nor may it be hidden from the next export.
+      proved require if before.is_valid() { after.has_noted_changes_since(before) }
     }
   }
 }
@@ -62,6 +65,38 @@ pub spec fn State.has_history_since(self, earlier: State) -> Bool {
 pub proof fn history_adds_up(first: State, second: State, third: State) {
   require second.has_history_since(first) and third.has_history_since(second)
   claim third.has_history_since(first)
+}
+
+// Each new source, each changed trust and a source of each changed record has been noted since the
+// earlier mark.
+pub spec fn State.has_noted_changes_since(self, earlier: State) -> Bool {
+  opaque
+  mark = earlier.changes.mark
+  @changes.remembers(earlier.changes)
+    and (every id: Text {
+      @sources.row(id) == earlier.sources.row(id) or @changes.imported_since(mark, id)
+    })
+    and (every name: Text {
+      if earlier.systems.row(name) is some(system) {
+        @systems.row(name) == system or @changes.trusted_since(mark, name)
+      }
+    })
+    and every x: Text, y: Text {
+      @groups.same(x, y) == earlier.groups.same(x, y) or @is_regrouped_since(mark, x)
+    }
+}
+
+pub spec fn State.is_regrouped_since(self, mark: Int, id: Text) -> Bool {
+  any member: Text {
+    @groups.same(member, id) and @changes.decided_since(mark, member)
+  }
+}
+
+// That too holds across any number of changes.
+pub proof fn noted_changes_add_up(first: State, second: State, third: State) {
+  claim if second.has_noted_changes_since(first) and third.has_noted_changes_since(second) {
+    third.has_noted_changes_since(first)
+  }
 }
 
 // Each source is stored under its own id and has a system, and only those sources are merged.
@@ -84,6 +119,7 @@ pub proof fn new_state_is_valid() { claim State {}.is_valid() }
 pub fn State.set_trust(edit self, system: SystemName, trust: Trust) {
   claim @systems.row(system)?.trust == trust
   claim @systems.differs_only_at(old @systems, system)
+  claim @has_noted_changes_since(old self)
 
   if @systems.get(system) is some(known) and known.trust != trust { @changes.note_trust(system) }
   @systems.put(system, System { trust })
@@ -118,8 +154,13 @@ pub fn State.add_sources(edit self, batch: [Source], today: time.Date) -> Int {
     every source in batch { @is_imported(source) }
   }
 
+  claim if succeeds { @has_noted_changes_since(old self) }
+
   var added = List<Text>()
-  for source in batch {
+  for done, source in batch {
+    invariant every earlier in batch[..done] { @is_imported(earlier) }
+    invariant every id: Text { @sources.row(id) == (old @sources).row(id) or added.has(id) }
+
     if @add_source(source, today) { added.push(source.id) }
   }
 
@@ -210,10 +251,78 @@ pub fn State.record_ids_after(self, passed: Text?, count: Size) -> List<Text> {
   found
 }
 
+pub spec fn State.has_changed_since(self, mark: Int, id: Text) -> Bool {
+  any member: Text {
+    @groups.same(member, id)
+      and (@changes.imported_since(mark, member)
+        or @changes.decided_since(mark, member)
+        or (@groups.is_merged(id) and @has_new_trust(mark, member)))
+  }
+}
+
+spec fn State.has_new_trust(self, mark: Int, id: Text) -> Bool {
+  @sources.row(id) is some(source) and @changes.trusted_since(mark, source.system)
+}
+
+// The owner's copy of a record that doesn't count as changed is still right. It has the same
+// sources with the same contents, and if there are several to choose from, the same trusts.
+pub proof fn unchanged_record_is_never_stale(earlier: State, now: State, id: Text) {
+  require earlier.is_valid() and now.has_noted_changes_since(earlier)
+  require not now.has_changed_since(earlier.changes.mark, id)
+  claim every x: Text { now.groups.same(x, id) == earlier.groups.same(x, id) }
+  claim every x: Text {
+    if now.groups.same(x, id) { now.sources.row(x) == earlier.sources.row(x) }
+  }
+
+  claim if now.groups.is_merged(id) {
+    every member: Member { now.is_member(member, id) == earlier.is_member(member, id) }
+  }
+}
+
+// The owner drops each old record that shares a source with a changed one. That loses no source,
+// since all of the others are in changed records too.
+pub proof fn dropped_source_is_never_lost(earlier: State, now: State, id: Text, other: Text) {
+  require now.has_noted_changes_since(earlier) and earlier.groups.same(id, other)
+  require now.has_changed_since(earlier.changes.mark, id)
+  claim now.has_changed_since(earlier.changes.mark, other)
+}
+
 // The lowest source ids of the records that have changed since that mark, in order.
 pub fn State.changed_record_ids(self, mark: Int) -> List<Text> {
+  claim if @is_valid() and succeeds {
+    every id: Text {
+      result.has(id) == (@groups.is_lowest(id) and @has_changed_since(mark, id))
+    }
+  }
+
+  claim if succeeds {
+    every i in 1..result.size { result[i - 1] < result[i] }
+  }
+
   changed = @changes.sources_since(mark) + @leaders_with_new_trust(mark)
   var ids = changed.map(id => @groups.lowest(id))
+  prove if @is_valid() {
+    every id in changed { @has_changed_since(mark, id) }
+  }
+
+  prove if @is_valid() {
+    every id: Text {
+      if @has_changed_since(mark, id) {
+        any x in changed { @groups.same(x, id) }
+      }
+    }
+  }
+
+  prove if @is_valid() {
+    every id in ids { @groups.is_lowest(id) and @has_changed_since(mark, id) }
+  }
+
+  prove if @is_valid() {
+    every id: Text {
+      if @groups.is_lowest(id) and @has_changed_since(mark, id) { ids.has(id) }
+    }
+  }
+
   ids.sort()
   ids.dedup()
   ids
@@ -221,9 +330,29 @@ pub fn State.changed_record_ids(self, mark: Int) -> List<Text> {
 
 // Trust only chooses among a record's sources, so it can't change a source that's on its own.
 fn State.leaders_with_new_trust(self, mark: Int) -> List<Text> {
+  claim if @is_valid() and succeeds {
+    every id: Text {
+      result.has(id)
+        == (@groups.is_merged(id)
+          and any x: Text { @groups.leader_of(x) == id and @has_new_trust(mark, x) })
+    }
+  }
+
   systems = Set.of(@changes.systems_since(mark))
   if systems.is_empty() { return [] }
-  @groups.merged_leaders().keys().filter(leader => {
-    @groups.members(leader).any(id => systems.has(@source(id).system))
+  @groups.merged_leaders().keys().filter(leader => @draws_on(leader, systems))
+}
+
+// Whether id's record has a source from one of those systems.
+fn State.draws_on(self, id: Text, systems: Set<Text>) -> Bool {
+  claim if @is_valid() {
+    result == any x: Text {
+      @groups.same(x, id) and @sources.row(x) is some(source) and systems.has(source.system)
+    }
+  }
+
+  @groups.members(id).any(member => {
+    source = @sources.get(member) else panic("only imported sources are merged")
+    systems.has(source.system)
   })
 }
