@@ -239,10 +239,46 @@ fn State.member(self, id: Str) -> Member {
 
 // ## Listing records
 
+spec fn State.is_record_after(self, passed: Text?, id: Text) -> Bool {
+  @has_source(id) and @groups.is_lowest(id) and not (passed is some(last) and id <= last)
+}
+
 // The lowest source ids of the records that come after that one, in order.
 pub fn State.record_ids_after(self, passed: Text?, count: Size) -> List<Text> {
+  claim if @groups.is_valid() {
+    every id in result { @is_record_after(passed, id) }
+  }
+
+  claim result.size <= count and every i in 1..result.size { result[i - 1] < result[i] }
+
+  // A record is only left out if it comes after a full page.
+  claim if @groups.is_valid() {
+    every id: Text {
+      if @is_record_after(passed, id) and not result.has(id) {
+        result.size == count and every listed in result { listed < id }
+      }
+    }
+  }
+
   var found = List<Text>()
   for row in @sources.all().after(passed) {
+    invariant if @groups.is_valid() {
+      every x in found { @is_record_after(passed, x) }
+    }
+
+    invariant found.size <= count and every i in 1..found.size { found[i - 1] < found[i] }
+    invariant every x: Text {
+      if _rest.rows_left().has(x) {
+        every listed in found { listed < x }
+      }
+    }
+
+    invariant if @groups.is_valid() {
+      every x: Text {
+        if @is_record_after(passed, x) { found.has(x) or _rest.rows_left().has(x) }
+      }
+    }
+
     if found.size == count { break }
     id = row.key()
     if @groups.lowest(id) == id { found.push(id) }
