@@ -287,6 +287,7 @@ pub fn State.record_ids_after(self, passed: Text?, count: Size) -> List<Text> {
   found
 }
 
+// Whether an export since that mark has to list id's record.
 pub spec fn State.has_changed_since(self, mark: Int, id: Text) -> Bool {
   any member: Text {
     @groups.same(member, id)
@@ -325,15 +326,13 @@ pub proof fn dropped_source_is_never_lost(earlier: State, now: State, id: Text, 
 
 // The lowest source ids of the records that have changed since that mark, in order.
 pub fn State.changed_record_ids(self, mark: Int) -> List<Text> {
-  claim if @is_valid() and succeeds {
+  claim if @is_valid() {
     every id: Text {
       result.has(id) == (@groups.is_lowest(id) and @has_changed_since(mark, id))
     }
   }
 
-  claim if succeeds {
-    every i in 1..result.size { result[i - 1] < result[i] }
-  }
+  claim every i in 1..result.size { result[i - 1] < result[i] }
 
   changed = @changes.sources_since(mark) + @leaders_with_new_trust(mark)
   var ids = changed.map(id => @groups.lowest(id))
@@ -366,7 +365,7 @@ pub fn State.changed_record_ids(self, mark: Int) -> List<Text> {
 
 // Trust only chooses among a record's sources, so it can't change a source that's on its own.
 fn State.leaders_with_new_trust(self, mark: Int) -> List<Text> {
-  claim if @is_valid() and succeeds {
+  claim if @is_valid() {
     every id: Text {
       result.has(id)
         == (@groups.is_merged(id)
