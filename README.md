@@ -1,5 +1,5 @@
 # Merge desk
-A TCP server on which reviewers clean up a customer list. It offers likely duplicates, best first, lets each reviewer try merges in a private transaction, and can separate a merged record again later.
+A TCP server on which reviewers clean up a customer list. It offers likely duplicates, best first, lets each reviewer try merges in a private transaction, and can separate a merged record again later. The cleaned list can be exported, whole or as the changes since last time.
 
     stet build
     REVIEWERS=ann:ann-0123456789abcdef tmp/main --listen 127.0.0.1:7000 --data data
@@ -7,6 +7,8 @@ A TCP server on which reviewers clean up a customer list. It offers likely dupli
 REVIEWERS lists `name:token` pairs, with commas between them. Make each token from 16 random bytes. Any reviewer may send any request. Nothing is encrypted, so reach the server from other machines through a tunnel.
 
 Stop the server before you copy, move or replace its data folder. A journal that was cut short, as by a bad copy, still opens with a warning in the log, and the later commits are then lost. But if the server was stopped cleanly it can tell that commits are missing, and won't start until you copy the folder again, or remove its `state.end` to go on without them.
+
+**After you restore a backup, or lose the end of the journal, take a whole export.** Such a folder can't know which marks were given out, so it may accept an old one and leave changes out.
 
 ## A session
 Connect with a client such as `nc 127.0.0.1 7000`, and type the lines after `>`.
@@ -53,8 +55,10 @@ A request is one line of up to 1 MiB. The reply is one line too: `OK`, perhaps w
 | `SEPARATE id` | Breaks a record up, and returns its sources. To take out just one, join the rest again. |
 | `COMMIT` | Saves the decisions, and returns how many there were. |
 | `ROLLBACK` | Drops them. So does the end of the connection, or 30 minutes of silence. |
+| `EXPORT [mark]` | Starts this connection's export in place of any earlier one, and returns a mark. It lists every record, or given a mark other than 0, those that have changed since. |
+| `NEXT 1-100` | Returns that many more records, or fewer at the end, and after that none. |
 
-JOIN, DIFFER and SEPARATE need a transaction, and TRUST and ADD can't be in one.
+JOIN, DIFFER and SEPARATE need a transaction, and TRUST, ADD and EXPORT can't be in one.
 
 **Sources** have an `id` and a `system` of 1 to 64 visible ASCII characters, and an `updated` date that's no later than tomorrow. They may have a `name`, `address`, `phone` and `email`, of up to 500 bytes each. Any other field is refused.
 
@@ -84,7 +88,36 @@ A field can't always show where a number ends, so this rule has limits. A fourth
 
 The reply says which decision, as in `ERR conflict decision 2: bob declared a and c different`. Decisions that agree don't conflict, so if Ann joins a to b while Bob joins b to c, all three end up together.
 
-**Other errors** change nothing and leave the transaction open: `unknown_command`, `bad_request`, `no_system`, `no_source`, `id_taken`, `future_date`, `no_cursor`, `no_transaction`, `in_transaction`, `different`, `together`, `not_merged`, `too_many_sources` (over 1,000 in a record), `transaction_full`, `busy` and `not_saved`. The connection closes after `not_signed_in` and `too_long`, and after `busy` if the server has no room for it. After `maybe_saved`, or no reply, the transaction is over and the write may or may not have happened.
+**Other errors** change nothing and leave the transaction open: `unknown_command`, `bad_request`, `no_system`, `no_source`, `id_taken`, `future_date`, `no_cursor`, `no_export`, `no_mark` (higher than the present one), `no_transaction`, `in_transaction`, `different`, `together`, `not_merged`, `too_many_sources` (over 1,000 in a record), `transaction_full`, `busy` and `not_saved`. The connection closes after `not_signed_in` and `too_long`, and after `busy` if the server has no room for it. After `maybe_saved`, or no reply, the transaction is over and the write may or may not have happened.
+
+## Exports
+An export shows the saved data at the moment of its EXPORT, whatever is committed, imported or trusted between NEXTs. Each record is just what SHOW gave then, and they come in order of their lowest source id, compared byte by byte. NEXT works in a transaction, but never shows its decisions. An export ends with its connection, and doesn't disturb a cursor.
+
+A *mark* is a whole number that stands for the saved data at one moment. Marks never go down or expire, and any reviewer can use one any number of times, even after a crash. Exporting saves nothing. A data folder from before exports opens as it is, but once this version has changed its records or trusts, an earlier one refuses it.
+
+**A record has changed** if any of these has happened since the mark, even if it was later undone:
+- One of its sources was imported.
+- A committed JOIN or SEPARATE changed a record that one of its sources was in.
+- The system of one of its sources was given a different trust, and the record now has two or more sources.
+
+**The nightly routine** keeps a copy of the list up to date:
+1. Send `EXPORT` with last night's mark. On the first night, send no mark, and start from an empty copy.
+2. Send `NEXT 100` until the list is empty.
+3. Drop each record of yours that shares a source with a listed one, and add those listed.
+4. Only then keep the new mark for tomorrow. If anything failed on the way, start again with the old one.
+
+If last night's mark was 3, and b7 and s2 have since been joined as above, your records b7 and s2 give way to this one:
+
+    > EXPORT 3
+    OK 4
+    > NEXT 100
+    OK [{"sources":["b7","s2"],"name":{"value":"Robert Fischer","source":"b7","system":"billing"},"address":{"value":"12 Elm Street","source":"b7","system":"billing"},"phone":{"value":"212 555 0100","source":"s2","system":"shop"}}]
+    > NEXT 100
+    OK []
+
+After `no_mark`, a restore from a backup or a shortened journal, start over as on the first night.
+
+Other reviewers are served during any export. One of changes takes time by their number, except that after a change of trust it reads every merged record.
 
 ## What's proved
 These take the store's tables on trust. They hold for data that began empty and was written by this server, and nothing checks a data folder that came from elsewhere.
@@ -124,6 +157,15 @@ These are about the words, numbers and email that were read from the fields. Rea
 - A fetch never finds a pair that's merged, kept apart or under the cursor's lowest score.
 - Pairs come best first, and no stored pair comes twice, whatever changes between fetches. This rests on the second check below. That no open pair is left out is only tested.
 
+**Exports**
+- The ids for a page of a whole export are just the lowest ids of the next records, in order. None is skipped or repeated, and a page is only short at the end.
+- No saved change lowers the mark, or makes an earlier mark lose a change. Each new source, changed trust and changed record is noted after the mark that came before it.
+- An export of changes finds just the records with a noted source, and the merged ones with a noted trust, each once and in order. That nothing is noted needlessly, and that a change which is undone in the same commit is still noted, are only tested.
+- A record that it doesn't find has the same sources as at the mark, with the same contents, and the same trusts if it's merged.
+- The nightly routine loses no source. If it drops one of your records, each of that record's sources is in one that was found.
+
+Keeping one snapshot, moving from page to page and cutting the changes into pages are only tested.
+
 ## What's checked as it runs
 Neither should ever fail. If one did, nothing would be saved and the connection would end.
 1. A separation checks that the record is as its reviewer saw it, or has been separated already.
@@ -133,9 +175,13 @@ Neither should ever fail. If one did, nothing would be saved and the connection 
 - That a transaction sees the data as it was at BEGIN, and that just the commits with no conflict are accepted. Both are compared with a slow model, on random transactions and on every pairing of a short one with a single join or separation. Reviewers also commit at once.
 - That a commit is saved whole or not at all, and survives crashes, power losses and a failing disk.
 - That a cursor gives every open pair, and just one between two records, against a version that scores all pairs. Its speed is tested on thousands of sources with one name, imported in several orders.
+- That a whole export is what SHOW gives for every id, that just the changes above are listed, and that the nightly routine gives exactly the new whole export. These are compared with a slow model, from every earlier mark of random histories.
+- That an export has no uncommitted decision and no part of a commit, while others write, and that marks survive crashes, power losses and a failing disk. A data folder from before exports is exported too.
 - Which sources are compared at import, on many layouts of an address, in several alphabets and on random lists of phone numbers, and that a pair which shares several numbers and an email is found once. A duplicate can still go unoffered, as NOTES.md explains.
 - That a data folder from before emails counted opens, and keeps its scores, and what happens to a journal that was cut short.
 - Which values are blanks or placeholders, on examples and against a plain version of the list above.
 - Normalizing and scoring, the limit on dates, signing in, parsing, replies, and that each request calls the right function.
 
 test/load.py runs the built server. With a million sources it took about 40 s to import them, 5 s to restart and 400 MB of memory. An email on every source adds about a sixth to the import, and a quarter to the restart and the memory.
+
+test/exports.py times exports, and slow/exports.sh runs it at full size. Exporting a million sources took about 7 s, two changes among them under a millisecond, and a page of 100 of the slowest records 8 s. No other reviewer waited much over 0.1 s.
