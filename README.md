@@ -184,4 +184,4 @@ Neither should ever fail. If one did, nothing would be saved and the connection 
 
 test/load.py runs the built server. With a million sources it took about 40 s to import them, 5 s to restart and 400 MB of memory. An email on every source adds about a sixth to the import, and a quarter to the restart and the memory.
 
-test/exports.py times exports, and slow/exports.sh runs it at full size. Exporting a million sources took about 7 s, two changes among them under a millisecond, and a page of 100 of the slowest records 8 s. No other reviewer waited much over 0.1 s.
+test/exports.py times exports, and slow/exports.sh runs it at full size. Exporting a million sources took 4 to 10 s, two changes among them under a millisecond, and a page of 100 of the slowest records 8 s. No other reviewer waited much over 0.1 s.
