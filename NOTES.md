@@ -1,5 +1,8 @@
 # Notes
 
+## Open questions
+- What should ACCEPT do with a pair that's open when it's sent, but kept apart by its turn? Say the page is c1/c2, c1/c3 and c2/c3, and c2 and c3 are declared different. The ticket doesn't pass over c1/c3, but joining it after c1/c2 would break rule 1. Today the whole ACCEPT is refused with `different`, as that JOIN would be, and it goes through once the reviewer has settled either pair. Passing over c1/c3 would save that step, but then the order of the page would decide who c1 is, and nobody would be told.
+
 ## Rules that must always hold
 1. Two records that were declared different never end up together, even through a chain of merges.
 2. Every field of a combined record names the source it came from, and has exactly that source's value. A blank or a placeholder never hides a real value that another source of the record has. Apart from that, no other source has a more trusted value, or an equally trusted and more recent one.
@@ -18,6 +21,8 @@
 15. A whole export, updated with the changes since its mark, is exactly the whole export at the new mark.
 16. No export shows a decision that isn't committed, or only part of a commit.
 17. Marks never go down and don't expire, even after a crash. Exporting saves nothing.
+18. ACCEPT changes only records that hold a source on my page.
+19. A refused ACCEPT leaves my transaction just as it was.
 
 ## Other rules
 - A commit's decisions count one by one, in order. So a join that's separated again in the same transaction can still conflict, and ROLLBACK is the way to drop a trial.
@@ -30,6 +35,10 @@
 - A transaction holds decisions that weigh up to 10,000. A DIFFER weighs 1, a JOIN the sources in the smaller record, and a SEPARATE the sources in the record.
 - A cursor only moves forward. A pair that appears or reopens behind it, by an import, a separation or a rollback, waits for the next CURSOR.
 - Pairs aren't reserved, so two reviewers may be offered the same one.
+- For ACCEPT, a pair is settled if its sources are together or kept apart as my transaction sees them. What others have committed since my BEGIN only counts at COMMIT.
+- A separation doesn't settle a pair, even if it's my own. ACCEPT joins it again if it's on my page.
+- ACCEPT joins the records that a pair's sources are in by then, even if those have grown since the FETCH.
+- A refused ACCEPT gives the reply that JOIN would, for the first pair that can't be joined. For one pair, `transaction_full` comes before `different`, and that before `too_many_sources`.
 - A new source is compared only with those whose name sounds the same, whose house number and street agree, whose email is equal, or who have a phone number that ends like one of its own, and with at most 32 of each kind. Each phone number is a kind, and so is each of the two ways in which an address may be read. So a duplicate can go unoffered. JOIN accepts any two sources.
 - The house number is the first that doesn't follow "flat", "apartment", "unit" or "suite". The street is the first word of three or more characters after it, or in the whole address. So "4/12 Elm St" isn't seen to be at "12 Elm St".
 - In a phone field, "or" is a word if no letter touches it, so "5550100or5550199" is two numbers. Every digit counts toward a piece's seven, even in a prefix or an extension, and a filler takes up one of the three places.
