@@ -995,3 +995,112 @@ test "whatever fails during a commit, a mark that was given out still brings its
     expect updated(second_list, changed_since(second)) == whole
   })
 }
+
+// ## Accepting a page
+
+// Starts the server with sources whose pairs are a1/a2, b1/b2, c1/c2, c1/c3 and c2/c3.
+fn with_queue(scenario: fn()) {
+  with_server(() => {
+    batch = ["a1", "a2", "b1", "b2", "c1", "c2", "c3"].map(id => {
+      fields = match id[0] {
+        'a' => `"name":"Ann Lee","address":"7 Oak Rd","phone":"212 555 0100"`
+        'b' => `"name":"Bob Ray","address":"12 Elm St","phone":"312 555 0177"`
+        else => `"name":"Cy Young","address":"40 Pine Ave","phone":"415 555 0142"`
+      }
+
+      source_json(id, fields, "shop", "2024-06-09")
+    })
+
+    send_all("ann", ["TRUST shop 40", "ADD [{batch.join(",")}]"])
+    scenario()
+  })
+}
+
+test "a page is accepted privately, just once, and without moving the cursor" {
+  with_queue(() => {
+    send_all("ann", ["CURSOR", "FETCH 2", "BEGIN"])
+    expect send("ann", "ACCEPT") == "OK 2"
+    expect sources_of("ann", "a1") == "a1 a2" and sources_of("bob", "a1") == "a1"
+    expect send("ann", "ACCEPT") == "OK 0"
+    expect send("ann", "COMMIT") == "OK 2"
+    expect sources_of("bob", "b1") == "b1 b2"
+    expect fetch("ann", 1) == ["100 c1 c2"]
+  })
+}
+
+test "accepting passes over a pair that was declared different" {
+  with_queue(() => {
+    send_all("ann", ["BEGIN", "CURSOR", "FETCH 3", "DIFFER b1 b2"])
+    expect send("ann", "ACCEPT") == "OK 2"
+    expect send("ann", "COMMIT") == "OK 3"
+    send_all("bob", ["EXPORT"])
+    expect next_ids("bob") == "a1+a2 b1 b2 c1+c2 c3"
+  })
+}
+
+test "just the latest fetch is accepted, even if it's empty" {
+  with_queue(() => {
+    send_all("ann", ["CURSOR", "FETCH 2", "FETCH 10", "BEGIN"])
+    expect send("ann", "ACCEPT") == "OK 2"
+    expect sources_of("ann", "c3") == "c1 c2 c3" and sources_of("ann", "a1") == "a1"
+    expect send("ann", "FETCH 10") == "OK []"
+    expect send("ann", "ACCEPT") == "OK 0"
+    expect send("ann", "COMMIT") == "OK 2"
+  })
+}
+
+test "accepting needs a transaction and its own connection's page, which a new cursor clears" {
+  with_queue(() => {
+    no_page = "ERR no_page send FETCH first"
+    expect send("ann", "ACCEPT 5") == "ERR bad_request usage: ACCEPT"
+    expect send("ann", "ACCEPT") == "ERR no_transaction send BEGIN first"
+    send_all("ann", ["BEGIN"])
+    expect send("ann", "ACCEPT") == no_page
+    send_all("bob", ["CURSOR", "FETCH 1"])
+    expect send("ann", "ACCEPT") == no_page
+    send_all("ann", ["CURSOR", "FETCH 1", "CURSOR"])
+    expect send("ann", "ACCEPT") == no_page
+
+    send_all("ann", ["FETCH 1"])
+    for request in ["FETCH 0", "CURSOR 101", "ACCEPT 5"] {
+      expect send("ann", request).starts_with("ERR bad_request ")
+    }
+
+    expect send("ann", "ACCEPT") == "OK 1"
+  })
+}
+
+test "a page can be accepted again after a rollback" {
+  with_queue(() => {
+    send_all("ann", ["CURSOR", "FETCH 2", "BEGIN", "ACCEPT", "ROLLBACK"])
+    expect sources_of("ann", "a1") == "a1"
+    send_all("ann", ["BEGIN"])
+    expect send("ann", "ACCEPT") == "OK 2"
+  })
+}
+
+test "a page can be accepted again after a conflict" {
+  with_queue(() => {
+    send_all("ann", ["CURSOR", "FETCH 2", "BEGIN", "ACCEPT"])
+    send_all("bob", ["BEGIN", "JOIN b1 b2", "COMMIT", "BEGIN", "SEPARATE b1", "COMMIT"])
+    expect send("ann", "COMMIT") == "ERR conflict decision 2: bob has separated b1 since you began"
+    expect sources_of("ann", "a1") == "a1"
+    send_all("ann", ["BEGIN", "DIFFER b1 b2"])
+    expect send("ann", "ACCEPT") == "OK 1"
+    expect send("ann", "COMMIT") == "OK 2"
+  })
+}
+
+test "a page that would chain a declared pair together isn't accepted until its reviewer chooses" {
+  with_queue(() => {
+    send_all("ann", ["CURSOR", "FETCH 5", "BEGIN", "DIFFER c2 c3"])
+    expect send("ann", "ACCEPT") == "ERR different ann declared c3 and c2 different"
+    for id in ["a1", "b1", "c1"] { expect sources_of("ann", id) == id }
+
+    (choice, joins, decisions) = each(("JOIN c1 c3", 2, 4), ("DIFFER c1 c2", 3, 5))
+    send_all("ann", [choice])
+    expect send("ann", "ACCEPT") == "OK {joins}"
+    expect send("ann", "COMMIT") == "OK {decisions}"
+    expect changed_since(0) == "a1+a2 b1+b2 c1+c3 c2"
+  })
+}

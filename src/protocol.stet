@@ -21,6 +21,7 @@ pub type Request =
   | join(a: SourceId, b: SourceId)
   | differ(a: SourceId, b: SourceId)
   | separate(id: SourceId)
+  | accept
   | commit
   | rollback
   | export(since: Size)
@@ -38,6 +39,7 @@ table Verb | usage: Str {
   join     | "JOIN id other-id"
   differ   | "DIFFER id other-id"
   separate | "SEPARATE id"
+  accept   | "ACCEPT"
   commit   | "COMMIT"
   rollback | "ROLLBACK"
   export   | "EXPORT [mark]"
@@ -75,6 +77,7 @@ fn parse_arguments(verb: Verb, arguments: Str) -> Request? {
     (:join, [a, b]) if a != b => :join(try SourceId.of(a), try SourceId.of(b))
     (:differ, [a, b]) if a != b => :differ(try SourceId.of(a), try SourceId.of(b))
     (:separate, [id]) => :separate(try SourceId.of(id))
+    (:accept, []) => :accept
     (:commit, []) => :commit
     (:rollback, []) => :rollback
     (:export, []) => :export(0)

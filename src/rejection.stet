@@ -19,6 +19,7 @@ pub type Rejection =
   | separated_since(id: Text, reviewer: Text)
   | reunited(a: Text, b: Text)
   | no_cursor
+  | no_page
   | no_export
   | no_mark(present: Int)
   | no_transaction
@@ -45,6 +46,7 @@ fn Rejection.code(self) -> Str {
     :too_many_sources(_) => "too_many_sources"
     :not_merged(_) => "not_merged"
     :no_cursor => "no_cursor"
+    :no_page => "no_page"
     :no_export => "no_export"
     :no_mark(_) => "no_mark"
     :no_transaction => "no_transaction"
@@ -74,6 +76,7 @@ fn Rejection.explanation(self) -> Text {
     :separated_since(id, reviewer) => "{reviewer} has separated {id} since you began"
     :reunited(a, b) => "a join since you began would put {a} and {b} back together"
     :no_cursor => "send CURSOR first"
+    :no_page => "send FETCH first"
     :no_export => "send EXPORT first"
     :no_mark(present) => "the present mark is {present}, so take a whole export"
     :no_transaction => "send BEGIN first"

@@ -3,6 +3,7 @@
 import ./decisions { Decision, is_outcome, outcomes_add_up }
 import ./groups { Groups }
 import ./history { History }
+import ./pairs { Pair }
 import ./rejection { Rejection }
 import ./sources { Source }
 import ./state { noted_changes_add_up, State }
@@ -67,6 +68,19 @@ pub fn Transaction.separate(edit self, id: Text) -> List<Source> {
   if ids.size == 1 { fail Rejection.not_merged(id) }
   @decide(:separate(ids))
   originals
+}
+
+// Joins the page's open pairs in a copy of the transaction, so that a refusal makes none of them.
+// A pair that's only kept apart by an earlier one's join is refused too, since just the reviewer
+// can say which of the two is wrong.
+pub fn Transaction.after_accepting(self, page: [Pair]) -> Transaction {
+  var trial = copy self
+  for pair in page {
+    if trial.draft.groups.leader(pair.a) == trial.draft.groups.leader(pair.b) { continue }
+    if @draft.groups.find_difference(pair.a, pair.b) is none { trial.join(pair.a, pair.b) }
+  }
+
+  trial
 }
 
 // Tries a decision on the draft. One that's refused leaves the transaction as it was.

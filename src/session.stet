@@ -7,6 +7,7 @@ import server/rules
 import server/saved_state
 import ./exports { Export, PageSize }
 import ./offers { Cursor, FetchSize }
+import ./pairs { Pair }
 import ./protocol { Request }
 import ./rejection { Rejection }
 import ./review { Transaction }
@@ -17,6 +18,7 @@ pub type Session {
   reviewer: Text,
   transaction: Transaction? = none,
   cursor: Cursor? = none,
+  page: List<Pair>? = none,  // what the cursor's latest fetch returned
   export: Export? = none,
 }
 
@@ -53,6 +55,7 @@ pub fn Session.run(edit self, request: Request) -> Text {
     :show(id) => @show(id)
     :open_cursor(min_score) => {
       @cursor = Cursor { min_score }
+      @page = none
       "OK"
     }
     :fetch(count) => @fetch(count)
@@ -70,6 +73,7 @@ pub fn Session.run(edit self, request: Request) -> Text {
       "OK"
     }
     :separate(id) => "OK {json.encode(@open_transaction().separate(id))}"
+    :accept => @accept()
     :commit => @commit()
     :rollback => {
       if @transaction.take() is none { fail Rejection.no_transaction }
@@ -97,7 +101,18 @@ fn Session.fetch(edit self, count: FetchSize) -> Text {
   state = @view()
   page = cores.compute(() => cursor.fetch(state, count)) else fail Rejection.busy
   @cursor = page.cursor
+  @page = page.pairs
   "OK {json.encode(page.offers(state))}"
+}
+
+// Each pair may have a great many declarations to check, so other reviewers are served meanwhile.
+fn Session.accept(edit self) -> Text {
+  edit transaction = @transaction else fail Rejection.no_transaction
+  page = @page else fail Rejection.no_page
+  accepted = cores.compute(() => transaction.after_accepting(page)) else fail Rejection.busy
+  join_count = accepted.decision_count() - transaction.decision_count()
+  transaction = accepted
+  "OK {join_count}"
 }
 
 // Every record may have changed, so other reviewers are served while those are found.
