@@ -1104,3 +1104,46 @@ test "a page that would chain a declared pair together isn't accepted until its 
     expect changed_since(0) == "a1+a2 b1+b2 c1+c3 c2"
   })
 }
+
+test "another's decision settles a pair if it came before BEGIN, and otherwise counts at COMMIT" {
+  with_queue(() => {
+    send_all("ann", ["CURSOR", "FETCH 3", "BEGIN"])
+    send_all("bob", ["BEGIN", "JOIN a1 a2", "DIFFER b1 b2", "COMMIT"])
+    expect send("ann", "ACCEPT") == "OK 3"
+    expect send("ann", "COMMIT") == "ERR conflict decision 2: bob declared b2 and b1 different"
+    send_all("ann", ["BEGIN"])
+    expect send("ann", "ACCEPT") == "OK 1"
+    expect send("ann", "COMMIT") == "OK 1"
+    expect changed_since(0) == "a1+a2 b1 b2 c1+c2 c3"
+  })
+}
+
+test "a page outlasts a commit, and a separation doesn't settle its pairs" {
+  with_queue(() => {
+    mark = mark_of("bob", "EXPORT")
+    send_all("ann", ["BEGIN", "CURSOR", "FETCH 2", "ACCEPT", "COMMIT", "BEGIN", "SEPARATE b1"])
+    expect changed_since(mark) == "a1+a2 b1+b2"
+    expect send("ann", "ACCEPT") == "OK 1"
+    expect sources_of("ann", "b1") == "b1 b2"
+  })
+}
+
+test "two reviewers may accept one page at once, unless they disagree on a pair" {
+  with_queue(() => {
+    for name in ["ann", "bob"] { send_all(name, ["CURSOR", "FETCH 2", "BEGIN"]) }
+    do_agree = each(true, false)
+    if not do_agree { send_all("bob", ["DIFFER b1 b2"]) }
+    replies = simulate(only: [], () => tasks.map(["ann", "bob"], name => {
+      send_all(name, ["ACCEPT"])
+      send(name, "COMMIT")
+    }))
+
+    if do_agree {
+      expect replies == ["OK 2", "OK 2"] and sources_of("ann", "b1") == "b1 b2"
+    } else if sources_of("ann", "b1") == "b1 b2" {
+      expect replies == ["OK 2", "ERR conflict decision 1: b1 and b2 are in the same record"]
+    } else {
+      expect replies == ["ERR conflict decision 2: bob declared b2 and b1 different", "OK 2"]
+    }
+  })
+}

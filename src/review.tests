@@ -259,3 +259,65 @@ test "a full transaction refuses more decisions, and can still be committed" {
   expect transaction.differ("a", "d") fails :transaction_full
   expect try_commit(edit state, transaction) and are_together(state, "b", "c")
 }
+
+// ## Accepting a page
+
+fn pair_of(a: Text, b: Text) -> Pair { Pair { shortfall: 0, a, b } }
+
+fn Trial.accept(edit self, page: [Pair]) {
+  var view = copy @view, joins = List<Action>()
+  for pair in page {
+    action = Action.joined(pair.a, pair.b)
+    if @view.after(action) is none or view.record(pair.a).has(pair.b) { continue }
+    view = view.after(action) else {
+      expect @real.after_accepting(page) fails :different(_)
+      return
+    }
+
+    joins.push(action)
+  }
+
+  accepted = @real.after_accepting(page)
+  for id in ids {
+    record = @view.record(id)
+    if not page.any(pair => record.has(pair.a) or record.has(pair.b)) {
+      expect accepted.draft.record_of(id) == @real.draft.record_of(id)
+    }
+  }
+
+  @real = accepted
+  @view = view
+  @actions.extend(joins)
+  expect @real.decision_count() == @actions.size
+}
+
+test "pages that are accepted among other decisions and commits agree with the model" {
+  simulate(() => {
+    var desk = Desk(2)
+    for _ in 0..30 {
+      turn = Sim.below(2)
+      match Sim.below(4) {
+        0 => desk.commit(turn)
+        1 => {
+          page = List.filled_by(Sim.below(5), _ => pair_of(sim.one_of(ids), sim.one_of(ids)))
+          desk.trials[turn].accept(page)
+        }
+        else => desk.trials[turn].decide_at_random()
+      }
+
+      expect_same_records(desk.trials[turn].real.draft, desk.trials[turn].view)
+    }
+  })
+}
+
+test "a page's joins have to fit by weight, and a pair that's passed over weighs nothing" {
+  var transaction = Transaction("ann", state_with(ids))
+  for _ in 0..9_997 { transaction.differ("d", "e") }
+  heavy = [pair_of("a", "b"), pair_of("c", "d"), pair_of("a", "c")]
+  expect transaction.after_accepting(heavy) fails :transaction_full
+
+  light = [pair_of("a", "b"), pair_of("a", "c"), pair_of("c", "d")]
+  full = transaction.after_accepting(light + [pair_of("b", "c"), pair_of("d", "e")])
+  expect full.decision_count() == 10_000
+  expect full.after_accepting(heavy).decision_count() == 10_000
+}
