@@ -131,6 +131,7 @@ def export_the_slowest_page():
             assert export(client)[1] == merged
 
 
-export_data_from_before_exports()
-export_a_large_list()
-export_the_slowest_page()
+if __name__ == "__main__":
+    export_data_from_before_exports()
+    export_a_large_list()
+    export_the_slowest_page()
