@@ -10,7 +10,7 @@ import ./offers { Cursor, FetchSize }
 import ./pairs { Pair }
 import ./protocol { Request }
 import ./rejection { Rejection }
-import ./review { Transaction }
+import ./review { changes_only_page, Transaction }
 import ./state { database, State }
 
 // The connection's task owns this, so a transaction is rolled back when its connection ends.
@@ -107,6 +107,17 @@ fn Session.fetch(edit self, count: FetchSize) -> Text {
 
 // Each pair may have a great many declarations to check, so other reviewers are served meanwhile.
 fn Session.accept(edit self) -> Text {
+  claim if fails { identical(self, old self) }
+  claim identical(self, Session { ..old self, transaction: @transaction })
+  claim if succeeds {
+    old @transaction is some(before)
+      and @transaction is some(after)
+      and @page is some(offered)
+      and if before.draft.groups.is_valid() {
+        changes_only_page(after.draft.groups, before.draft.groups, offered)
+      }
+  }
+
   edit transaction = @transaction else fail Rejection.no_transaction
   page = @page else fail Rejection.no_page
   accepted = cores.compute(() => transaction.after_accepting(page)) else fail Rejection.busy
