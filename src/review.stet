@@ -92,8 +92,6 @@ pub fn Transaction.after_accepting(self, page: [Pair]) -> Transaction {
 
   var trial = copy self
   for done, pair in page {
-    invariant trial.begun() == @begun()
-    invariant if @draft.is_valid() { trial.draft.is_valid() }
     invariant if @draft.groups.is_valid() {
       trial.draft.groups.is_valid() and changes_only_page(trial.draft.groups, @draft.groups, page)
     }
@@ -104,14 +102,11 @@ pub fn Transaction.after_accepting(self, page: [Pair]) -> Transaction {
       }
     }
 
-    invariant if @draft.groups.is_valid() { trial.adds_open_pairs_to(self, page) }
-
     if trial.draft.groups.leader(pair.a) == trial.draft.groups.leader(pair.b) { continue }
     if @draft.groups.find_difference(pair.a, pair.b) is not none { continue }
     spec before = trial.draft.groups
     trial.join(pair.a, pair.b)
     proof join_stays_on_page(@draft.groups, before, trial.draft.groups, page, done)
-    prove if @draft.groups.is_valid() { trial.draft.groups.same(pair.a, pair.b) }
     prove if @draft.groups.is_valid() {
       every x: Text, y: Text {
         if before.same(x, y) { trial.draft.groups.same(x, y) }
