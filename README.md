@@ -34,6 +34,24 @@ Connect with a client such as `nc 127.0.0.1 7000`, and type the lines after `>`.
     > COMMIT
     OK 1
 
+## A page at a time
+Near the top of the queue almost every pair is a true duplicate. So read a page, deal with the few wrong pairs, and accept the rest. Here the page is a1/a2, b1/b2 and c1/c2, shown without their fields, and the second is wrong.
+
+    > CURSOR 90
+    OK
+    > FETCH 3
+    OK [{"score":100,"a":{"id":"a1",...},"b":{"id":"a2",...}},{"score":100,"a":{"id":"b1",...},"b":{"id":"b2",...}},{"score":100,"a":{"id":"c1",...},"b":{"id":"c2",...}}]
+    > BEGIN
+    OK
+    > DIFFER b1 b2
+    OK
+    > ACCEPT
+    OK 2
+    > COMMIT
+    OK 3
+
+Then fetch the next page. After a conflict or a ROLLBACK you still have this one, but none of your decisions. So **send your DIFFERs again** after BEGIN, and only then ACCEPT.
+
 ## The protocol
 A *source* is one imported row, and never changes. A *record* is one or more sources that have been joined, and the id of any of them names it.
 
@@ -53,12 +71,13 @@ A request is one line of up to 1 MiB. The reply is one line too: `OK`, perhaps w
 | `JOIN id id` | Merges two records, and returns the combined one. |
 | `DIFFER id id` | Declares two sources different, for good. |
 | `SEPARATE id` | Breaks a record up, and returns its sources. To take out just one, join the rest again. |
+| `ACCEPT` | Joins the pairs on your page, and returns how many joins it made. |
 | `COMMIT` | Saves the decisions, and returns how many there were. |
 | `ROLLBACK` | Drops them. So does the end of the connection, or 30 minutes of silence. |
 | `EXPORT [mark]` | Starts this connection's export in place of any earlier one, and returns a mark. It lists every record, or given a mark other than 0, those that have changed since. |
 | `NEXT 1-100` | Returns that many more records, or fewer at the end, and after that none. |
 
-JOIN, DIFFER and SEPARATE need a transaction, and TRUST, ADD and EXPORT can't be in one.
+JOIN, DIFFER, SEPARATE and ACCEPT need a transaction, and TRUST, ADD and EXPORT can't be in one.
 
 **Sources** have an `id` and a `system` of 1 to 64 visible ASCII characters, and an `updated` date that's no later than tomorrow. They may have a `name`, `address`, `phone` and `email`, of up to 500 bytes each. Any other field is refused.
 
@@ -78,6 +97,12 @@ A field can't always show where a number ends, so this rule has limits. A fourth
 
 **Pairs are found at import.** When a new version matches differently, stored sources aren't compared with each other again, and stored pairs keep their scores. A new source is compared with the stored ones by the new rules.
 
+**Your page** is what this connection's latest successful FETCH returned, in a transaction or not, and may be empty. It stays through ACCEPT, COMMIT and ROLLBACK, and a successful CURSOR clears it.
+
+**ACCEPT** joins those pairs in the order in which they were offered, and doesn't move the cursor. It passes over a pair that's merged or kept apart in your transaction when you send it, or whose sources are together by its turn. Each join that it makes is one decision, in COMMIT's count, in conflicts and in the limit on a transaction.
+
+It makes all of its joins or none. The first that can't be made gives `transaction_full`, `too_many_sources` or `different`. You get `different` if the page's joins would chain together two sources that are declared different, as c1/c2 and c1/c3 would after `DIFFER c2 c3`. Settle one of those pairs by JOIN or DIFFER, and accept again.
+
 **A commit conflicts,** saves nothing and ends the transaction if, because of a commit since its BEGIN:
 - a JOIN would bring together two sources that are declared different, or make too large a record
 - a JOIN names a source whose record has been separated
@@ -88,7 +113,7 @@ A field can't always show where a number ends, so this rule has limits. A fourth
 
 The reply says which decision, as in `ERR conflict decision 2: bob declared a and c different`. Decisions that agree don't conflict, so if Ann joins a to b while Bob joins b to c, all three end up together.
 
-**Other errors** change nothing and leave the transaction open: `unknown_command`, `bad_request`, `no_system`, `no_source`, `id_taken`, `future_date`, `no_cursor`, `no_export`, `no_mark` (higher than the present one), `no_transaction`, `in_transaction`, `different`, `together`, `not_merged`, `too_many_sources` (over 1,000 in a record), `transaction_full`, `busy` and `not_saved`. The connection closes after `not_signed_in` and `too_long`, and after `busy` if the server has no room for it. After `maybe_saved`, or no reply, the transaction is over and the write may or may not have happened.
+**Other errors** change nothing and leave the transaction open: `unknown_command`, `bad_request`, `no_system`, `no_source`, `id_taken`, `future_date`, `no_cursor`, `no_page`, `no_export`, `no_mark` (higher than the present one), `no_transaction`, `in_transaction`, `different`, `together`, `not_merged`, `too_many_sources` (over 1,000 in a record), `transaction_full`, `busy` and `not_saved`. The connection closes after `not_signed_in` and `too_long`, and after `busy` if the server has no room for it. After `maybe_saved`, or no reply, the transaction is over and the write may or may not have happened.
 
 ## Exports
 An export shows the saved data at the moment of its EXPORT, whatever is committed, imported or trusted between NEXTs. Each record is just what SHOW gave then, and they come in order of their lowest source id, compared byte by byte. NEXT works in a transaction, but never shows its decisions. An export ends with its connection, and doesn't disturb a cursor.
@@ -132,6 +157,13 @@ These take the store's tables on trust. They hold for data that began empty and 
 - A declaration binds the two sources that it names, and no others.
 - Separating a record gives back all of its sources as they were imported. It leaves each on its own, and every other record as it was.
 
+**Accepting a page**
+- ACCEPT merges only records that hold a source on the page. It parts none, and changes no declaration.
+- If it succeeds, each pair on the page is together, unless it was kept apart already. The earlier decisions stay, and each new one is a join of a pair on the page that wasn't settled.
+- A refused ACCEPT leaves the transaction just as it was, and no ACCEPT changes the cursor or the page.
+
+That the page is the latest FETCH's, the order and number of the joins, and when ACCEPT is refused are only tested.
+
 **Commits**
 - A successful commit has made all of its decisions, in order, and has changed no record or declaration in any other way. So its joins hold unless it later separated their sources, and a separated source is on its own unless it later joined it. This rests on the first check below.
 - A commit never parts sources that another commit has joined since its BEGIN, and never brings together sources that one has separated since then, even through other sources.
@@ -173,6 +205,7 @@ Neither should ever fail. If one did, nothing would be saved and the connection 
 
 ## What's only tested
 - That a transaction sees the data as it was at BEGIN, and that just the commits with no conflict are accepted. Both are compared with a slow model, on random transactions and on every pairing of a short one with a single join or separation. Reviewers also commit at once.
+- That ACCEPT makes just the joins above, against the same model, and while another reviewer accepts the same page. Pages that just fit, and just don't, go through the built server.
 - That a commit is saved whole or not at all, and survives crashes, power losses and a failing disk.
 - That a cursor gives every open pair, and just one between two records, against a version that scores all pairs. Its speed is tested on thousands of sources with one name, imported in several orders.
 - That a whole export is what SHOW gives for every id, that just the changes above are listed, and that the nightly routine gives exactly the new whole export. These are compared with a slow model, from every earlier mark of random histories.
@@ -185,3 +218,5 @@ Neither should ever fail. If one did, nothing would be saved and the connection 
 test/load.py runs the built server. With a million sources it took about 40 s to import them, 5 s to restart and 400 MB of memory. An email on every source adds about a sixth to the import, and a quarter to the restart and the memory.
 
 test/exports.py times exports, and slow/exports.sh runs it at full size. Exporting a million sources took 4 to 10 s, two changes among them under a millisecond, and a page of 100 of the slowest records 8 s. No other reviewer waited much over 0.1 s.
+
+test/accept.py times ACCEPT, and slow/accept.sh runs it at full size. A page whose 100 joins fill a transaction took 0.1 s. The slowest page that we could build, with records of 1,000 sources and a million declarations to check for each pair, took about 45 s, and other reviewers were served meanwhile.
