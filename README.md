@@ -162,7 +162,7 @@ These take the store's tables on trust. They hold for data that began empty and 
 - If it succeeds, each pair on the page is together, unless it was kept apart already. The earlier decisions stay, and each new one is a join of a pair on the page that wasn't settled.
 - A refused ACCEPT leaves the transaction just as it was, and no ACCEPT changes the cursor or the page.
 
-That the page is the latest FETCH's, the order and number of the joins, and when ACCEPT is refused are only tested.
+That the page is the latest FETCH's, and that the connection goes on with the accepted transaction, are only tested. So are the order and number of the joins, and when ACCEPT is refused.
 
 **Commits**
 - A successful commit has made all of its decisions, in order, and has changed no record or declaration in any other way. So its joins hold unless it later separated their sources, and a separated source is on its own unless it later joined it. This rests on the first check below.
