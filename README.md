@@ -145,7 +145,7 @@ After `no_mark`, a restore from a backup or a shortened journal, start over as o
 Other reviewers are served during any export. One of changes takes time by their number, except that after a change of trust it reads every merged record.
 
 ## What's proved
-These take the store's tables on trust. They hold for data that began empty and was written by this server, and nothing checks a data folder that came from elsewhere.
+These take the store's tables on trust. They hold for data that began empty and was written by this server, and nothing checks a data folder that came from elsewhere. Reading a request, handing it the right data and writing its reply are only tested.
 
 **Saved data**
 - No saved change puts two sources that were declared different in one record, or forgets a declaration.
@@ -159,16 +159,16 @@ These take the store's tables on trust. They hold for data that began empty and 
 
 **Accepting a page**
 - ACCEPT merges only records that hold a source on the page. It parts none, and changes no declaration.
-- If it succeeds, each pair on the page is together, unless it was kept apart already. The earlier decisions stay, and each new one is a join of a pair on the page that wasn't settled.
+- If it succeeds, each pair on the page is together in your transaction, unless a DIFFER already kept it apart. Your earlier decisions stay, and each new one is a join of a pair on the page that wasn't merged or kept apart.
 - A refused ACCEPT leaves the transaction just as it was, and no ACCEPT changes the cursor or the page.
 
-That the page is the latest FETCH's, and that the connection goes on with the accepted transaction, are only tested. So are the order and number of the joins, and when ACCEPT is refused.
+It's only tested that each of ACCEPT's merges is kept as a decision, for COMMIT to save. So are the order and number of the joins, when ACCEPT is refused, and that the page is the latest FETCH's.
 
 **Commits**
-- A successful commit has made all of its decisions, in order, and has changed no record or declaration in any other way. So its joins hold unless it later separated their sources, and a separated source is on its own unless it later joined it. This rests on the first check below.
+- A successful commit has made all of its decisions, in order, and has changed no record or declaration in any other way. So its joins hold unless it later separated their sources, and a separated source is on its own unless it later joined it. This rests on check 1 under "What's checked as it runs".
 - A commit never parts sources that another commit has joined since its BEGIN, and never brings together sources that one has separated since then, even through other sources.
 - Sources that a commit separated are together afterwards only if they were together again in its own transaction.
-- Each check for a conflict fails in exactly the cases that the list above gives for it. That a commit makes every check, and is accepted if it passes them, is only tested.
+- Each check for a conflict fails in exactly the cases listed under "A commit conflicts". That a commit makes every check, and is accepted if it passes them, is only tested.
 
 These take it that a transaction begins from the saved data, and is committed to a later version of it. That's only tested.
 
@@ -180,23 +180,24 @@ These take it that a transaction begins from the saved data, and is committed to
 
 **Scores**
 - An email never lowers a score, and only changes it if both sources have the same usable one.
-- Two sources whose names score 0 never reach 60, whatever else they share.
-- The order of a source's phone numbers makes no difference to a score.
+- Two sources whose names score 0 never reach 60, whatever else they share. A missing name scores more than 0, so a source with no name can reach 60.
+- Among the phone numbers that were read from a field, which are at most three, the order makes no difference to a score.
 
-These are about the words, numbers and email that were read from the fields. Reading them is only tested, and so is how much a match adds.
+These are about the words, numbers and email that were read from the fields. Reading them is only tested. So are how much a match adds, and that a pair is stored and offered with its score.
 
 **Cursors**
-- A fetch never finds a pair that's merged, kept apart or under the cursor's lowest score.
-- Pairs come best first, and no stored pair comes twice, whatever changes between fetches. This rests on the second check below. That no open pair is left out is only tested.
+- A fetch never finds a pair that's merged, kept apart or under the cursor's lowest score. In a transaction it goes by what you see, so it can offer a pair that someone else has settled since your BEGIN.
+- A cursor gives its pairs best first, and none twice, whatever changes between fetches. This rests on check 2 under "What's checked as it runs". That no open pair is left out is only tested.
 
 **Exports**
-- The ids for a page of a whole export are just the lowest ids of the next records, in order. None is skipped or repeated, and a page is only short at the end.
-- No saved change lowers the mark, or makes an earlier mark lose a change. Each new source, changed trust and changed record is noted after the mark that came before it.
-- An export of changes finds just the records with a noted source, and the merged ones with a noted trust, each once and in order. That nothing is noted needlessly, and that a change which is undone in the same commit is still noted, are only tested.
+- A page of a whole export picks just the next records, in order of lowest id. It skips and repeats none, and is only short at the end.
+- No saved change lowers the mark.
+- The server keeps a log of changes. Every new source, changed trust and changed record goes into it, and stays there for every earlier mark.
+- An export of changes finds just the records that the log points to since your mark, each once and in order. A changed trust points to the merged records with a source from that system.
 - A record that it doesn't find has the same sources as at the mark, with the same contents, and the same trusts if it's merged.
 - The nightly routine loses no source. If it drops one of your records, each of that record's sources is in one that was found.
 
-Keeping one snapshot, moving from page to page and cutting the changes into pages are only tested.
+These are about which records are picked. It's only tested that NEXT then sends them all, page after page, as they were at the EXPORT. It's also only tested that the log has nothing needless, and that it has a change which was undone in the same commit.
 
 ## What's checked as it runs
 Neither should ever fail. If one did, nothing would be saved and the connection would end.
