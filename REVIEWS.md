@@ -45,3 +45,45 @@ The gaps that the owner has already accepted behave as README.md says:
 - A restored backup can accept an old mark, and leave changes out.
 - Fillers that aren't on the list, such as "TBD", hide real values.
 - Two phone numbers with only a space or "and" between them can hide a duplicate.
+
+## 2027-01-06, second review, at bad606e
+Two narrow bugs: one in exports after going back to an earlier version, and a small one in scoring. The code is the same as in the review above, so its bug is still open.
+
+### What was tried
+All of it went through the built server, over TCP, and was chosen from what the review above left out.
+- One folder of 180,000 sources, with joins and declarations, passed from the build of 58d99f8 to that of c3a9d17 and then to this one. Going back to c3a9d17 after each of five kinds of write, and after none.
+- Nine kills and SIGTERMs under three writers, most of them while the journal was being rewritten, at up to 800 MB. No confirmed commit was lost, or missing from the next export of changes. An export and a transaction also stayed right across a rewrite.
+- A server filled to its memory limit, and restarted under that limit.
+- Up to 30,000 requests sent without waiting for replies, a client that stops reading, one that stops in the middle of a line, and 900 silent strangers.
+- Line breaks in refused JSON, none of which split a reply. Control characters, and dates from the year 0 to tomorrow, which read back exactly after a crash.
+- 4,685 pairs of a letter and its other case, or its form with the accent apart or removed. About 100 more pairs of names, addresses, phones and emails.
+- 88,000 sources with common names and 48,154 known duplicates. All but 161 were offered (question 4). Accepting every page down to 90 merged no strangers, and left no such pair open.
+
+### Bug 1: after going back a version and forward again, the nightly export misses changes
+1. Run the build of c3a9d17, from before exports, on a new folder. Send `TRUST shop 40`, add the sources a, b and c, and stop it.
+2. Run this build on that folder. Send `TRUST crm 70`, and take a whole export, which gives mark 1. Stop it.
+3. Run the earlier build again. Add d, commit `JOIN a b`, and stop it.
+4. Run this build, and send `EXPORT 1` and `NEXT 100`.
+
+The export should list a+b and d, by rule 15 in NOTES.md, or else step 3 or the mark should be refused. README.md says that an earlier version refuses a folder "once this version has changed its records or trusts", and its reasons to start over don't include this one.
+
+The earlier build opens the folder, and step 4 gives `OK 1` and `OK []`. A whole export, also at mark 1, lists a+b, c and d. So the owner's copy lacks d and the merge, with no warning. The same happens if step 2 only exports, or commits a DIFFER. After an ADD, a JOIN or a new trust for shop, the earlier build does refuse the folder.
+
+### Bug 2: a Korean or Japanese name doesn't match itself in Unicode's other form
+On a new server, after `TRUST shop 40`:
+
+    ADD [{"id":"a","system":"shop","updated":"2024-06-09","name":"김민수","address":"7 Oak Rd","phone":"212 555 0100","email":"kim@example.com"}]
+    ADD [{"id":"b","system":"shop","updated":"2024-06-09","name":"\u1100\u1175\u11b7\u1106\u1175\u11ab\u1109\u116e","address":"7 Oak Rd","phone":"212 555 0100","email":"kim@example.com"}]
+    CURSOR
+    FETCH 100
+
+The two names are the same text, composed (NFC) and decomposed (NFD), and every other field is equal. The pair should be offered at 100, as the two forms of "José Núñez" are. The program offers nothing. Nor does it offer the two forms of "ゴトウ ジロウ".
+
+### For the owner to decide
+Each of these was seen. The worst come first.
+1. **Should one word match two words of the other source?** With all else equal, "1-1-2 Ginza" and "1-2-2 Ginza" score 100. "12 Elm St Apt 4" scores 97 with "12 Elm St Apt 12", but 85 with "Apt 11". "Robert Roberts" and "Mrs Roberts" score 97. Such pairs land on the pages that are accepted in bulk.
+2. **Should a server that's out of memory say so?** With a limit of 200 MB and 276,700 sources, ADD and COMMIT gave `not_saved` and "try again later". An `EXPORT 1` that covered all of them reset the connection with no reply, on each of 21 tries. Only the log says why. A whole export still worked, and nothing saved was lost.
+3. **Should a placeholder count as missing if it has a title, or comes twice?** At Ann Lee's address and phone, "Unknown" and "null" are offered with her at 60, but "Mr Unknown" and "null null" aren't. Two sources with nothing but the name "null null" are offered at 60.
+4. **Should a typo be allowed in a word of three letters?** All 161 of the missed duplicates had "Le" for "Lee", the same first name and phone, and no address.
+5. **Should these forms of one value agree?** Two Ann Lees aren't offered if their phones are "2125550100.0", as a spreadsheet may write it, and "212 555 0100", or "+44 (020) 7946 0958" and "+44 20 7946 0958". With all else equal, the half-width "ﾔﾏﾀﾞ ﾀﾛｳ" isn't offered with "ヤマダ タロウ".
+6. **Should README.md say that a line has to arrive within 30 s?** A longer pause in the middle of one ends the connection and its transaction, with no reply. README.md only gives the 30 minutes of silence.
