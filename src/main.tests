@@ -1147,3 +1147,75 @@ test "two reviewers may accept one page at once, unless they disagree on a pair"
     }
   })
 }
+
+// ## DIFFERs that a failed commit dropped
+
+fn differ_dropped(a: Str, b: Str) -> Text {
+  "ERR differ_dropped {a} and {b} were declared different in your failed commit"
+}
+
+// Starts the server, and has Ann's commit of these requests conflict over a1 and a2.
+fn with_conflict(requests: [Str], scenario: fn()) {
+  with_queue(() => {
+    send_all("ann", requests)
+    send_all("bob", ["BEGIN", "DIFFER a1 a2", "COMMIT"])
+    expect send("ann", "COMMIT").starts_with("ERR conflict ")
+    scenario()
+  })
+}
+
+test "a DIFFER that a conflict dropped holds ACCEPT back until it's sent again" {
+  with_conflict(["CURSOR", "FETCH 2", "BEGIN", "DIFFER b1 b2", "ACCEPT"], () => {
+    send_all("ann", ["BEGIN"])
+    expect send("ann", "ACCEPT") == differ_dropped("b1", "b2")
+    send_all("ann", ["ROLLBACK", "BEGIN"])
+    expect send("ann", "ACCEPT") == differ_dropped("b1", "b2")
+    send_all("ann", ["DIFFER b1 b2"])
+    expect send("ann", "ACCEPT") == "OK 0"
+    expect send("ann", "COMMIT") == "OK 1"
+  })
+}
+
+test "a JOIN settles a dropped DIFFER, and one that's rolled back holds nothing back" {
+  with_conflict(["CURSOR", "FETCH 2", "BEGIN", "DIFFER b1 b2", "ACCEPT"], () => {
+    send_all("ann", ["BEGIN", "JOIN b1 b2"])
+    expect send("ann", "ACCEPT") == "OK 0"
+    send_all("ann", ["ROLLBACK", "CURSOR"])
+    expect fetch("ann", 1) == ["100 b1 b2"]
+    send_all("ann", ["BEGIN", "DIFFER b1 b2", "ROLLBACK", "BEGIN"])
+    expect send("ann", "ACCEPT") == "OK 1"
+  })
+}
+
+test "a page that would chain a dropped DIFFER's sources together is refused whole" {
+  with_conflict(["CURSOR", "FETCH 4", "BEGIN", "DIFFER c2 c3", "JOIN a1 a2"], () => {
+    send_all("ann", ["BEGIN"])
+    expect send("ann", "ACCEPT") == differ_dropped("c2", "c3")
+    expect sources_of("ann", "b1") == "b1"
+
+    send_all("ann", ["DIFFER c1 c3"])
+    expect send("ann", "ACCEPT") == "OK 2"
+  })
+}
+
+test "a commit that may not have been saved holds ACCEPT back too" {
+  with_queue(() => {
+    send_all("ann", ["CURSOR", "FETCH 2", "BEGIN", "DIFFER b1 b2"])
+    set_disk_fault(:error)
+    expect send("ann", "COMMIT").starts_with("ERR maybe_saved ")
+    send_all("ann", ["BEGIN"])
+    expect send("ann", "ACCEPT") == differ_dropped("b1", "b2")
+  })
+}
+
+test "an accepted page doesn't chain a dropped DIFFER's sources through a join that came later" {
+  with_conflict(["CURSOR", "FETCH 3", "BEGIN", "DIFFER c2 c3", "JOIN a1 a2"], () => {
+    send_all("ann", ["BEGIN", "ACCEPT"])
+    send_all("bob", ["BEGIN", "JOIN c1 c3", "COMMIT"])
+    expect send("ann", "COMMIT")
+      == "ERR conflict decision 2: c2 and c3 were declared different in your failed commit"
+    expect changed_since(0) == "a1 a2 b1 b2 c1+c3 c2"
+    send_all("ann", ["BEGIN"])
+    expect send("ann", "ACCEPT") == differ_dropped("c2", "c3")
+  })
+}
