@@ -1,5 +1,6 @@
 // These tests run the real main on a simulated network, disk and clock.
 import json
+import sim
 import tasks
 import server/scenarios {
   checkpoint, close, kill, power_loss, send_sigterm, set_disk_fault, start, wait, write_bytes,
@@ -1217,5 +1218,79 @@ test "an accepted page doesn't chain a dropped DIFFER's sources through a join t
     expect changed_since(0) == "a1 a2 b1 b2 c1+c3 c2"
     send_all("ann", ["BEGIN"])
     expect send("ann", "ACCEPT") == differ_dropped("c2", "c3")
+  })
+}
+
+type Ending = commit | conflict | maybe_saved | not_saved | rollback
+type Step = differ | join | accept | turn_page | bob_joins | bob_separates
+
+// What Ann has declared in her open transaction, and what she has lost since she got her page.
+type Retries { declared: List<(Text, Text)> = [], lost: List<(Text, Text)> = [] }
+
+fn are_together(connection: Str, pair: (Text, Text)) -> Bool {
+  sources_of(connection, pair.0).words().has(pair.1)
+}
+
+fn Retries.run_transaction(edit self) {
+  ids: List<Text> = ["b1", "c1", "c2", "c3"]
+  var has_own_join = false
+  @declared.clear()
+  send_all("ann", ["BEGIN"])
+  for _ in 0..Sim.below(5) {
+    (a, b) = (sim.one_of(ids), sim.one_of(ids))
+    match sim.one_of(Step.all[..] + [Step.differ, :differ, :accept, :accept]) {
+      :differ => if send("ann", "DIFFER {a} {b}") == "OK" { @declared.push((a, b)) }
+      :join => if send("ann", "JOIN {a} {b}").starts_with("OK") { has_own_join = true }
+      :accept => @accept()
+      :turn_page => {
+        send_all("ann", ["CURSOR", "FETCH {3 + Sim.below(3)}"])
+        @lost.clear()
+      }
+      :bob_joins => for request in ["BEGIN", "JOIN {a} {b}", "COMMIT"] { _ = send("bob", request) }
+      :bob_separates => for request in ["BEGIN", "SEPARATE {a}", "COMMIT"] {
+        _ = send("bob", request)
+      }
+    }
+  }
+
+  apart = @lost.filter(pair => not are_together("ann", pair) and not are_together("bob", pair))
+  @end(sim.one_of(Ending.all))
+  if not has_own_join { expect not apart.any(pair => are_together("bob", pair)) }
+}
+
+fn Retries.accept(self) {
+  apart = @lost.filter(pair => not are_together("ann", pair))
+  reply = send("ann", "ACCEPT")
+  expect not apart.any(pair => are_together("ann", pair))
+  if not reply.starts_with("OK ") and not reply.starts_with("ERR different ") {
+    expect apart.any(((a, b)) => reply == differ_dropped(a, b))
+  }
+}
+
+fn Retries.end(edit self, ending: Ending) {
+  // This gives the commit something to write, and to conflict over.
+  send_all("ann", ["JOIN a1 a2"])
+  match ending {
+    :commit => {}
+    :conflict => send_all("bob", ["BEGIN", "JOIN a1 a2", "SEPARATE a1", "COMMIT"])
+    :maybe_saved => set_disk_fault(:error, optional: true)
+    :not_saved => set_disk_fault(:full, optional: true)
+    :rollback => return send_all("ann", ["ROLLBACK"])
+  }
+
+  code = send("ann", "COMMIT").words().get(1) else ""
+  if code is "conflict" | "maybe_saved" { @lost.extend(@declared) }
+  if code == "not_saved" { send_all("ann", ["ROLLBACK"]) }
+  set_disk_fault(:ok)
+  wait(10s)  // The store takes writes again once it has mended its journal.
+}
+
+test "however her commits fail, ACCEPT never merges two sources whose DIFFER Ann has lost" (
+  _seed: u64,
+) {
+  with_queue(() => {
+    var retries = Retries {}
+    send_all("ann", ["CURSOR", "FETCH {3 + Sim.below(3)}"])
+    for _ in 0..8 { retries.run_transaction() }
   })
 }
