@@ -23,13 +23,14 @@
 17. Marks never go down and don't expire, even after a crash. Exporting saves nothing.
 18. ACCEPT changes only records that hold a source on my page.
 19. A refused ACCEPT leaves my transaction just as it was.
+20. While I keep my page, ACCEPT never brings together two sources whose DIFFER was lost in a failed commit.
 
 ## Other rules
 - A commit's decisions count one by one, in order. So a join that's separated again in the same transaction can still conflict, and ROLLBACK is the way to drop a trial.
 - Conflicts err on the safe side. A join conflicts with any separation of a source that it names, even one that left the join's own pair alone. It also conflicts if each of its two records holds a source that's been separated since BEGIN, even if those two came from different records. A retry gets through.
 - A separation doesn't bind transactions that begin after it. Two later joins may reunite its sources though neither reviewer saw that, and a cursor offers a separated pair again. Only DIFFER keeps two sources apart for good.
 - A DIFFER doesn't conflict because its record was separated since BEGIN. It binds the two sources that it names.
-- A separation that would be undone by another's join is reported last, after any other conflict, since a later decision may have joined its sources again.
+- A separation that would be undone by another's join is reported after any conflict of a single decision, since a later decision may have joined its sources again.
 - A write whose connection is lost may still take effect a moment later, once the disk has it.
 - Two connections of one reviewer conflict just as two reviewers do.
 - A transaction holds decisions that weigh up to 10,000. A DIFFER weighs 1, a JOIN the sources in the smaller record, and a SEPARATE the sources in the record.
@@ -38,7 +39,9 @@
 - For ACCEPT, a pair is settled if its sources are together or kept apart as my transaction sees them. What others have committed since my BEGIN only counts at COMMIT.
 - A separation doesn't settle a pair, even if it's my own. ACCEPT joins it again if it's on my page.
 - ACCEPT joins the records that a pair's sources are in by then, even if those have grown since the FETCH.
-- A refused ACCEPT gives the reply that JOIN would, for the first pair that can't be joined. For one pair, `transaction_full` comes before `different`, and that before `too_many_sources`.
+- A refused ACCEPT gives the reply that JOIN would, or else `differ_dropped`, for the first pair that can't be joined. For one pair, `transaction_full` comes before `different`, and that before `too_many_sources`.
+- Dropped DIFFERs add up over failed commits, and a refusal names the earliest of those that its pair would merge. Settling one only counts while its sources are together or kept apart, so after a ROLLBACK or a SEPARATE it holds ACCEPT back again.
+- A conflict over a dropped DIFFER is only reported if there's no other, and names ACCEPT's last join in that record.
 - A new source is compared only with those whose name sounds the same, whose house number and street agree, whose email is equal, or who have a phone number that ends like one of its own, and with at most 32 of each kind. Each phone number is a kind, and so is each of the two ways in which an address may be read. So a duplicate can go unoffered. JOIN accepts any two sources.
 - The house number is the first that doesn't follow "flat", "apartment", "unit" or "suite". The street is the first word of three or more characters after it, or in the whole address. So "4/12 Elm St" isn't seen to be at "12 Elm St".
 - In a phone field, "or" is a word if no letter touches it, so "5550100or5550199" is two numbers. Every digit counts toward a piece's seven, even in a prefix or an extension, and a filler takes up one of the three places.

@@ -50,7 +50,7 @@ Near the top of the queue almost every pair is a true duplicate. So read a page,
     > COMMIT
     OK 3
 
-Then fetch the next page. After a conflict or a ROLLBACK you still have this one, but none of your decisions. So **send your DIFFERs again** after BEGIN, and only then ACCEPT.
+Then fetch the next page. After a conflict or a ROLLBACK you still have this one, but none of your decisions. So **send your DIFFERs again** after BEGIN, and only then ACCEPT. If you forget one that a failed COMMIT lost, ACCEPT won't merge its sources, and names them. One that you dropped by ROLLBACK holds nothing back.
 
 ## The protocol
 A *source* is one imported row, and never changes. A *record* is one or more sources that have been joined, and the id of any of them names it.
@@ -101,7 +101,9 @@ A field can't always show where a number ends, so this rule has limits. A fourth
 
 **ACCEPT** joins those pairs in the order in which they were offered, and doesn't move the cursor. It passes over a pair that's merged or kept apart in your transaction when you send it, or whose sources are together by its turn. Each join that it makes is one decision, in COMMIT's count, in conflicts and in the limit on a transaction.
 
-It makes all of its joins or none. The first that can't be made gives `transaction_full`, `too_many_sources` or `different`. You get `different` if the page's joins would chain together two sources that are declared different, as c1/c2 and c1/c3 would after `DIFFER c2 c3`. Settle one of those pairs by JOIN or DIFFER, and accept again.
+It makes all of its joins or none. The first that can't be made gives `transaction_full`, `too_many_sources`, `different` or `differ_dropped`. You get `different` if the page's joins would chain together two sources that are declared different, as c1/c2 and c1/c3 would after `DIFFER c2 c3`. Settle one of those pairs by JOIN or DIFFER, and accept again.
+
+**A dropped DIFFER** is one whose COMMIT ended in `conflict` or `maybe_saved`. Until this connection's next successful FETCH or CURSOR, an ACCEPT that would bring its sources together, even through a chain, gives `differ_dropped` and names both. Settle it by sending that DIFFER again, or by your own JOIN. Nothing is declared for you.
 
 **A commit conflicts,** saves nothing and ends the transaction if, because of a commit since its BEGIN:
 - a JOIN would bring together two sources that are declared different, or make too large a record
@@ -110,10 +112,11 @@ It makes all of its joins or none. The first that can't be made gives `transacti
 - a DIFFER names two sources that are now together
 - a SEPARATE covers a source that another JOIN has named
 - two sources that a SEPARATE left apart would end up together after all
+- the sources of a dropped DIFFER, which are apart both in the saved data and in your transaction, would end up together in a record where ACCEPT made a join
 
 The reply says which decision, as in `ERR conflict decision 2: bob declared a and c different`. Decisions that agree don't conflict, so if Ann joins a to b while Bob joins b to c, all three end up together.
 
-**Other errors** change nothing and leave the transaction open: `unknown_command`, `bad_request`, `no_system`, `no_source`, `id_taken`, `future_date`, `no_cursor`, `no_page`, `no_export`, `no_mark` (higher than the present one), `no_transaction`, `in_transaction`, `different`, `together`, `not_merged`, `too_many_sources` (over 1,000 in a record), `transaction_full`, `busy` and `not_saved`. The connection closes after `not_signed_in` and `too_long`, and after `busy` if the server has no room for it. After `maybe_saved`, or no reply, the transaction is over and the write may or may not have happened.
+**Other errors** change nothing and leave the transaction open: `unknown_command`, `bad_request`, `no_system`, `no_source`, `id_taken`, `future_date`, `no_cursor`, `no_page`, `no_export`, `no_mark` (higher than the present one), `no_transaction`, `in_transaction`, `different`, `differ_dropped`, `together`, `not_merged`, `too_many_sources` (over 1,000 in a record), `transaction_full`, `busy` and `not_saved`. The connection closes after `not_signed_in` and `too_long`, and after `busy` if the server has no room for it. After `maybe_saved`, or no reply, the transaction is over and the write may or may not have happened.
 
 ## Exports
 An export shows the saved data at the moment of its EXPORT, whatever is committed, imported or trusted between NEXTs. Each record is just what SHOW gave then, and they come in order of their lowest source id, compared byte by byte. NEXT works in a transaction, but never shows its decisions. An export ends with its connection, and doesn't disturb a cursor.
@@ -160,9 +163,10 @@ These take the store's tables on trust. They hold for data that began empty and 
 **Accepting a page**
 - ACCEPT merges only records that hold a source on the page. It parts none, and changes no declaration.
 - If it succeeds, each pair on the page is together in your transaction, unless a DIFFER already kept it apart. Your earlier decisions stay, and each new one is a join of a pair on the page that wasn't merged or kept apart.
+- It never brings together the sources of a dropped DIFFER. While you have a page, each DIFFER of a COMMIT that fails and ends the transaction counts as dropped, until a FETCH or a CURSOR succeeds. No other DIFFER does.
 - A refused ACCEPT leaves the transaction just as it was, and no ACCEPT changes the cursor or the page.
 
-It's only tested that each of ACCEPT's merges is kept as a decision, for COMMIT to save. So are the order and number of the joins, when ACCEPT is refused, and that the page is the latest FETCH's.
+It's only tested that each of ACCEPT's merges is kept as a decision, for COMMIT to save. So are the order and number of the joins, when ACCEPT is refused, and that the page is the latest FETCH's. COMMIT is proved to refuse a chain between a dropped DIFFER's sources if it's told of that DIFFER and of ACCEPT's joins, and telling it is only tested.
 
 **Commits**
 - A successful commit has made all of its decisions, in order, and has changed no record or declaration in any other way. So its joins hold unless it later separated their sources, and a separated source is on its own unless it later joined it. This rests on check 1 under "What's checked as it runs".

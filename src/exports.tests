@@ -48,7 +48,7 @@ fn Desk.review_at_random(edit self) {
   }
 
   if Sim.below(5) == 0 { return }  // It's rolled back.
-  transaction.commit(edit @saved)
+  transaction.commit(edit @saved, Set())
   @events.append(events)
 }
 

@@ -83,6 +83,12 @@ pub fn Groups.leader(self, id: Text) -> Text {
   @links.get(id)?.leader else id
 }
 
+pub fn Groups.are_together(self, a: Text, b: Text) -> Bool {
+  claim result == @same(a, b)
+
+  @leader(a) == @leader(b)
+}
+
 pub fn Groups.size(self, id: Text) -> Int {
   claim result == min(@size_of(id), 1 + (1 << 50))
   claim if @is_valid() and result <= 1 {

@@ -12,6 +12,7 @@ pub type Rejection =
   | id_taken(id: Text)
   | future_date(id: Text)
   | different(Declaration)
+  | differ_dropped(a: Text, b: Text)
   | together(a: Text, b: Text)
   | too_many_sources(limit: Int)
   | not_merged(id: Text)
@@ -42,6 +43,7 @@ fn Rejection.code(self) -> Str {
     :id_taken(_) => "id_taken"
     :future_date(_) => "future_date"
     :different(_) => "different"
+    :differ_dropped(_, _) => "differ_dropped"
     :together(_, _) => "together"
     :too_many_sources(_) => "too_many_sources"
     :not_merged(_) => "not_merged"
@@ -69,6 +71,7 @@ fn Rejection.explanation(self) -> Text {
     :id_taken(id) => "{id} was imported with other contents"
     :future_date(id) => "{id} is dated after tomorrow"
     :different(Declaration { a, b, reviewer }) => "{reviewer} declared {a} and {b} different"
+    :differ_dropped(a, b) => "{a} and {b} were declared different in your failed commit"
     :together(a, b) => "{a} and {b} are in the same record"
     :too_many_sources(limit) => "a record can have at most {limit} sources"
     :not_merged(id) => "{id} is on its own"

@@ -11,10 +11,18 @@ import ./state { noted_changes_add_up, State }
 // Other writers wait for a commit, so this limits how many sources it may move.
 const max_weight = 10_000
 
+// The sources of each DIFFER that a reviewer has lost in a failed commit. They aren't declared
+// different, but ACCEPT mustn't bring them together.
+pub type Dropped = Set<(Text, Text)>
+
+// A join that ACCEPT made, by its number among the decisions and one of its sources.
+data Accepted { number: Int, source: Text }
+
 pub type Transaction {
   reviewer: Text,
   pub readonly draft: State,
   decisions: List<Decision> = [],
+  accepted: List<Accepted> = [],
   weight: Int = 0,
 }
   claim every method { @begun() == (old self).begun() }
@@ -29,6 +37,26 @@ pub fn Transaction.new(reviewer: Text, take snapshot: State) -> Transaction {
 }
 
 pub fn Transaction.decision_count(self) -> Size { @decisions.size }
+
+pub spec fn Transaction.has_differ(self, a: Text, b: Text) -> Bool {
+  any decision in @decisions { decision is :differ(x, y) and x == a and y == b }
+}
+
+pub fn Transaction.add_differs_to(self, edit dropped: Dropped) {
+  claim every a: Text, b: Text {
+    dropped.has((a, b)) == ((old dropped).has((a, b)) or @has_differ(a, b))
+  }
+
+  for done, decision in @decisions {
+    invariant every a: Text, b: Text {
+      dropped.has((a, b))
+        == ((old dropped).has((a, b))
+          or any earlier in @decisions[..done] { earlier is :differ(x, y) and x == a and y == b })
+    }
+
+    if decision is :differ(a, b) { dropped.add((a, b)) }
+  }
+}
 
 // The last commit that this transaction has seen.
 fn Transaction.begun(self) -> Int { @draft.history.last_commit }
@@ -73,7 +101,7 @@ pub fn Transaction.separate(edit self, id: Text) -> List<Source> {
 // Joins the page's open pairs in a copy of the transaction, so that a refusal makes none of them.
 // A pair that's only kept apart by an earlier one's join is refused too, since just the reviewer
 // can say which of the two is wrong.
-pub fn Transaction.after_accepting(self, page: [Pair]) -> Transaction {
+pub fn Transaction.after_accepting(self, page: [Pair], dropped: Dropped) -> Transaction {
   claim if succeeds { result.begun() == @begun() }
   claim if @draft.is_valid() and succeeds { result.draft.is_valid() }
   claim if @draft.groups.is_valid() and succeeds {
@@ -90,6 +118,9 @@ pub fn Transaction.after_accepting(self, page: [Pair]) -> Transaction {
   // A commit makes the decisions again, so they have to stay within the page too.
   claim if @draft.groups.is_valid() and succeeds { result.adds_open_pairs_to(self, page) }
 
+  claim if succeeds { merges_none_of(dropped, result.draft.groups, @draft.groups) }
+
+  held = apart_in(@draft.groups, dropped.keys())
   var trial = copy self
   for done, pair in page {
     invariant if @draft.groups.is_valid() {
@@ -102,10 +133,12 @@ pub fn Transaction.after_accepting(self, page: [Pair]) -> Transaction {
       }
     }
 
+    invariant are_apart(trial.draft.groups, held)
+
     if trial.draft.groups.leader(pair.a) == trial.draft.groups.leader(pair.b) { continue }
     if @draft.groups.find_difference(pair.a, pair.b) is not none { continue }
     spec before = trial.draft.groups
-    trial.join(pair.a, pair.b)
+    trial.accept_pair(pair, held)
     proof join_stays_on_page(@draft.groups, before, trial.draft.groups, page, done)
     prove if @draft.groups.is_valid() {
       every x: Text, y: Text {
@@ -115,6 +148,42 @@ pub fn Transaction.after_accepting(self, page: [Pair]) -> Transaction {
   }
 
   trial
+}
+
+// Joins the pair, and fails if that brings together one of those held. Discard it after a failure.
+fn Transaction.accept_pair(edit self, pair: Pair, held: [(Text, Text)]) {
+  claim if succeeds { @decisions == old @decisions + [:join(pair.a, pair.b)] }
+  claim if old @draft.groups.is_valid() and succeeds {
+    @draft.groups.is_valid()
+      and is_outcome(@draft.groups, old @draft.groups, [:join(pair.a, pair.b)])
+  }
+
+  claim if succeeds { are_apart(@draft.groups, held) }
+
+  @join(pair.a, pair.b)
+  @accepted.push(Accepted { number: @decisions.size, source: pair.a })
+  for (a, b) in held {
+    if @draft.groups.are_together(a, b) { fail Rejection.differ_dropped(a, b) }
+  }
+}
+
+spec fn are_apart(groups: Groups, pairs: [(Text, Text)]) -> Bool {
+  every pair in pairs { not groups.same(pair.0, pair.1) }
+}
+
+fn apart_in(groups: Groups, pairs: [(Text, Text)]) -> List<(Text, Text)> {
+  claim are_apart(groups, result)
+  claim every a: Text, b: Text {
+    result.has((a, b)) == (pairs.has((a, b)) and not groups.same(a, b))
+  }
+
+  pairs.filter(((a, b)) => not groups.are_together(a, b))
+}
+
+pub spec fn merges_none_of(dropped: Dropped, after: Groups, before: Groups) -> Bool {
+  every a: Text, b: Text {
+    if dropped.has((a, b)) and after.same(a, b) { before.same(a, b) }
+  }
 }
 
 // No record is parted, no declaration changes, and only records with a source on the page grow.
@@ -168,7 +237,7 @@ fn Transaction.decide(edit self, decision: Decision) {
 
 // Each decision worked on the draft, so one that fails now has met another reviewer's. The earlier
 // ones will have been applied, so discard `state` after a failure.
-pub fn Transaction.commit(self, edit state: State) {
+pub fn Transaction.commit(self, edit state: State, dropped: Dropped) {
   // No declaration is dropped on the way, so the rule in `State.rules` covers each one from now on.
   claim if succeeds {
     every decision in @decisions {
@@ -193,6 +262,16 @@ pub fn Transaction.commit(self, edit state: State) {
     }
   }
 
+  // A record in which ACCEPT made a join only brings a dropped DIFFER's sources together if the
+  // reviewer has seen them together.
+  claim if succeeds {
+    every a: Text, b: Text {
+      if dropped.has((a, b)) and @has_accepted_join(state.groups, a) and state.groups.same(a, b) {
+        (old state).groups.same(a, b) or @draft.groups.same(a, b)
+      }
+    }
+  }
+
   // It keeps the rules in `State.rules`.
   claim if old state.is_valid() { state.is_valid() }
   claim if old state.groups.is_valid() and succeeds { state.has_history_since(old state) }
@@ -201,6 +280,7 @@ pub fn Transaction.commit(self, edit state: State) {
   // The history gains just these decisions, for the transactions that are still open.
   claim if succeeds { has_recorded(state.history, old state.history, @decisions) }
 
+  held = @held_apart(state.groups, dropped)
   for index, decision in @decisions {
     invariant if old state.groups.is_valid() {
       state.groups.is_valid() and is_outcome(state.groups, old state.groups, @decisions[..index])
@@ -244,6 +324,8 @@ pub fn Transaction.commit(self, edit state: State) {
       }
     }
   }
+
+  @check_accepted(state.groups, held)
 
   // This comes last, or the transaction would conflict with itself.
   @record_in(edit state.history)
@@ -342,6 +424,35 @@ fn Transaction.check_still_apart(self, groups: Groups, ids: [Text]) {
     first = first_by_leader.get_or_insert(groups.leader(id), id)
     if @draft.groups.leader(first) != @draft.groups.leader(id) {
       fail Rejection.reunited(first, id)
+    }
+  }
+}
+
+spec fn Transaction.has_accepted_join(self, groups: Groups, id: Text) -> Bool {
+  any join in @accepted { groups.same(join.source, id) }
+}
+
+// The dropped DIFFERs whose sources nobody has joined, either in the saved data or in the draft.
+fn Transaction.held_apart(self, saved: Groups, dropped: Dropped) -> List<(Text, Text)> {
+  claim @accepted.is_empty() or every a: Text, b: Text {
+    result.has((a, b))
+      == (dropped.has((a, b)) and not saved.same(a, b) and not @draft.groups.same(a, b))
+  }
+
+  if @accepted.is_empty() { return [] }  // There's nothing to check, so other writers needn't wait.
+  apart_in(saved, apart_in(@draft.groups, dropped.keys()))
+}
+
+// A join that another reviewer has made since BEGIN may complete a chain that ACCEPT couldn't see.
+fn Transaction.check_accepted(self, groups: Groups, held: [(Text, Text)]) {
+  claim fails == any pair in held {
+    groups.same(pair.0, pair.1) and @has_accepted_join(groups, pair.0)
+  }
+
+  last_by_leader = Map.of(@accepted, join => (groups.leader(join.source), join.number))
+  for (a, b) in held {
+    if groups.are_together(a, b) and last_by_leader.get(groups.leader(a)) is some(number) {
+      fail Rejection.conflict(number, :differ_dropped(a, b))
     }
   }
 }

@@ -16,9 +16,9 @@ fn state_with(source_ids: [Text]) -> State {
 }
 
 // Like the store, this keeps the edits only if the commit succeeds.
-fn try_commit(edit state: State, transaction: Transaction) -> Bool {
+fn try_commit(edit state: State, transaction: Transaction, dropped: Dropped = Set()) -> Bool {
   var changed = copy state
-  transaction.commit(edit changed) catch _ { return false }
+  transaction.commit(edit changed, dropped) catch _ { return false }
   state = changed
   true
 }
@@ -59,8 +59,15 @@ fn are_opposed(one: Action, other: Action) -> Bool {
   }
 }
 
-// An open transaction beside its model. `missed` is what others have committed since it began.
-type Trial { real: Transaction, view: Model, actions: List<Action> = [], missed: List<Action> = [] }
+// An open transaction beside its model.
+type Trial {
+  real: Transaction,
+  view: Model,
+  actions: List<Action> = [],
+  missed: List<Action> = [],  // what others have committed since it began
+  dropped: Dropped = Set(),
+  accepted: List<Text> = [],  // a source of each join that ACCEPT made
+}
 
 fn Trial.decide_at_random(edit self) {
   (a, b) = (sim.one_of(ids), sim.one_of(ids))
@@ -120,6 +127,11 @@ fn Trial.model_commit(self, saved: Model) -> Model? {
     }
   }
 
+  for (a, b) in @dropped {
+    is_unseen = next.record(a).has(b) and not saved.record(a).has(b) and not @view.record(a).has(b)
+    if is_unseen and @accepted.any(id => next.record(a).has(id)) { return none }
+  }
+
   next
 }
 
@@ -176,7 +188,8 @@ fn Desk.begin(edit self, turn: Size) {
 fn Desk.commit(edit self, turn: Size) {
   before = copy @state
   expected = @trials[turn].model_commit(@saved)
-  expect try_commit(edit @state, @trials[turn].real) == (expected is not none)
+  expect try_commit(edit @state, @trials[turn].real, @trials[turn].dropped)
+    == (expected is not none)
   if expected is some(next) {
     @trials[turn].expect_no_harm(before, @state)
     @saved = next
@@ -265,19 +278,27 @@ test "a full transaction refuses more decisions, and can still be committed" {
 fn pair_of(a: Text, b: Text) -> Pair { Pair { shortfall: 0, a, b } }
 
 fn Trial.accept(edit self, page: [Pair]) {
-  var view = copy @view, joins = List<Action>()
+  var view = copy @view, joins = List<Action>(), sources = List<Text>()
   for pair in page {
     action = Action.joined(pair.a, pair.b)
     if @view.after(action) is none or view.record(pair.a).has(pair.b) { continue }
     view = view.after(action) else {
-      expect @real.after_accepting(page) fails :different(_)
+      expect @real.after_accepting(page, @dropped) fails :different(_)
       return
     }
 
+    for (a, b) in @dropped {
+      if view.record(a).has(b) and not @view.record(a).has(b) {
+        expect @real.after_accepting(page, @dropped) fails :differ_dropped(a, b)
+        return
+      }
+    }
+
     joins.push(action)
+    sources.push(pair.a)
   }
 
-  accepted = @real.after_accepting(page)
+  accepted = @real.after_accepting(page, @dropped)
   for id in ids {
     record = @view.record(id)
     if not page.any(pair => record.has(pair.a) or record.has(pair.b)) {
@@ -288,14 +309,17 @@ fn Trial.accept(edit self, page: [Pair]) {
   @real = accepted
   @view = view
   @actions.extend(joins)
+  @accepted.extend(sources)
   expect @real.decision_count() == @actions.size
 }
 
 test "pages that are accepted among other decisions and commits agree with the model" {
+  dropped = each<Dropped>(Set(), Set.of([("a", "b")]), Set.of([("c", "a"), ("d", "e")]))
   simulate(() => {
     var desk = Desk(2)
     for _ in 0..30 {
       turn = Sim.below(2)
+      desk.trials[0].dropped = dropped
       match Sim.below(4) {
         0 => desk.commit(turn)
         1 => {
@@ -314,10 +338,43 @@ test "a page's joins have to fit by weight, and a pair that's passed over weighs
   var transaction = Transaction("ann", state_with(ids))
   for _ in 0..9_997 { transaction.differ("d", "e") }
   heavy = [pair_of("a", "b"), pair_of("c", "d"), pair_of("a", "c")]
-  expect transaction.after_accepting(heavy) fails :transaction_full
+  expect transaction.after_accepting(heavy, Set()) fails :transaction_full
 
   light = [pair_of("a", "b"), pair_of("a", "c"), pair_of("c", "d")]
-  full = transaction.after_accepting(light + [pair_of("b", "c"), pair_of("d", "e")])
+  full = transaction.after_accepting(light + [pair_of("b", "c"), pair_of("d", "e")], Set())
   expect full.decision_count() == 10_000
-  expect full.after_accepting(heavy).decision_count() == 10_000
+  expect full.after_accepting(heavy, Set()).decision_count() == 10_000
+}
+
+test "for one pair, a dropped DIFFER is the last reason to refuse a page" {
+  var transaction = Transaction("ann", state_with(ids))
+  page = [pair_of("a", "b"), pair_of("a", "c")]
+  transaction.differ("b", "c")
+  expect transaction.after_accepting(page, Set.of([("a", "c")])) fails :different(_)
+  expect transaction.after_accepting(page, Set.of([("b", "a")])) fails :differ_dropped("b", "a")
+
+  for _ in 0..9_999 { transaction.differ("d", "e") }
+  expect transaction.after_accepting(page, Set.of([("a", "b")])) fails :transaction_full
+}
+
+test "a commit may chain a dropped DIFFER's sources, unless it's by ACCEPT and nobody saw it" {
+  var desk = Desk(2)
+  desk.trials[0].dropped = Set.of([("b", "c")])
+  desk.trials[1].decide(:joined("a", "c"))
+  how = each("accepted", "by hand", "she joined them", "he joined them", "elsewhere")
+  match how {
+    "by hand" | "elsewhere" => desk.trials[0].decide(:joined("a", "b"))
+    else => desk.trials[0].accept([pair_of("a", "b")])
+  }
+
+  match how {
+    "she joined them" => desk.trials[0].decide(:joined("b", "c"))
+    "he joined them" => desk.trials[1].decide(:joined("b", "c"))
+    "elsewhere" => desk.trials[0].accept([pair_of("d", "e")])
+    else => {}
+  }
+
+  desk.commit(1)
+  desk.commit(0)
+  expect are_together(desk.state, "b", "c") == (how != "accepted")
 }

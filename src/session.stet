@@ -10,7 +10,7 @@ import ./offers { Cursor, FetchSize }
 import ./pairs { Pair }
 import ./protocol { Request }
 import ./rejection { Rejection }
-import ./review { changes_only_page, Transaction }
+import ./review { changes_only_page, Dropped, merges_none_of, Transaction }
 import ./state { database, State }
 
 // The connection's task owns this, so a transaction is rolled back when its connection ends.
@@ -19,6 +19,7 @@ pub type Session {
   transaction: Transaction? = none,
   cursor: Cursor? = none,
   page: List<Pair>? = none,  // what the cursor's latest fetch returned
+  dropped: Dropped = Set(),  // the DIFFERs that have been lost since that fetch
   export: Export? = none,
 }
 
@@ -36,6 +37,17 @@ pub fn Session.run(edit self, request: Request) -> Text {
   claim saved_state.Database.change.calls.size <= 1
   claim if succeeds and request is :commit | :set_trust(_, _) | :add_sources(_) {
     saved_state.Database.change returned _
+  }
+
+  // Only a failed COMMIT loses a DIFFER, which is then remembered for as long as the page is kept.
+  claim if succeeds and request is :fetch(_) | :open_cursor(_) {
+    @dropped.is_empty()
+  } else {
+    @page == old @page and every a: Text, b: Text {
+      @dropped.has((a, b))
+        == ((old @dropped).has((a, b))
+          or (request is :commit and fails and @has_lost(old @transaction, a, b)))
+    }
   }
 
   match request {
@@ -56,6 +68,7 @@ pub fn Session.run(edit self, request: Request) -> Text {
     :open_cursor(min_score) => {
       @cursor = Cursor { min_score }
       @page = none
+      @dropped = Set()
       "OK"
     }
     :fetch(count) => @fetch(count)
@@ -84,6 +97,10 @@ pub fn Session.run(edit self, request: Request) -> Text {
   }
 }
 
+spec fn Session.has_lost(self, was_open: Transaction?, a: Text, b: Text) -> Bool {
+  @page is not none and @transaction is none and was_open is some(ended) and ended.has_differ(a, b)
+}
+
 // The data as this reviewer sees it. The copy shares its tables' rows, so it's cheap.
 fn Session.view(self) -> State {
   if @transaction is some(transaction) {
@@ -100,9 +117,11 @@ fn Session.fetch(edit self, count: FetchSize) -> Text {
   cursor = @cursor else fail Rejection.no_cursor
   state = @view()
   page = cores.compute(() => cursor.fetch(state, count)) else fail Rejection.busy
+  offered = page.offers(state)
   @cursor = page.cursor
   @page = page.pairs
-  "OK {json.encode(page.offers(state))}"
+  @dropped = Set()
+  "OK {json.encode(offered)}"
 }
 
 // Each pair may have a great many declarations to check, so other reviewers are served meanwhile.
@@ -113,6 +132,7 @@ fn Session.accept(edit self) -> Text {
     old @transaction is some(before)
       and @transaction is some(after)
       and @page is some(offered)
+      and merges_none_of(@dropped, after.draft.groups, before.draft.groups)
       and if before.draft.groups.is_valid() {
         changes_only_page(after.draft.groups, before.draft.groups, offered)
       }
@@ -120,7 +140,8 @@ fn Session.accept(edit self) -> Text {
 
   edit transaction = @transaction else fail Rejection.no_transaction
   page = @page else fail Rejection.no_page
-  accepted = cores.compute(() => transaction.after_accepting(page)) else fail Rejection.busy
+  accepted =
+    cores.compute(() => transaction.after_accepting(page, @dropped)) else fail Rejection.busy
   join_count = accepted.decision_count() - transaction.decision_count()
   transaction = accepted
   "OK {join_count}"
@@ -155,11 +176,16 @@ fn Session.check_no_transaction(self) {
 fn Session.commit(edit self) -> Text {
   transaction = @transaction.take() else fail Rejection.no_transaction
   save((state, _) => {
-    transaction.commit(edit state)
+    transaction.commit(edit state, @dropped)
     "OK {transaction.decision_count()}"
-  }) catch :not_saved {
-    @transaction = transaction  // The reviewer's work is kept for another try.
-    fail Rejection.not_saved
+  }) catch rejection {
+    if rejection is :not_saved {
+      @transaction = transaction  // The reviewer's work is kept for another try.
+    } else if @page is not none {
+      transaction.add_differs_to(edit @dropped)
+    }
+
+    fail rejection
   }
 }
 

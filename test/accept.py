@@ -67,6 +67,34 @@ def refuse_pages_that_dont_fit():
             assert export(client) == saved
 
 
+def accept_after_losing_full_transactions():
+    """Each failed commit has as many DIFFERs as fit, and only the very last is of a pair on the page."""
+    with server("dropped-differs"):
+        client, other = Client(), Client()
+        client.ok("TRUST crm 50")
+        pairs = [a + b for a, b in add_pairs(client, [(1, 1)] * 100)]
+        left, right = add_record(client, "left", 250), add_record(client, "right", 200)
+        client.add([source("x"), source("y")])
+        differs = [(a, b) for a in left for b in right][: 5 * 9_999 - 1] + [pairs[-1]]
+        begin_with_page(client, 100)
+        for at in range(0, len(differs), 9_999):
+            for a, b in differs[at : at + 9_999]:
+                client.ok(f"DIFFER {a} {b}")
+            client.ok("JOIN x y")
+            for request in ["BEGIN", "JOIN x y", "SEPARATE x", "COMMIT"]:
+                other.ok(request)
+            assert client.send("COMMIT").startswith("ERR conflict ")
+            client.ok("BEGIN")
+
+        a, b = pairs[-1]
+        with others_are_served(f"refuse a page after {len(differs)} dropped DIFFERs"):
+            assert client.send("ACCEPT").startswith(f"ERR differ_dropped {a} and {b} ")
+        client.ok(f"DIFFER {a} {b}")
+        assert client.ok("ACCEPT") == 99
+        with others_are_served("commit it"):
+            assert client.ok("COMMIT") == 100
+
+
 def accept_the_slowest_page():
     """One record is in every pair, and the declaration that settles each is the last of a great many."""
     with server("slowest-accept"):
@@ -89,4 +117,5 @@ def accept_the_slowest_page():
 
 accept_the_heaviest_page()
 refuse_pages_that_dont_fit()
+accept_after_losing_full_transactions()
 accept_the_slowest_page()
