@@ -755,6 +755,34 @@ test "a phone field and an email are still given whole, as they were imported" {
   })
 }
 
+// ## Titles
+
+fn at_home(name: Str) -> Text {
+  "\"name\":\"{name}\",\"address\":\"7 Oak Rd\",\"phone\":\"212 555 0100\""
+}
+
+test "a husband and wife score at most 79, and other titles change nothing" {
+  (a, b, score) = each(
+    ("Mr J Smith", "Mrs J Smith", 79),
+    ("MR. J Smith", "Smith, Miss J", 79),
+    ("Mr John Smith", "Mrs Mary Smith", 75),
+    ("Mr J Smith", "Dr J Smith", 100),
+    ("Mrs J Smith", "Ms J Smith", 100),
+    ("Mr & Mrs J Smith", "Mrs J Smith", 100),
+  )
+  expect_offered(at_home(a), at_home(b), score)
+}
+
+test "a husband and wife score 79 with an equal email too, and 60 with just their names" {
+  (mr, mrs) = ("Mr J Smith", "Mrs J Smith")
+  if each(true, false) {
+    email = `"email":"smiths@example.com"`
+    expect_offered("{at_home(mr)},{email}", "{at_home(mrs)},{email}", 79)
+  } else {
+    expect_offered("\"name\":\"{mr}\"", "\"name\":\"{mrs}\"", 60)
+  }
+}
+
 // ## Exports
 
 fn customer(id: Str) -> Text {
