@@ -49,6 +49,44 @@ test "an equal email makes a full match of the address or the phone, whichever i
   }
 }
 
+// Every choice among the titles, as in "mr dr".
+fn title_sets() -> List<Text> {
+  var sets: List<Text> = [""]
+  for title in "mr mrs ms miss mx dr".words() { sets += sets.map(set => "{set} {title}") }
+  sets
+}
+
+fn are_man_and_woman(his: Str, hers: Str) -> Bool {
+  (a, b) = (his.words().list(), hers.words().list())
+  a.has("mr")
+    and not b.has("mr")
+    and not a.any(title => title is "mrs" | "ms" | "miss")
+    and b.any(title => title is "mrs" | "ms" | "miss")
+}
+
+test "titles hold a man and a woman to 79, and change no other score" {
+  // Some of these only resemble a title, and one is longer than the 16 words that are scored.
+  name = each("J Smith", "John Smith", "Missy Mroz", "Mary Jones", "", "J " + "Smith ".repeat(16))
+  (address, email) = each(("7 Oak Rd", ""), ("", ""), ("12 Elm St", "js@example.com"))
+  first = person("J Smith", "7 Oak Rd", "212 555 0100", "js@example.com")
+  untitled = score(first, person(name, address, "212 555 0100", email))
+
+  others = title_sets().map(titles => {
+    (
+      titles,
+      person("{name},{titles.upper_ascii().replace(" ", ".")}", address, "212 555 0100", email),
+    )
+  })
+
+  for titles in title_sets() {
+    one = person("{titles} J Smith", "7 Oak Rd", "212 555 0100", "js@example.com")
+    for (other_titles, other) in others {
+      is_couple = are_man_and_woman(titles, other_titles) or are_man_and_woman(other_titles, titles)
+      expect score(one, other) == if is_couple { min(untitled, 79) } else { untitled }
+    }
+  }
+}
+
 expect score(person(none), person(none)) < likely_score
 
 expect score(person("Unknown", "n/a", "0000000"), person("Unknown", "n/a", "0000000"))
