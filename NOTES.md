@@ -46,7 +46,7 @@
 - The house number is the first that doesn't follow "flat", "apartment", "unit" or "suite". The street is the first word of three or more characters after it, or in the whole address. So "4/12 Elm St" isn't seen to be at "12 Elm St".
 - In a phone field, "or" is a word if no letter touches it, so "5550100or5550199" is two numbers. Every digit counts toward a piece's seven, even in a prefix or an extension, and a filler takes up one of the three places.
 - For a score, punctuation other than an apostrophe separates words. So "J.R." is two words and "JR" is one.
-- Only the first 16 words of a name or an address are scored.
+- Only the first 16 words of a name or an address are scored, but Mr, Mrs, Ms and Miss count anywhere in a name.
 - In an email, case is ignored letter by letter in any alphabet, so "É" is "é" but "ß" isn't "ss". Any white space around it is dropped, including tabs and no-break spaces.
 - Placeholders such as "N/A" and 999-999-9999 count as missing for a score. So do some values that are real in a combined record, such as a short phone number.
 - In telling a placeholder, accents count, so "Noné" is real. So does every digit of a phone number, in any script, so "+1 999 999 9999" and "999-9999 x12" are real.

@@ -87,7 +87,9 @@ JOIN, DIFFER, SEPARATE and ACCEPT need a transaction, and TRUST, ADD and EXPORT 
 
 This list can't know every filler. Any other value counts as real, even "TBD", "NA" or a short phone number.
 
-**Scores** are half for the name, and a quarter each for the address and the phone number. They ignore case, accents, punctuation, word order, and common English titles, nicknames and abbreviations, and allow for initials and typos. Pairs under 60 aren't offered, nor are those that are merged or kept apart. Between two merged records, only the best pair is offered.
+**Scores** are half for the name, and a quarter each for the address and the phone number. They ignore case, accents, punctuation, word order, and common English nicknames and abbreviations, and allow for initials and typos. Pairs under 60 aren't offered, nor are those that are merged or kept apart. Between two merged records, only the best pair is offered.
+
+**Titles** are ignored too, except to tell a husband from his wife. If one name has Mr and none of Mrs, Ms and Miss, and the other has one of those three and no Mr, the pair scores at most 79, even with an equal email. A plain "J Smith" can still score 100 with each of them, and accepting both of those pairs merges all three.
 
 **A phone field** may hold several numbers. It's cut at each "/", "," and ";", and at the word "or" in any case. If two or more pieces have seven or more digits each, the first three of those are the source's numbers. Otherwise the whole field is one number. Either way, an extension is dropped and a filler counts as missing. Two phones agree if any number of one agrees with any number of the other.
 
@@ -185,9 +187,10 @@ These take it that a transaction begins from the saved data, and is committed to
 **Scores**
 - An email never lowers a score, and only changes it if both sources have the same usable one.
 - Two sources whose names score 0 never reach 60, whatever else they share. A missing name scores more than 0, so a source with no name can reach 60.
+- A man and a woman score at most 79, and titles change no other score.
 - Among the phone numbers that were read from a field, which are at most three, the order makes no difference to a score.
 
-These are about the words, numbers and email that were read from the fields. Reading them is only tested. So are how much a match adds, and that a pair is stored and offered with its score.
+These are about the words, titles, numbers and email that were read from the fields. Reading them is only tested. So are how much a match adds, and that a pair is stored and offered with its score.
 
 **Cursors**
 - A fetch never finds a pair that's merged, kept apart or under the cursor's lowest score. In a transaction it goes by what you see, so it can offer a pair that someone else has settled since your BEGIN.

@@ -17,12 +17,23 @@ pub data Word { written: Text, standard: Text }
 
 pub fn standard_forms(found: [Word]) -> List<Text> { found.map(word => word.standard) }
 
+// What a name's titles say of the customer.
+pub type Gender = man | woman
+
 // A field that's missing, or says nothing useful, is empty or none.
-pub data Profile { name: List<Word>, address: List<Word>, phones: List<Text>, email: Text? }
+pub data Profile {
+  name: List<Word>,
+  gender: Gender?,
+  address: List<Word>,
+  phones: List<Text>,
+  email: Text?,
+}
 
 pub fn profile(source: Source) -> Profile {
+  name_words = words(source.name else "")
   Profile {
-    name: name(source.name else ""),
+    name: name(name_words),
+    gender: gender(name_words),
     address: address(source.address else ""),
     phones: phones(source.phone else ""),
     email: email(source.email else ""),
@@ -33,20 +44,27 @@ pub fn profile(source: Source) -> Profile {
 fn words(text: Str) -> List<Text> {
   folded = text_search.fold(text).replace("'", "").replace("’", "")
   parts = unicode.split_where(folded, c => c.is_space() or unicode.is_punctuation_or_symbol(c))
-  found = parts.filter(part => not part.is_empty()).first_items(max_words).map(part => Text(part))
+  found = parts.filter(part => not part.is_empty()).map(part => Text(part))
   if is_placeholder(found.join(" ")) { [] } else { found }
 }
 
 fn is_placeholder(text: Str) -> Bool { text is "n a" | "none" | "null" | "unknown" }
 
 // The words are sorted, so that "Lee, Pat" is "Pat Lee".
-fn name(text: Str) -> List<Word> {
-  untitled = words(text).filter(word => not is_title(word))
+fn name(name_words: [Text]) -> List<Word> {
+  untitled = name_words.first_items(max_words).filter(word => not is_title(word))
   found = untitled.map(word => Word { written: word, standard: formal_name(word) })
   found.sorted_by(word => word.standard[..])
 }
 
 fn is_title(word: Str) -> Bool { word is "mr" | "mrs" | "ms" | "miss" | "mx" | "dr" | "prof" }
+
+// "Mr & Mrs Lee" may be either.
+fn gender(name_words: [Text]) -> Gender? {
+  is_man = name_words.any(word => word == "mr")
+  is_woman = name_words.any(word => word is "mrs" | "ms" | "miss")
+  if is_man == is_woman { none } else if is_man { :man } else { :woman }
+}
 
 fn formal_name(word: Str) -> Str {
   match word {
@@ -71,7 +89,9 @@ fn formal_name(word: Str) -> Str {
 }
 
 fn address(text: Str) -> List<Word> {
-  words(text).map(word => Word { written: word, standard: abbreviation(word) })
+  words(text)
+    .first_items(max_words)
+    .map(word => Word { written: word, standard: abbreviation(word) })
 }
 
 fn abbreviation(word: Str) -> Str {

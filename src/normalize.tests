@@ -1,11 +1,11 @@
 test "a name ignores case, accents, punctuation, order, titles and nicknames" {
   spelling = each("Robert O'Neil", "O’NEIL, Robert", " Dr. Bob  ONeil ", "Róbert O'Nei\u{308}l")
-  expect standard_forms(name(spelling)) == ["oneil", "robert"]
+  expect standard_forms(name(words(spelling))) == ["oneil", "robert"]
 }
 
-expect standard_forms(name("李 小龙")) == ["小龙", "李"]
-expect name("Jürgen Weiß") == name("JURGEN WEISS")
-expect name("Pat Lee Jr.") != name("Pat Lee Sr.")
+expect standard_forms(name(words("李 小龙"))) == ["小龙", "李"]
+expect name(words("Jürgen Weiß")) == name(words("JURGEN WEISS"))
+expect name(words("Pat Lee Jr.")) != name(words("Pat Lee Sr."))
 
 test "an address is abbreviated" {
   spelling = each("12 North Elm Street, Apartment 4", "12 n. elm st apt #4")
@@ -45,7 +45,7 @@ test "any other field is read whole" {
 
 test "a placeholder counts as missing" {
   text = each("", " ", "-", "N/A", "Unknown", "NULL")
-  expect name(text) == [] and address(text) == []
+  expect name(words(text)) == [] and address(text) == []
   expect phones(each("", "n/a", "12345", "000-000-0000", "999 999 9999", "1111111/2222222")) == []
 }
 

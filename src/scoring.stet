@@ -7,6 +7,10 @@ pub type Percent = Int where 0 <= it <= 100
 // to compare, but not if the address or the phone number is quite different and neither agrees.
 pub const likely_score = 60
 
+// A husband and wife can share all but their titles. They're still offered, since a title may be
+// wrong, but below the pairs that are accepted in bulk.
+const max_couple_score = 79
+
 // What a field is worth if either source lacks it: a little more than if the two disagree.
 const unknown: Percent = 20
 
@@ -18,7 +22,18 @@ pub fn score(a: Profile, b: Profile) -> Percent {
   phone = phone_likeness(a.phones, b.phones)
   has_equal_email = a.email is not none and a.email == b.email
   weaker = if has_equal_email { 100 } else { min(address, phone) }
-  (2 * name + max(address, phone) + weaker) / 4
+  total = (2 * name + max(address, phone) + weaker) / 4
+  is_couple = a.gender is not none and b.gender is not none and a.gender != b.gender
+  if is_couple { min(total, max_couple_score) } else { total }
+}
+
+// A man and a woman score at most 79, whatever they share, and titles change no other score.
+pub proof fn titles_only_hold_back_a_couple(a: Profile, b: Profile) {
+  spec untitled = score(Profile { ..a, gender: none }, Profile { ..b, gender: none })
+  claim score(a, b) == match (a.gender, b.gender) {
+    (some(:man), some(:woman)) | (some(:woman), some(:man)) => min(untitled, 79)
+    else => untitled
+  }
 }
 
 // An email never lowers a score, and only changes it if both sources have the same one.
