@@ -24,6 +24,12 @@ def export(client, since=""):
     return mark, [record["sources"] for record in records(client)]
 
 
+def updated(mine, listed):
+    """The owner's nightly routine."""
+    replaced = {id for record in listed for id in record}
+    return sorted([record for record in mine if replaced.isdisjoint(record)] + listed)
+
+
 def merge(client, ids):
     client.ok("BEGIN")
     for step in [2**power for power in range(10)]:  # Doubling keeps most of the replies short.
@@ -75,6 +81,14 @@ def export_data_from_before_exports():
             assert export(client, mark)[1] == changed
         with server(folder):
             assert export(Client(), mark)[1] == changed
+
+
+def update_a_copy_after_going_back():
+    """The owner's copy had a, b and c at mark 1. A build from before exports then added d, and joined a and b."""
+    shutil.unpack_archive(os.path.join(os.path.dirname(__file__), "saved/before-exports.tar.xz"), "gone-back")
+    with server("gone-back"):
+        client = Client()
+        assert updated([["a"], ["b"], ["c"]], export(client, 1)[1]) == export(client)[1]
 
 
 def export_a_large_list():
@@ -133,5 +147,6 @@ def export_the_slowest_page():
 
 if __name__ == "__main__":
     export_data_from_before_exports()
+    update_a_copy_after_going_back()
     export_a_large_list()
     export_the_slowest_page()

@@ -20,9 +20,9 @@ def timed(what):
     print(f"{what}: {time.monotonic() - start:.2f} s", flush=True)
 
 
-def launch(data):
+def launch(data, program=os.environ["PROGRAM"]):
     return subprocess.Popen(
-        [os.environ["PROGRAM"], "--listen", f"127.0.0.1:{PORT}", "--data", data],
+        [program, "--listen", f"127.0.0.1:{PORT}", "--data", data],
         env={**os.environ, "REVIEWERS": f"ann:{TOKEN}"},
         stdout=subprocess.PIPE,
     )
