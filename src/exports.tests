@@ -1,6 +1,7 @@
 // Compares exports with a slow model that has no marks: it keeps every event in a list.
 import sim
 import time
+import ./changes { Changes }
 import ./review { Transaction }
 import ./sources { Source }
 
@@ -14,6 +15,20 @@ type Event = touched(ids: List<Text>) | trusted(system: Text)
 type Taken { mark: Size, event_count: Size, records: List<Combined> }
 
 type Desk { saved: State, events: List<Event> = [] }
+
+fn Desk.new() -> Desk {
+  var saved = State.new()
+  for system in all_systems { saved.set_trust(system, 1) }
+  Desk { saved }
+}
+
+fn Desk.change_at_random(edit self) {
+  match Sim.below(6) {
+    0 | 1 => @import_at_random()
+    2 => @trust_at_random()
+    else => @review_at_random()
+  }
+}
 
 fn Desk.import_at_random(edit self) {
   (id, today) = (sim.one_of(all_ids), time.Date { year: 2020, month: 1, day: 1 })
@@ -98,21 +113,39 @@ fn Desk.expect_to_update(self, earlier: Taken, whole: List<Combined>) {
   expect (kept + listed).sorted_by(record => record.sources[0][..]) == whole
 }
 
+// Takes one more copy, and checks that each so far can be brought up to date.
+fn Desk.update_copies(self, edit copies: List<Taken>) {
+  records = @exported(0)
+  expect records == shown_records(@saved)
+  copies.push(Taken { mark: @saved.changes.mark, event_count: @events.size, records })
+  for earlier in copies { @expect_to_update(earlier, records) }
+}
+
 test "the changes since any earlier mark agree with the model, and bring that copy up to date" {
   simulate(() => {
-    var desk = Desk { saved: State.new() }, copies = List<Taken>()
-    for system in all_systems { desk.saved.set_trust(system, 1) }
+    var desk = Desk(), copies = List<Taken>()
     for _ in 0..40 {
-      match Sim.below(6) {
-        0 | 1 => desk.import_at_random()
-        2 => desk.trust_at_random()
-        else => desk.review_at_random()
-      }
+      desk.change_at_random()
+      desk.update_copies(edit copies)
+    }
+  })
+}
 
-      records = desk.exported(0)
-      expect records == shown_records(desk.saved)
-      copies.push(Taken { mark: desk.saved.changes.mark, event_count: desk.events.size, records })
-      for earlier in copies { desk.expect_to_update(earlier, records) }
+// A build from before exports notes nothing, and only opens data in which nothing has been noted.
+fn Desk.go_back_a_version(edit self) {
+  if @saved.changes.mark > 1 { return }
+  for _ in 0..Sim.below(12) { @change_at_random() }
+  @saved.changes = Changes.new()
+}
+
+test "going back to a build from before exports, any number of times, leaves no copy stale" {
+  simulate(() => {
+    var desk = Desk(), copies = List<Taken>()
+    for _ in 0..8 {
+      desk.go_back_a_version()
+      desk.update_copies(edit copies)
+      if Sim.below(3) == 0 { desk.change_at_random() }
+      desk.update_copies(edit copies)
     }
   })
 }
