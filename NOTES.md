@@ -18,7 +18,7 @@
 12. An email never lowers a pair's score.
 13. A pair is offered once, however many numbers and emails its sources share.
 14. A whole export has every source in exactly one record, as saved at one moment.
-15. A whole export, updated with the changes since its mark, is exactly the whole export at the new mark.
+15. Unless I restore a backup or lose part of the journal, a whole export, updated from a mark that's accepted, is exactly the whole export at the new mark.
 16. No export shows a decision that isn't committed, or only part of a commit.
 17. Marks never go down and don't expire, even after a crash. Exporting saves nothing.
 18. ACCEPT changes only records that hold a source on my page.
@@ -53,6 +53,7 @@
 - Stored sources aren't compared with each other again when the matching changes, and a stored pair keeps its score. A new source is compared with them by the new rules.
 - A journal that was cut short still opens, with a warning, and without its later commits. After a clean stop, `state.end` has to be removed first.
 - For an export too, a commit's decisions count one by one, against the saved data at COMMIT. So a record that's separated and joined again in one transaction is listed, and a join or a separation that another reviewer had committed first doesn't count a second time.
-- The first mark is 1, in a new data folder or one from before exports. It only rises, by one or more, with a new source, a join or a separation that changes a record, or a different trust for a known system.
+- The first mark is 1. While the server runs, the mark only rises, by one or more, with a new source, a join or a separation that changes a record, or a different trust for a known system.
+- If a folder from before exports opens, but its move to mark 2 can't be saved, the server logs that and starts anyway. Until the mark rises, each nightly export then lists every record.
 - A mark is written in digits alone. Any number up to the present mark is accepted, even one that was never given out, and any higher one gives `no_mark`, however long it is.
 - A refused EXPORT or NEXT leaves the connection's export where it was. A malformed EXPORT gives `bad_request` even in a transaction, and `in_transaction` comes before `no_mark`.

@@ -123,7 +123,9 @@ The reply says which decision, as in `ERR conflict decision 2: bob declared a an
 ## Exports
 An export shows the saved data at the moment of its EXPORT, whatever is committed, imported or trusted between NEXTs. Each record is just what SHOW gave then, and they come in order of their lowest source id, compared byte by byte. NEXT works in a transaction, but never shows its decisions. An export ends with its connection, and doesn't disturb a cursor.
 
-A *mark* is a whole number that stands for the saved data at one moment. Marks never go down or expire, and any reviewer can use one any number of times, even after a crash. Exporting saves nothing. A data folder from before exports opens as it is, but once this version has changed its records or trusts, an earlier one refuses it.
+A *mark* is a whole number that stands for the saved data at one moment. Marks never go down or expire, and any reviewer can use one any number of times, even after a crash. Exporting saves nothing.
+
+Mark 1 is the empty list, so an export from it lists every record. A data folder from before exports opens with all of its data, and if it has any sources, the server moves it to mark 2 as it starts. **A version from before exports refuses any folder that's past mark 1,** so keep a backup if you may want to go back. Forcing it to open one drops the marks, as restoring a backup does.
 
 **A record has changed** if any of these has happened since the mark, even if it was later undone:
 - One of its sources was imported.
@@ -155,7 +157,7 @@ These take the store's tables on trust. They hold for data that began empty and 
 **Saved data**
 - No saved change puts two sources that were declared different in one record, or forgets a declaration.
 - No saved change alters or removes a source. An import that's accepted stores each source just as it was parsed, and other contents under a stored id are refused.
-- Only a COMMIT, or a TRUST or an ADD outside a transaction, changes the saved data. Each is one change, and succeeds only once the store has confirmed it. What the store then does with it is only tested.
+- Only a COMMIT, or a TRUST or an ADD outside a transaction, changes the saved data once the server has started. Each is one change, and succeeds only once the store has confirmed it. What the store then does with it is only tested, and so is that starting changes nothing but an older folder's mark.
 
 **Decisions**
 - Joining two records makes one of just their sources. It's refused exactly when a source is unknown, or a declaration or the size limit stands in the way. A full transaction refuses it too, and that limit is only tested.
@@ -200,7 +202,7 @@ These are about the words, titles, numbers and email that were read from the fie
 - A page of a whole export picks just the next records, in order of lowest id. It skips and repeats none, and is only short at the end.
 - No saved change lowers the mark.
 - The server keeps a log of changes. Every new source, changed trust and changed record goes into it, and stays there for every earlier mark.
-- An export of changes finds just the records that the log points to since your mark, each once and in order. A changed trust points to the merged records with a source from that system.
+- From mark 2 on, an export of changes finds just the records that the log points to since your mark, each once and in order. A changed trust points to the merged records with a source from that system.
 - A record that it doesn't find has the same sources as at the mark, with the same contents, and the same trusts if it's merged.
 - The nightly routine loses no source. If it drops one of your records, each of that record's sources is in one that was found.
 
@@ -218,6 +220,7 @@ Neither should ever fail. If one did, nothing would be saved and the connection 
 - That a cursor gives every open pair, and just one between two records, against a version that scores all pairs. Its speed is tested on thousands of sources with one name, imported in several orders.
 - That a whole export is what SHOW gives for every id, that just the changes above are listed, and that the nightly routine gives exactly the new whole export. These are compared with a slow model, from every earlier mark of random histories.
 - That an export has no uncommitted decision and no part of a commit, while others write, and that marks survive crashes, power losses and a failing disk. A data folder from before exports is exported too.
+- That going back to a version from before exports leaves no copy stale, on random histories. slow/going_back.sh does it with the real build, which the gate doesn't.
 - Which sources are compared at import, on many layouts of an address, in several alphabets and on random lists of phone numbers, and that a pair which shares several numbers and an email is found once. A duplicate can still go unoffered, as NOTES.md explains.
 - That a data folder from before emails counted opens, and keeps its scores, and what happens to a journal that was cut short.
 - Which values are blanks or placeholders, on examples and against a plain version of the list above.

@@ -10,6 +10,10 @@ ChangeIndexes is store.Indexes<Text, Change> {
   fn add_keys(edit self, _id: Text, change: Change) { @mark.add(change.mark) }
 }
 
+// A build from before exports can change data that's at this mark, and notes nothing. It refuses
+// data at any later one.
+pub const first_mark = 1
+
 pub type Changes {
   // Data from before exports has no rows here. It's at mark 1, since 0 asks for the whole list.
   pub readonly mark: Int = 1,
@@ -70,6 +74,13 @@ pub fn Changes.note_record(edit self, id: Text) {
 pub fn Changes.note_trust(edit self, system: Text) {
   @mark += 1
   @trusts.put(system, Change { mark: @mark })
+}
+
+pub fn Changes.pass_first_mark(edit self) {
+  claim identical(self, Changes { ..old self, mark: @mark })
+  claim @mark > first_mark and @remembers(old self)
+
+  @mark = max(@mark, first_mark + 1)
 }
 
 // The sources that were noted since that mark, for an import or a decision. One may come twice.

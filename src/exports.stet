@@ -1,5 +1,6 @@
 // An export lists the records of one snapshot of the saved data, a page at a time. A record goes by
 // its lowest source id, which also gives the order.
+import ./changes { first_mark }
 import ./combined { Combined }
 import ./rejection { Rejection }
 import ./state { State }
@@ -11,11 +12,13 @@ type Scope = whole | changed(ids: List<Text>)
 
 pub type Export { snapshot: State, scope: Scope, passed: Text? = none }
 
-// Lists the records that have changed since that mark, or all of them if it's 0.
+// Lists the records that have changed since that mark. At the first mark or before it, any of them
+// may have changed without being noted.
 pub fn Export.new(take snapshot: State, since: Size) -> Export {
   if since > snapshot.changes.mark { fail Rejection.no_mark(snapshot.changes.mark) }
-  scope: Scope = if since == 0 { :whole } else { :changed(snapshot.changed_record_ids(since)) }
-  Export { snapshot, scope }
+  if since <= first_mark { return Export { snapshot, scope: :whole } }
+  ids = snapshot.changed_record_ids(since)
+  Export { snapshot, scope: :changed(ids) }
 }
 
 // The next records. They come again until they're passed.

@@ -105,7 +105,8 @@ fn Desk.exported(self, since: Size) -> List<Combined> {
 fn Desk.expect_to_update(self, earlier: Taken, whole: List<Combined>) {
   listed = @exported(earlier.mark)
   events = @events[earlier.event_count..]
-  expect listed == whole.filter(record => events.any(event => @counts_for(event, record)))
+  changed = whole.filter(record => events.any(event => @counts_for(event, record)))
+  expect listed == if earlier.mark == 1 { whole } else { changed }
 
   // The owner's nightly routine, which doesn't depend on the rule for what has changed.
   replaced = listed.flat_map(record => record.sources)
@@ -143,6 +144,12 @@ test "going back to a build from before exports, any number of times, leaves no 
     var desk = Desk(), copies = List<Taken>()
     for _ in 0..8 {
       desk.go_back_a_version()
+
+      // This is how main starts, unless the disk fails.
+      if desk.saved.is_from_before_exports() and Sim.below(3) == 0 {
+        desk.saved.changes.pass_first_mark()
+      }
+
       desk.update_copies(edit copies)
       if Sim.below(3) == 0 { desk.change_at_random() }
       desk.update_copies(edit copies)

@@ -2,7 +2,7 @@
 import time
 import server/saved_state
 import server/store
-import ./changes { Changes }
+import ./changes { Changes, first_mark }
 import ./combined { Combined, is_best, Member }
 import ./groups { Groups }
 import ./history { History }
@@ -238,6 +238,11 @@ fn State.member(self, id: Str) -> Member {
 }
 
 // ## Listing records
+
+// Whether there are sources, and yet nothing has been noted.
+pub fn State.is_from_before_exports(self) -> Bool {
+  @changes.mark == first_mark and @sources.size() > 0
+}
 
 spec fn State.is_record_after(self, passed: Text?, id: Text) -> Bool {
   @has_source(id) and @groups.is_lowest(id) and not (passed is some(last) and id <= last)

@@ -98,7 +98,8 @@ def export_a_large_list():
     merged = [ids[n : 1000 * count : count] for n in range(count)]
     with server("large-list") as process:
         client = Client()
-        client.ok("TRUST crm 50")
+        client.ok("TRUST crm 40")
+        client.ok("TRUST crm 50")  # From the first mark, an export wouldn't look at the changes.
         empty, _ = export(client)
         client.add([source(id) for id in rng.sample(ids, SOURCES)])
         with others_are_served(f"export {SOURCES} changes"):
