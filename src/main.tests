@@ -707,6 +707,26 @@ test "a filler among the numbers agrees with nothing" {
   )
 }
 
+test "an extension isn't part of a number, however short that is" {
+  (a, b, score) = each<(Text, Text, Int?)>(
+    ("234567 ext 12", "01865 234567", 60),
+    ("234567 x12", "234567 x15", 60),
+    ("234567 #12", "23456712", 60),
+    ("000-000-0000 x1234567", "212 123 4567", 60),
+    ("212 555 0100, ext. 1234567", "212 123 4567", none),
+  )
+  expect_offered(with_phone("Ann Lee", a), with_phone("Ann Lee", b), score)
+}
+
+test "a full number still counts after a label or an extension" {
+  (a, b) = each(
+    ("Tel 1 fax 212 555 0100", "212 555 0100"),
+    ("2345 x6 / 312 555 0177", "312 555 0177"),
+    ("Home # 212-555-0100, Work # 312-555-0177", "312 555 0177"),
+  )
+  expect_offered(with_phone("Ann Lee", a), with_phone("Ann Lee", b), 80)
+}
+
 // ## Emails
 
 fn with_email(name: Str, email: Str) -> Text { "\"name\":\"{name}\",\"email\":\"{email}\"" }
