@@ -803,6 +803,38 @@ test "a husband and wife score 79 with an equal email too, and 60 with just thei
   }
 }
 
+// ## Composed and decomposed text
+
+test "a name matches its decomposed form, and each is kept as it was imported" {
+  (composed, decomposed) = each(
+    ("김민수", "\u{1100}\u{1175}\u{11b7}\u{1106}\u{1175}\u{11ab}\u{1109}\u{116e}"),
+    ("ゴトウ ジロウ", "コ\u{3099}トウ シ\u{3099}ロウ"),
+  )
+  with_server(() => {
+    expect offered(at_home(composed), at_home(decomposed)) == ["100 a b"]
+    expect send("ann", "SOURCE a") == "OK {source_json("a", at_home(composed))}"
+    expect send("ann", "SOURCE b") == "OK {source_json("b", at_home(decomposed))}"
+  })
+}
+
+test "an address matches its decomposed form" {
+  seoul = "\u{1109}\u{1165}\u{110b}\u{116e}\u{11af}"
+  gangnam = "\u{1100}\u{1161}\u{11bc}\u{1102}\u{1161}\u{11b7}\u{1100}\u{116e}"
+  expect_offered(
+    contact("Ann Lee", "서울 강남구 12", "212 555 0100", ""),
+    contact("Ann Lee", "{seoul} {gangnam} 12", "212 555 0100", ""),
+    100,
+  )
+}
+
+test "an email matches its decomposed form" {
+  expect_offered(
+    with_email("Ann Lee", "josé@example.com"),
+    with_email("Ann Lee", "jose\u{301}@example.com"),
+    80,
+  )
+}
+
 // ## Exports
 
 fn customer(id: Str) -> Text {

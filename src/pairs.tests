@@ -1,5 +1,5 @@
 import time
-import ./sources { SourceId, Value }
+import ./sources { Field, SourceId, Value }
 
 fn person(
   id: SourceId,
@@ -200,4 +200,40 @@ test "32 sources are compared for the email, and 32 for each phone number" {
   ann = person("z", "Ann Lee", phone: numbers.join(" / "), email: "ann@example.com")
   found = find(stored(crowd), ann)
   for kind in ["0", "1", "2", "e"] { expect found.count(pair => pair.a.starts_with(kind)) == 32 }
+}
+
+// ## Composed and decomposed text
+
+fn decomposed(source: Source) -> Source {
+  Source {
+    ..source,
+    name: source.name.map(text => unicode.nfd(text)),
+    address: source.address.map(text => unicode.nfd(text)),
+    phone: source.phone.map(text => unicode.nfd(text)),
+    email: source.email.map(text => unicode.nfd(text)),
+  }
+}
+
+// In a phone field, an accent that stands apart could leave the word "x" or "or" behind.
+test "the form of a text changes neither which pairs are found nor their scores" {
+  texts: List<Text> = [
+    "김", "김민수", "김민서", "ゴトウ", "コトウ", "Zoë", "Й", "ệ", "a≠b", "éx", "ôr",
+  ]
+  field = each(Field.all)
+  sources = texts.map(text => match field {
+    :name => person("a", "{text} Lee", "7 Oak Rd")
+    :address => person("a", "A. Lee", "12 {text}")
+    :phone => person("a", "A. Lee", phone: "212 {text} 555-0100 {text} 555-0199")
+    :email => person("a", "A. Lee", email: "{text}@example.com")
+  })
+
+  for first in sources {
+    for other in sources {
+      second = Source { ..other, id: "b" }
+      expected = find(stored([first]), second)
+      expect find(stored([decomposed(first)]), second) == expected
+      expect find(stored([first]), decomposed(second)) == expected
+      expect find(stored([decomposed(first)]), decomposed(second)) == expected
+    }
+  }
 }
