@@ -24,6 +24,7 @@
 18. ACCEPT changes only records that hold a source on my page.
 19. A refused ACCEPT leaves my transaction just as it was.
 20. While I keep my page, ACCEPT never brings together two sources whose DIFFER was lost in a failed commit.
+21. Whether text is composed or decomposed never changes which pairs are offered, or their scores.
 
 ## Other rules
 - A commit's decisions count one by one, in order. So a join that's separated again in the same transaction can still conflict, and ROLLBACK is the way to drop a trial.

@@ -101,6 +101,8 @@ A field can't always show what's an extension either. In "234567-12" and "234567
 
 **An equal email** makes a full match of whichever of the address and the phone scores lower, or of just one if they tie. The name is still half of the score. An email is usable if it isn't a placeholder and, without the spaces around it, has exactly one "@" with something on each side. Two usable emails are equal if they differ only in case and in those spaces, so dots, accents and "+" tags count. Different, missing or unusable emails change nothing.
 
+**Text is compared in Unicode's composed form** (NFC), so it makes no difference whether a field was imported composed or decomposed. It's still stored and shown just as it came.
+
 **Pairs are found at import.** When a new version matches differently, stored sources aren't compared with each other again, and stored pairs keep their scores. A new source is compared with the stored ones by the new rules.
 
 **Your page** is what this connection's latest successful FETCH returned, in a transaction or not, and may be empty. It stays through ACCEPT, COMMIT and ROLLBACK, and a successful CURSOR clears it.
@@ -195,8 +197,9 @@ These take it that a transaction begins from the saved data, and is committed to
 - Two sources whose names score 0 never reach 60, whatever else they share. A missing name scores more than 0, so a source with no name can reach 60.
 - A man and a woman score at most 79, and titles change no other score.
 - Among the phone numbers that were read from a field, which are at most three, the order makes no difference to a score.
+- The same words, titles, numbers and email are read from a field whether it's composed or decomposed.
 
-These are about the words, titles, numbers and email that were read from the fields. Reading them is only tested. So are how much a match adds, and that a pair is stored and offered with its score.
+These are about what was read from the fields, and the rest of that reading is only tested. So are how much a match adds, and that a pair is stored and offered with its score.
 
 **Cursors**
 - A fetch never finds a pair that's merged, kept apart or under the cursor's lowest score. In a transaction it goes by what you see, so it can offer a pair that someone else has settled since your BEGIN.

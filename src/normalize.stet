@@ -2,7 +2,7 @@
 import text_search
 import unicode
 import ./placeholders
-import ./sources { Source }
+import ./sources { Source, Value }
 
 // Comparing two fields takes time for each pair of their words, so later ones are left out.
 const max_words = 16
@@ -29,14 +29,26 @@ pub data Profile {
 }
 
 pub fn profile(source: Source) -> Profile {
-  name_words = words(source.name else "")
+  name_words = words(composed(source.name))
   Profile {
     name: name(name_words),
     gender: gender(name_words),
-    address: address(source.address else ""),
-    phones: phones(source.phone else ""),
-    email: email(source.email else ""),
+    address: address(composed(source.address)),
+    phones: phones(composed(source.phone)),
+    email: email(composed(source.email)),
   }
+}
+
+// Some systems store "é" or "김" as one character, and others as its parts.
+fn composed(value: Value?) -> Text { unicode.nfc(value else "") }
+
+// Two sources whose fields compose to the same texts are read just alike.
+pub proof fn form_is_ignored(a: Source, b: Source) {
+  require unicode.nfc(a.name else "") == unicode.nfc(b.name else "")
+  require unicode.nfc(a.address else "") == unicode.nfc(b.address else "")
+  require unicode.nfc(a.phone else "") == unicode.nfc(b.phone else "")
+  require unicode.nfc(a.email else "") == unicode.nfc(b.email else "")
+  claim profile(a) == profile(b)
 }
 
 // The words in lower case, without accents or punctuation. O'Neil is one word.
