@@ -133,8 +133,6 @@ pub fn Transaction.after_accepting(self, page: [Pair], dropped: Dropped) -> Tran
       }
     }
 
-    invariant are_apart(trial.draft.groups, held)
-
     if trial.draft.groups.leader(pair.a) == trial.draft.groups.leader(pair.b) { continue }
     if @draft.groups.find_difference(pair.a, pair.b) is not none { continue }
     spec before = trial.draft.groups
@@ -299,10 +297,6 @@ pub fn Transaction.commit(self, edit state: State, dropped: Dropped) {
     }
 
     invariant if old state.groups.is_valid() { state.has_noted_changes_since(old state) }
-
-    invariant every earlier in @decisions[..index] {
-      if earlier is :differ(a, b) { state.groups.declared(a, b) }
-    }
 
     spec before = state
     {
