@@ -1,7 +1,8 @@
 # Notes
 
 ## Open questions
-- What should ACCEPT do with a pair that's open when it's sent, but kept apart by its turn? Say the page is c1/c2, c1/c3 and c2/c3, and c2 and c3 are declared different. The ticket doesn't pass over c1/c3, but joining it after c1/c2 would break rule 1. Today the whole ACCEPT is refused with `different`, as that JOIN would be, and it goes through once the reviewer has settled either pair. Passing over c1/c3 would save that step, but then the order of the page would decide who c1 is, and nobody would be told.
+- Should ACCEPT merge a husband and wife through a name with no title? "J Smith" scores 100 with both "Mr J Smith" and "Mrs J Smith", so a page with those two pairs makes one customer of the three. Today it does, since the rule for titles only caps a pair's own score.
+- Should a full number count after a short one whose extension makes up seven digits, as in "234567 x12 and 312 555 0177"? Such a number has always been dropped, and whatever was dropped is to stay so. Today it only counts if it's a piece of its own, as after "/" or ",".
 
 ## Rules that must always hold
 1. Two records that were declared different never end up together, even through a chain of merges.
@@ -37,6 +38,7 @@
 - A transaction holds decisions that weigh up to 10,000. A DIFFER weighs 1, a JOIN the sources in the smaller record, and a SEPARATE the sources in the record.
 - A cursor only moves forward. A pair that appears or reopens behind it, by an import, a separation or a rollback, waits for the next CURSOR.
 - Pairs aren't reserved, so two reviewers may be offered the same one.
+- ACCEPT doesn't pass over a pair that's only kept apart by an earlier join of the same page. It's refused whole, so that the page's order never decides who a source is.
 - For ACCEPT, a pair is settled if its sources are together or kept apart as my transaction sees them. What others have committed since my BEGIN only counts at COMMIT.
 - A separation doesn't settle a pair, even if it's my own. ACCEPT joins it again if it's on my page.
 - ACCEPT joins the records that a pair's sources are in by then, even if those have grown since the FETCH.

@@ -131,7 +131,7 @@ An export shows the saved data at the moment of its EXPORT, whatever is committe
 
 A *mark* is a whole number that stands for the saved data at one moment. Marks never go down or expire, and any reviewer can use one any number of times, even after a crash. Exporting saves nothing.
 
-Mark 1 is the empty list, so an export from it lists every record. A data folder from before exports opens with all of its data, and if it has any sources, the server moves it to mark 2 as it starts. **A version from before exports refuses any folder that's past mark 1,** so keep a backup if you may want to go back. Forcing it to open one drops the marks, as restoring a backup does.
+Mark 1 is the empty list, so an export from it lists every record. A data folder from before exports opens with all of its data, and if it has any sources, the server moves it to mark 2 as it starts. **A version from before exports refuses any folder that's past mark 1,** so keep a backup if you may want to go back. Forcing it to open one drops the marks, as restoring a backup does. If you ever went back before that was refused, take a whole export once.
 
 **A record has changed** if any of these has happened since the mark, even if it was later undone:
 - One of its sources was imported.
@@ -237,4 +237,4 @@ test/load.py runs the built server. With a million sources it took about 40 s to
 
 test/exports.py times exports, and slow/exports.sh runs it at full size. Exporting a million sources took 4 to 10 s, two changes among them under a millisecond, and a page of 100 of the slowest records 8 s. No other reviewer waited much over 0.1 s.
 
-test/accept.py times ACCEPT, and slow/accept.sh runs it at full size. A page whose 100 joins fill a transaction took 0.1 s. The slowest page that we could build, with records of 1,000 sources and a million declarations to check for each pair, took about 45 s, and other reviewers were served meanwhile.
+test/accept.py times ACCEPT, and slow/accept.sh runs it at full size. A page whose 100 joins fill a transaction took 0.1 s, and checking a page against 50,000 dropped DIFFERs about 1 s. The slowest page that we could build, with records of 1,000 sources and a million declarations to check for each pair, took about 45 s, and other reviewers were served meanwhile.
