@@ -1279,6 +1279,19 @@ test "a page that would chain a dropped DIFFER's sources together is refused who
   })
 }
 
+test "a dropped DIFFER is forgotten at the next FETCH, but not at one that's refused" {
+  with_conflict(["CURSOR", "FETCH 2", "BEGIN", "DIFFER b1 b2", "DIFFER c1 c2", "ACCEPT"], () => {
+    send_all("ann", ["BEGIN"])
+    for request in ["FETCH 0", "CURSOR 101"] {
+      expect send("ann", request).starts_with("ERR bad_request ")
+    }
+
+    expect send("ann", "ACCEPT") == differ_dropped("b1", "b2")
+    expect fetch("ann", 1) == ["100 c1 c2"]
+    expect send("ann", "ACCEPT") == "OK 1"
+  })
+}
+
 test "a commit that may not have been saved holds ACCEPT back too" {
   with_queue(() => {
     send_all("ann", ["CURSOR", "FETCH 2", "BEGIN", "DIFFER b1 b2"])
