@@ -97,7 +97,7 @@ A field can't always show where a number ends, so this rule has limits. A fourth
 
 **An extension** starts at "#" or the word "x", "ext" or "extension", in any case, after any digit, however short the number is. A word is a run of letters, so "fax" has no "x". The extension is the digits that come next, up to a space, a letter, a "#" or a cut. A full number after it still counts, as in "2345 x6 / 312 555 0177". But once a number has seven digits, counting an extension's and not leading zeros, any letter ends it and the rest is dropped. A "#" that comes before a later full number, after a cut or an extension, is only its label, as in "212 555 0100, Work # 312 555 0177".
 
-A field can't always show what's an extension either. In "234567-12" and "234567 extn 12" it's read as part of the number, and in "212 555 0100, #1234567" as a second number. And in "Line 1 # 212-555-0100" the number is taken for an extension, and dropped.
+A field can't always show what's an extension either. In "234567-12" and "234567 extn 12" it's read as part of the number, and in "212 555 0100, #1234567" as a second number. And in "Line 1 # 212-555-0100" the number is taken for an extension, and dropped. In "234567 x12 and 312 555 0177" the later number is dropped too, though after "/" or "," it would count.
 
 **An equal email** makes a full match of whichever of the address and the phone scores lower, or of just one if they tie. The name is still half of the score. An email is usable if it isn't a placeholder and, without the spaces around it, has exactly one "@" with something on each side. Two usable emails are equal if they differ only in case and in those spaces, so dots, accents and "+" tags count. Different, missing or unusable emails change nothing.
 
