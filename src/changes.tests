@@ -1,12 +1,8 @@
-import time
 import ./decisions { Decision }
-import ./sources { Source }
+import ./samples { blank_samples, state_with, today }
 import ./state { State }
 
-fn import_all(edit saved: State, ids: [Text]) {
-  today = time.Date { year: 2020, month: 1, day: 1 }
-  _ = saved.add_sources(ids.map(id => Source { id, system: "crm", updated: today }), today)
-}
+fn import_all(edit saved: State, ids: [Text]) { _ = saved.add_sources(blank_samples(ids), today) }
 
 test "an import or a trust is only noted if it makes a difference" {
   var saved = State.new()
@@ -27,9 +23,7 @@ test "an import or a trust is only noted if it makes a difference" {
 }
 
 test "a decision is only noted if it changes a record" {
-  var saved = State.new()
-  saved.set_trust("crm", 50)
-  import_all(edit saved, ["a", "b", "c"])
+  var saved = state_with(blank_samples(["a", "b", "c"]))
   steps: List<(Decision, Text)> = [
     (:join("a", "b"), "a"),
     (:join("b", "a"), ""),

@@ -1,14 +1,7 @@
-import time
+import ./samples { sample }
 
-fn member(
-  id: SourceId,
-  trust: Trust,
-  year: time.Year,
-  phone: Value?,
-  name: Value? = none,
-) -> Member {
-  updated = time.Date { year, month: 1, day: 1 }
-  Member { source: Source { id, system: "crm", updated, phone, name }, trust }
+fn member(id: SourceId, trust: Trust, year: Int, phone: Value?, name: Value? = none) -> Member {
+  Member { source: sample(id, name, phone: phone, updated: "{year}-01-01"), trust }
 }
 
 // The answer has to be the same in either order.

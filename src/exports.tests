@@ -1,9 +1,8 @@
 // Compares exports with a slow model that has no marks: it keeps every event in a list.
 import sim
-import time
 import ./changes { Changes }
 import ./review { Transaction }
-import ./sources { Source }
+import ./samples { sample, today }
 
 // One id begins with another, which a walk by key mustn't skip.
 const all_ids: List<Text> = ["a", "a1", "b", "c", "d", "e"]
@@ -14,15 +13,16 @@ type Event = touched(ids: List<Text>) | trusted(system: Text)
 // The owner's copy of the list, and how many events there had been when it was taken.
 type Taken { mark: Size, event_count: Size, records: List<Combined> }
 
-type Desk { saved: State, events: List<Event> = [] }
+// The saved data, and everything that has happened to it.
+type Timeline { saved: State, events: List<Event> = [] }
 
-fn Desk.new() -> Desk {
+fn Timeline.new() -> Timeline {
   var saved = State.new()
   for system in all_systems { saved.set_trust(system, 1) }
-  Desk { saved }
+  Timeline { saved }
 }
 
-fn Desk.change_at_random(edit self) {
+fn Timeline.change_at_random(edit self) {
   match Sim.below(6) {
     0 | 1 => @import_at_random()
     2 => @trust_at_random()
@@ -30,20 +30,20 @@ fn Desk.change_at_random(edit self) {
   }
 }
 
-fn Desk.import_at_random(edit self) {
-  (id, today) = (sim.one_of(all_ids), time.Date { year: 2020, month: 1, day: 1 })
-  source = Source { id, system: sim.one_of(all_systems), updated: today, name: "Pat {id}" }
+fn Timeline.import_at_random(edit self) {
+  id = sim.one_of(all_ids)
+  source = sample(id, "Pat {id}", system: sim.one_of(all_systems))
   added = @saved.add_sources([source], today) catch :id_taken(_) { 0 }
   if added == 1 { @events.push(:touched([id])) }
 }
 
-fn Desk.trust_at_random(edit self) {
+fn Timeline.trust_at_random(edit self) {
   (system, trust) = (sim.one_of(all_systems), Sim.below(3))
   if @saved.trust_levels().get(system) != trust { @events.push(:trusted(system)) }
   @saved.set_trust(system, trust)
 }
 
-fn Desk.review_at_random(edit self) {
+fn Timeline.review_at_random(edit self) {
   var transaction = Transaction("ann", copy @saved), events = List<Event>()
   for _ in 0..=Sim.below(3) {
     before = shown_records(transaction.draft)
@@ -78,7 +78,7 @@ fn shown_records(state: State) -> List<Combined> {
   records
 }
 
-fn Desk.counts_for(self, event: Event, record: Combined) -> Bool {
+fn Timeline.counts_for(self, event: Event, record: Combined) -> Bool {
   match event {
     :touched(ids) => record.sources.any(id => ids.has(id))
     :trusted(system) =>
@@ -87,7 +87,7 @@ fn Desk.counts_for(self, event: Event, record: Combined) -> Bool {
 }
 
 // Reads an export to its end, in pages of any size.
-fn Desk.exported(self, since: Size) -> List<Combined> {
+fn Timeline.exported(self, since: Size) -> List<Combined> {
   var export = Export(copy @saved, since), records = List<Combined>()
   loop {
     count = 1 + Sim.below(3)
@@ -102,7 +102,7 @@ fn Desk.exported(self, since: Size) -> List<Combined> {
   records
 }
 
-fn Desk.expect_to_update(self, earlier: Taken, whole: List<Combined>) {
+fn Timeline.expect_to_update(self, earlier: Taken, whole: List<Combined>) {
   listed = @exported(earlier.mark)
   events = @events[earlier.event_count..]
   changed = whole.filter(record => events.any(event => @counts_for(event, record)))
@@ -115,7 +115,7 @@ fn Desk.expect_to_update(self, earlier: Taken, whole: List<Combined>) {
 }
 
 // Takes one more copy, and checks that each so far can be brought up to date.
-fn Desk.update_copies(self, edit copies: List<Taken>) {
+fn Timeline.update_copies(self, edit copies: List<Taken>) {
   records = @exported(0)
   expect records == shown_records(@saved)
   copies.push(Taken { mark: @saved.changes.mark, event_count: @events.size, records })
@@ -124,16 +124,16 @@ fn Desk.update_copies(self, edit copies: List<Taken>) {
 
 test "the changes since any earlier mark agree with the model, and bring that copy up to date" {
   simulate(() => {
-    var desk = Desk(), copies = List<Taken>()
+    var timeline = Timeline(), copies = List<Taken>()
     for _ in 0..40 {
-      desk.change_at_random()
-      desk.update_copies(edit copies)
+      timeline.change_at_random()
+      timeline.update_copies(edit copies)
     }
   })
 }
 
 // A build from before exports notes nothing, and only opens data in which nothing has been noted.
-fn Desk.go_back_a_version(edit self) {
+fn Timeline.go_back_a_version(edit self) {
   if @saved.changes.mark > 1 { return }
   for _ in 0..Sim.below(12) { @change_at_random() }
   @saved.changes = Changes.new()
@@ -141,18 +141,18 @@ fn Desk.go_back_a_version(edit self) {
 
 test "going back to a build from before exports, any number of times, leaves no copy stale" {
   simulate(() => {
-    var desk = Desk(), copies = List<Taken>()
+    var timeline = Timeline(), copies = List<Taken>()
     for _ in 0..8 {
-      desk.go_back_a_version()
+      timeline.go_back_a_version()
 
       // This is how main starts, unless the disk fails.
-      if desk.saved.is_from_before_exports() and Sim.below(3) == 0 {
-        desk.saved.changes.pass_first_mark()
+      if timeline.saved.is_from_before_exports() and Sim.below(3) == 0 {
+        timeline.saved.changes.pass_first_mark()
       }
 
-      desk.update_copies(edit copies)
-      if Sim.below(3) == 0 { desk.change_at_random() }
-      desk.update_copies(edit copies)
+      timeline.update_copies(edit copies)
+      if Sim.below(3) == 0 { timeline.change_at_random() }
+      timeline.update_copies(edit copies)
     }
   })
 }

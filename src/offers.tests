@@ -1,19 +1,13 @@
 import sim
-import time
 import ./normalize
+import ./samples { sample, state_with }
 
 const names: List<Text> = ["Robert Fischer", "Bob Fisher", "R. Fischer", "Ann Lee", "Anne Lee"]
 
 // They all have one phone number, so every two of them are compared.
 fn random_customer(number: Int) -> Source {
-  Source {
-    id: "s{number}",
-    system: "crm",
-    updated: time.Date { year: 2020, month: 1, day: 1 },
-    name: sim.one_of(names),
-    address: if Sim.below(2) == 0 { "12 Elm St" } else { none },
-    phone: "212 555 0100",
-  }
+  name = sim.one_of(names)
+  sample("s{number}", name, if Sim.below(2) == 0 { "12 Elm St" } else { none }, "212 555 0100")
 }
 
 // Scores every two sources, and keeps the best pair between each two records that could be joined.
@@ -39,10 +33,8 @@ fn plain_offers(state: State, customers: [Source], min_score: Percent) -> List<P
 
 test "fetches of any size add up to every open question, best first" {
   simulate(() => {
-    var state = State.new()
-    state.set_trust("crm", 50)
     customers = List.filled_by(9, i => random_customer(i))
-    for source in customers { _ = state.add_source(source, source.updated) }
+    var state = state_with(customers)
     for _ in 0..Sim.below(7) {
       (a, b) = ("s{Sim.below(9)}", "s{Sim.below(9)}")
       {

@@ -1,16 +1,5 @@
-import time
-import ./sources { Field, SourceId, Value }
-
-fn person(
-  id: SourceId,
-  name: Value?,
-  address: Value? = none,
-  phone: Value? = none,
-  email: Value? = none,
-) -> Source {
-  updated = time.Date { year: 2020, month: 1, day: 1 }
-  Source { id, system: "crm", updated, name, address, phone, email }
-}
+import ./samples { sample }
+import ./sources { Field }
 
 fn stored(all: [Source]) -> SourceTable {
   var rows: SourceTable = store.Table()
@@ -19,34 +8,34 @@ fn stored(all: [Source]) -> SourceTable {
 }
 
 test "a pair is found through any one of its blocks" {
-  rows = stored([person("m", "John Smith", "12 Elm St", "212 555 0100", "js@example.com")])
+  rows = stored([sample("m", "John Smith", "12 Elm St", "212 555 0100", "js@example.com")])
   other = each(
-    person("z", "Jon Smyth", "Rose Cottage, 12 Elm St"),
-    person("z", "J. Smith", "12 Elm Street"),
-    person("z", "J. Smith", "7 Oak Rd", "+1 212 555 0100"),
-    person("z", "J. Smith", email: "JS@example.com"),
+    sample("z", "Jon Smyth", "Rose Cottage, 12 Elm St"),
+    sample("z", "J. Smith", "12 Elm Street"),
+    sample("z", "J. Smith", "7 Oak Rd", "+1 212 555 0100"),
+    sample("z", "J. Smith", email: "JS@example.com"),
   )
   expect find(rows, other).map(pair => (pair.a, pair.b)) == [("m", "z")]
 }
 
 test "a pair that shares several blocks is found once, with the lower id first" {
-  rows = stored([person("m", "John Smith", "12 Elm St", "212 555 0100")])
-  twin = person("a", "John Smith", "12 Elm St", "212 555 0100")
+  rows = stored([sample("m", "John Smith", "12 Elm St", "212 555 0100")])
+  twin = sample("a", "John Smith", "12 Elm St", "212 555 0100")
   expect find(rows, twin) == [Pair { shortfall: 0, a: "a", b: "m" }]
 }
 
 test "sharing a block isn't enough" {
-  rows = stored([person("m", "John Smith", "12 Elm St", "212 555 0100")])
-  expect find(rows, person("z", "Ann Lee", "12 Elm St", "212 555 0100")) == []
+  rows = stored([sample("m", "John Smith", "12 Elm St", "212 555 0100")])
+  expect find(rows, sample("z", "Ann Lee", "12 Elm St", "212 555 0100")) == []
 }
 
 test "a crowded block still gives the duplicate, and only a few pairs" {
-  crowd = List.filled_by(500, i => person("c{i}", "Worker {i}", phone: "212 555 0100"))
-  rows = stored(crowd + [person("m", "Mia Wong", phone: "212 555 0100")])
-  expect find(rows, person("z", "Mia Wonh", phone: "212 555 0100")).map(pair => pair.a) == ["m"]
+  crowd = List.filled_by(500, i => sample("c{i}", "Worker {i}", phone: "212 555 0100"))
+  rows = stored(crowd + [sample("m", "Mia Wong", phone: "212 555 0100")])
+  expect find(rows, sample("z", "Mia Wonh", phone: "212 555 0100")).map(pair => pair.a) == ["m"]
 
-  clones = stored(List.filled_by(500, i => person("c{i}", "Mia Wong")))
-  expect find(clones, person("c250x", "Mia Wong")).size == 32
+  clones = stored(List.filled_by(500, i => sample("c{i}", "Mia Wong")))
+  expect find(clones, sample("c250x", "Mia Wong")).size == 32
 }
 
 // With no phone numbers, only a name or an address can bring these two together.
@@ -63,7 +52,7 @@ test "a likely pair at one house is found, however each address is laid out" {
   )
   for a in layouts {
     for b in layouts {
-      expect_found_if_likely(person("a", "Ann Hamilton", a), person("b", "Ann Hamiltom", b))
+      expect_found_if_likely(sample("a", "Ann Hamilton", a), sample("b", "Ann Hamiltom", b))
     }
   }
 }
@@ -77,10 +66,10 @@ test "the alphabet makes no difference to which pairs are found" {
     ("ivan i petrov", "tver lenina 12", "ivan petrov", "lenina 12"),
     ("i petrov", "ul lenina 12", "ivan petrov", "lenina 12"),
   ] {
-    expect_found_if_likely(person("a", a_name, a_address), person("b", b_name, b_address))
+    expect_found_if_likely(sample("a", a_name, a_address), sample("b", b_name, b_address))
     expect_found_if_likely(
-      person("a", spelled_in(letters, a_name), spelled_in(letters, a_address)),
-      person("b", spelled_in(letters, b_name), spelled_in(letters, b_address)),
+      sample("a", spelled_in(letters, a_name), spelled_in(letters, a_address)),
+      sample("b", spelled_in(letters, b_name), spelled_in(letters, b_address)),
     )
   }
 }
@@ -143,8 +132,8 @@ test "phones agree, and are found, just if they share one of their first three n
   a: Listing,
   b: Listing,
 ) {
-  first = person("a", "A. Lee", phone: phone_field(a))
-  second = person("b", "Ann Lee", phone: phone_field(b))
+  first = sample("a", "A. Lee", phone: phone_field(a))
+  second = sample("b", "Ann Lee", phone: phone_field(b))
   (a_lines, b_lines) = (lines_that_count(a), lines_that_count(b))
   is_shared = a_lines.any(line => b_lines.has(line))
   is_missing = a_lines.is_empty() or b_lines.is_empty()
@@ -161,9 +150,9 @@ test "a shared number is found in any place, even among a crowd whose numbers en
     "111 555 0177 / 500 555 0100 / 999 555 0123",
     "999 555 0100 / 111 555 0100 / 500 555 0100",
   )
-  crowd = List.filled_by(200, i => person("c{i}", "Ann Lee", phone: "{301 + 2 * i} 555 0100"))
-  several = person("a", "Ann Lee", phone: phone)
-  one = person("b", "Ann Lee", phone: "500 555 0100")
+  crowd = List.filled_by(200, i => sample("c{i}", "Ann Lee", phone: "{301 + 2 * i} 555 0100"))
+  several = sample("a", "Ann Lee", phone: phone)
+  one = sample("b", "Ann Lee", phone: "500 555 0100")
   (earlier, later) = each((several, one), (one, several))
   expect find(stored(crowd + [earlier]), later) == [Pair { shortfall: 20, a: "a", b: "b" }]
 }
@@ -176,16 +165,16 @@ test "a pair that shares three numbers and an email is found once" {
     "212 555 0100 / 312 555 0100 / 555 0100",
     "212 555 0100 / 212 555 0100 / 212 555 0100",
   )
-  first = person("a", "Ann Lee", "7 Oak Rd", phone, "ann@example.com")
+  first = sample("a", "Ann Lee", "7 Oak Rd", phone, "ann@example.com")
   expect find(stored([first]), Source { ..first, id: "b" })
     == [Pair { shortfall: 0, a: "a", b: "b" }]
 }
 
 test "an office's mailbox gives the duplicate, and no strangers" {
   email = "office@example.com"
-  crowd = List.filled_by(500, i => person("c{i}", "Worker {i}", email: email))
-  rows = stored(crowd + [person("m", "Mia Wong", email: email)])
-  expect find(rows, person("z", "M. Wong", email: email)).map(pair => pair.a) == ["m"]
+  crowd = List.filled_by(500, i => sample("c{i}", "Worker {i}", email: email))
+  rows = stored(crowd + [sample("m", "Mia Wong", email: email)])
+  expect find(rows, sample("z", "M. Wong", email: email)).map(pair => pair.a) == ["m"]
 }
 
 test "32 sources are compared for the email, and 32 for each phone number" {
@@ -193,11 +182,11 @@ test "32 sources are compared for the email, and 32 for each phone number" {
   var crowd = List<Source>()
   for i in 0..100 {
     name = if i < 50 { "A. Lee" } else { "Ann Leek" }  // These sort on each side of Ann Lee.
-    crowd.push(person("e-{i}", name, email: "ann@example.com"))
-    for at, number in numbers { crowd.push(person("{at}-{i}", name, phone: number)) }
+    crowd.push(sample("e-{i}", name, email: "ann@example.com"))
+    for at, number in numbers { crowd.push(sample("{at}-{i}", name, phone: number)) }
   }
 
-  ann = person("z", "Ann Lee", phone: numbers.join(" / "), email: "ann@example.com")
+  ann = sample("z", "Ann Lee", phone: numbers.join(" / "), email: "ann@example.com")
   found = find(stored(crowd), ann)
   for kind in ["0", "1", "2", "e"] { expect found.count(pair => pair.a.starts_with(kind)) == 32 }
 }
@@ -221,10 +210,10 @@ test "the form of a text changes neither which pairs are found nor their scores"
   ]
   field = each(Field.all)
   sources = texts.map(text => match field {
-    :name => person("a", "{text} Lee", "7 Oak Rd")
-    :address => person("a", "A. Lee", "12 {text}")
-    :phone => person("a", "A. Lee", phone: "212 {text} 555-0100 {text} 555-0199")
-    :email => person("a", "A. Lee", email: "{text}@example.com")
+    :name => sample("a", "{text} Lee", "7 Oak Rd")
+    :address => sample("a", "A. Lee", "12 {text}")
+    :phone => sample("a", "A. Lee", phone: "212 {text} 555-0100 {text} 555-0199")
+    :email => sample("a", "A. Lee", email: "{text}@example.com")
   })
 
   for first in sources {

@@ -1,19 +1,10 @@
 // Compares interleaved transactions with a slow model that has no leaders and no stamps.
 import sim
-import time
+import ./samples { blank_samples, state_with }
 
 const ids: List<Text> = ["a", "b", "c", "d", "e"]
 
-fn state_with(source_ids: [Text]) -> State {
-  var state = State.new()
-  today = time.Date { year: 2020, month: 1, day: 1 }
-  state.set_trust("crm", 50)
-  for id in source_ids {
-    _ = state.add_source(Source { id, system: "crm", updated: today }, today)
-  }
-
-  state
-}
+fn new_state() -> State { state_with(blank_samples(ids)) }
 
 // Like the store, this keeps the edits only if the commit succeeds.
 fn try_commit(edit state: State, transaction: Transaction, dropped: Dropped = Set()) -> Bool {
@@ -173,19 +164,19 @@ fn expect_same_records(state: State, model: Model) {
 }
 
 // The saved data beside its model, and each reviewer's open transaction.
-type Desk { state: State, saved: Model, trials: List<Trial> }
+type Team { state: State, saved: Model, trials: List<Trial> }
 
-fn Desk.new(reviewers: Size) -> Desk {
-  state = state_with(ids)
+fn Team.new(count: Size) -> Team {
+  state = new_state()
   trial = Trial { real: Transaction("ann", copy state), view: Model {} }
-  Desk { state, saved: Model {}, trials: List.filled(reviewers, trial) }
+  Team { state, saved: Model {}, trials: List.filled(count, trial) }
 }
 
-fn Desk.begin(edit self, turn: Size) {
+fn Team.begin(edit self, turn: Size) {
   @trials[turn] = Trial { real: Transaction("ann", copy @state), view: @saved }
 }
 
-fn Desk.commit(edit self, turn: Size) {
+fn Team.commit(edit self, turn: Size) {
   before = copy @state
   expected = @trials[turn].model_commit(@saved)
   expect try_commit(edit @state, @trials[turn].real, @trials[turn].dropped)
@@ -203,14 +194,14 @@ fn Desk.commit(edit self, turn: Size) {
 
 test "three reviewers' interleaved transactions agree with the model" {
   simulate(() => {
-    var desk = Desk(3)
+    var team = Team(3)
     for _ in 0..80 {
       turn = Sim.below(3)
       if Sim.below(3) > 0 {
-        desk.trials[turn].decide_at_random()
-        expect_same_records(desk.trials[turn].real.draft, desk.trials[turn].view)
+        team.trials[turn].decide_at_random()
+        expect_same_records(team.trials[turn].real.draft, team.trials[turn].view)
       } else {
-        desk.commit(turn)
+        team.commit(turn)
       }
     }
   })
@@ -236,7 +227,7 @@ fn Trial.next_trials(self) -> List<Trial> {
 
 // Random steps seldom separate a record and then reach both of its halves by other sources.
 test "every transaction of up to three decisions agrees with the model beside every single one" {
-  var start = Desk(2)
+  var start = Team(2)
   for (a, b) in each<List<(Text, Text)>>(
     [("a", "b")],
     [("a", "b"), ("c", "d")],
@@ -254,15 +245,15 @@ test "every transaction of up to three decisions agrees with the model beside ev
   threes = twos.flat_map(trial => trial.next_trials())
   for long in (copy ones) + twos + threes {
     for short in ones {
-      var desk = Desk { ..copy start, trials: [copy long, copy short] }
-      desk.commit(first)
-      desk.commit(1 - first)
+      var team = Team { ..copy start, trials: [copy long, copy short] }
+      team.commit(first)
+      team.commit(1 - first)
     }
   }
 }
 
 test "a full transaction refuses more decisions, and can still be committed" {
-  var state = state_with(ids)
+  var state = new_state()
   var transaction = Transaction("ann", copy state)
   for _ in 0..9_997 { transaction.differ("d", "e") }
   transaction.join("a", "b")
@@ -316,26 +307,26 @@ fn Trial.accept(edit self, page: [Pair]) {
 test "pages that are accepted among other decisions and commits agree with the model" {
   dropped = each<Dropped>(Set(), Set.of([("a", "b")]), Set.of([("c", "a"), ("d", "e")]))
   simulate(() => {
-    var desk = Desk(2)
+    var team = Team(2)
     for _ in 0..30 {
       turn = Sim.below(2)
-      desk.trials[0].dropped = dropped
+      team.trials[0].dropped = dropped
       match Sim.below(4) {
-        0 => desk.commit(turn)
+        0 => team.commit(turn)
         1 => {
           page = List.filled_by(Sim.below(5), _ => pair_of(sim.one_of(ids), sim.one_of(ids)))
-          desk.trials[turn].accept(page)
+          team.trials[turn].accept(page)
         }
-        else => desk.trials[turn].decide_at_random()
+        else => team.trials[turn].decide_at_random()
       }
 
-      expect_same_records(desk.trials[turn].real.draft, desk.trials[turn].view)
+      expect_same_records(team.trials[turn].real.draft, team.trials[turn].view)
     }
   })
 }
 
 test "a page's joins have to fit by weight, and a pair that's passed over weighs nothing" {
-  var transaction = Transaction("ann", state_with(ids))
+  var transaction = Transaction("ann", new_state())
   for _ in 0..9_997 { transaction.differ("d", "e") }
   heavy = [pair_of("a", "b"), pair_of("c", "d"), pair_of("a", "c")]
   expect transaction.after_accepting(heavy, Set()) fails :transaction_full
@@ -347,7 +338,7 @@ test "a page's joins have to fit by weight, and a pair that's passed over weighs
 }
 
 test "for one pair, a dropped DIFFER is the last reason to refuse a page" {
-  var transaction = Transaction("ann", state_with(ids))
+  var transaction = Transaction("ann", new_state())
   page = [pair_of("a", "b"), pair_of("a", "c")]
   transaction.differ("b", "c")
   expect transaction.after_accepting(page, Set.of([("a", "c")])) fails :different(_)
@@ -358,23 +349,23 @@ test "for one pair, a dropped DIFFER is the last reason to refuse a page" {
 }
 
 test "a commit may chain a dropped DIFFER's sources, unless it's by ACCEPT and nobody saw it" {
-  var desk = Desk(2)
-  desk.trials[0].dropped = Set.of([("b", "c")])
-  desk.trials[1].decide(:joined("a", "c"))
+  var team = Team(2)
+  team.trials[0].dropped = Set.of([("b", "c")])
+  team.trials[1].decide(:joined("a", "c"))
   how = each("accepted", "by hand", "she joined them", "he joined them", "elsewhere")
   match how {
-    "by hand" | "elsewhere" => desk.trials[0].decide(:joined("a", "b"))
-    else => desk.trials[0].accept([pair_of("a", "b")])
+    "by hand" | "elsewhere" => team.trials[0].decide(:joined("a", "b"))
+    else => team.trials[0].accept([pair_of("a", "b")])
   }
 
   match how {
-    "she joined them" => desk.trials[0].decide(:joined("b", "c"))
-    "he joined them" => desk.trials[1].decide(:joined("b", "c"))
-    "elsewhere" => desk.trials[0].accept([pair_of("d", "e")])
+    "she joined them" => team.trials[0].decide(:joined("b", "c"))
+    "he joined them" => team.trials[1].decide(:joined("b", "c"))
+    "elsewhere" => team.trials[0].accept([pair_of("d", "e")])
     else => {}
   }
 
-  desk.commit(1)
-  desk.commit(0)
-  expect are_together(desk.state, "b", "c") == (how != "accepted")
+  team.commit(1)
+  team.commit(0)
+  expect are_together(team.state, "b", "c") == (how != "accepted")
 }

@@ -1,4 +1,4 @@
-import time
+import ./samples { sample }
 import ./sources { Source, Value }
 
 fn person(
@@ -7,8 +7,7 @@ fn person(
   phone: Value? = none,
   email: Value? = none,
 ) -> Profile {
-  updated = time.Date { year: 2020, month: 1, day: 1 }
-  normalize.profile(Source { id: "a", system: "crm", updated, name, address, phone, email })
+  normalize.profile(sample("a", name, address, phone, email))
 }
 
 test "scores fall as the evidence does" {

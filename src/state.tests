@@ -1,22 +1,21 @@
+import ./samples { sample, state_with, today }
+
 test "a source may be dated tomorrow, but no later" {
-  var state = State.new()
-  state.set_trust("crm", 50)
-  today = time.Date { year: 2020, month: 1, day: 1 }
-  source = Source { id: "a", system: "crm", updated: time.Date { year: 2020, month: 1, day: 3 } }
-  expect state.add_source(source, today) fails :future_date("a")
-  expect state.add_source(source, time.Date { year: 2020, month: 1, day: 2 })
+  var state = state_with([])
+  source = sample("a", updated: "2020-01-03")
+  expect state.add_sources([source], today) fails :future_date("a")
+  expect state.add_sources([source], time.Date { year: 2020, month: 1, day: 2 }) == 1
 }
 
 // Breaks the stored rule on purpose, which no request can do.
 test "a source can be added, but not changed or removed" {
-  today = time.Date { year: 2020, month: 1, day: 1 }
   var before = State.new()
-  before.sources.put("a", Source { id: "a", system: "crm", updated: today })
+  before.sources.put("a", sample("a"))
 
   var after = copy before, tx = saved_state.fake_tx("", Moment.epoch())
   change = each("add", "edit", "remove")
   match change {
-    "add" => after.sources.put("b", Source { id: "b", system: "crm", updated: today })
+    "add" => after.sources.put("b", sample("b"))
     "edit" => _ = after.sources.update("a", source => { source.name = "Sam" })
     else => after.sources.remove("a")
   }
