@@ -7,8 +7,12 @@ import server/scenarios {
 }
 import ./combined
 import ./offers
+import ./samples { sample }
+import ./sources { Field, Source, SourceId, Value }
 
 with scenarios
+
+// ## Running the server
 
 // Starts the server, and signs in Ann and Bob on connections with their names.
 fn with_server(scenario: fn()) {
@@ -36,10 +40,116 @@ fn restart() {
   sign_in_both()
 }
 
+// ## Sending requests
+
 // Sends a request on the named connection, which stays open. Returns the reply, which is empty if
 // there wasn't one.
 fn send(connection: Str, request: Str) -> Text {
   write_bytes(connection, "{request}\n", 10s).bytes().utf8_lossy().trim_end()
+}
+
+fn send_all(connection: Str, requests: [Str]) {
+  for request in requests { expect send(connection, request).starts_with("OK") }
+}
+
+// This is written by hand, so that what a test expects doesn't come from the server's own encoder.
+fn as_json(source: Source) -> Text {
+  var members: List<(Text, Text)> = [
+    ("id", source.id),
+    ("system", source.system),
+    ("updated", "{source.updated}"),
+  ]
+  for field in Field.all {
+    if source.value_of(field) is some(value) { members.push((field.name, value)) }
+  }
+
+  "\{{members.map(((name, value)) => "\"{name}\":{json.quote(value)}").join(",")}}"
+}
+
+fn as_json_list(batch: [Source]) -> Text { "[{batch.map(source => as_json(source)).join(",")}]" }
+
+fn add_request(batch: [Source]) -> Text { "ADD {as_json_list(batch)}" }
+
+// ## Reading replies
+
+// The ids in the record that this connection sees, as in "a b".
+fn sources_of(connection: Str, id: Str) -> Text {
+  reply = send(connection, "SHOW {id}").trim_prefix("OK ")
+  json.decode<combined.Combined>(reply).sources.join(" ")
+}
+
+// The next pairs, each as in "100 a b".
+fn fetch(connection: Str, count: Int) -> List<Text> {
+  found = json.decode<List<offers.Offer>>(send(connection, "FETCH {count}").trim_prefix("OK "))
+  found.map(offer => "{offer.score} {offer.a.id} {offer.b.id}")
+}
+
+// Sends an EXPORT, and returns its mark.
+fn mark_of(connection: Str, request: Str) -> Int {
+  json.decode<Int>(send(connection, request).trim_prefix("OK "))
+}
+
+fn next_page(connection: Str, count: Int) -> List<combined.Combined> {
+  json.decode<List<combined.Combined>>(send(connection, "NEXT {count}").trim_prefix("OK "))
+}
+
+// The next records, as in "a+b c".
+fn next_ids(connection: Str, count: Int = 100) -> Text {
+  next_page(connection, count).map(record => record.sources.join("+")).join(" ")
+}
+
+// What Bob's export of the changes since that mark lists.
+fn changed_since(mark: Int) -> Text {
+  send_all("bob", ["EXPORT {mark}"])
+  next_ids("bob")
+}
+
+// ## Sources to start from
+
+// Ann registers the systems that the batch comes from, and imports it.
+fn import_sources(batch: [Source]) {
+  for (system, trust) in [("billing", 90), ("crm", 50), ("shop", 40)] {
+    if batch.any(source => source.system == system) { send_all("ann", ["TRUST {system} {trust}"]) }
+  }
+
+  send_all("ann", [add_request(batch)])
+}
+
+// Starts the server with these sources.
+fn with_sources(batch: [Source], scenario: fn()) {
+  with_server(() => {
+    import_sources(batch)
+    scenario()
+  })
+}
+
+fn pat(id: SourceId) -> Source { sample(id, "Pat") }
+
+const a_to_d: List<Source> = [pat("a"), pat("b"), pat("c"), pat("d")]
+
+// Starts the server with the sources a to d, of which a and b are merged.
+fn with_merged_pair(scenario: fn()) {
+  with_sources(a_to_d, () => {
+    send_all("ann", ["BEGIN", "JOIN a b", "COMMIT"])
+    scenario()
+  })
+}
+
+// Three spellings of one customer, and somebody else.
+const duplicates: List<Source> = [
+  sample("a", "R. Fischer", "12 Elm St"),
+  sample("b", "Robert Fischer", "12 Elm Street", "212 555 0100"),
+  sample("c", "FISCHER, Bob", "12 elm st.", "(212) 555-0100"),
+  sample("d", "Ann Lee", "7 Oak Road"),
+]
+
+// Their pairs are a1/a2, b1/b2, c1/c2, c1/c3 and c2/c3.
+const queue: List<Source> = copies(["a1", "a2"], "Ann Lee", "7 Oak Rd", "212 555 0100")
+  + copies(["b1", "b2"], "Bob Ray", "12 Elm St", "312 555 0177")
+  + copies(["c1", "c2", "c3"], "Cy Young", "40 Pine Ave", "415 555 0142")
+
+fn copies(ids: [Text], name: Value, address: Value, phone: Value) -> List<Source> {
+  ids.map(id => sample(id, name, address, phone, system: "shop", updated: "2024-06-09"))
 }
 
 // ## Connections
@@ -90,21 +200,12 @@ test "a confirmed trust level survives a power failure, and a refused one isn't 
 
 // ## Sources
 
-fn source_json(
-  id: Str,
-  fields: Str = `"name":"Pat"`,
-  system: Str = "crm",
-  updated: Str = "2020-01-01",
-) -> Text {
-  "\{\"id\":\"{id}\",\"system\":\"{system}\",\"updated\":\"{updated}\",{fields}}"
-}
-
 test "a source reads back exactly, and sending it again adds nothing" {
   with_server(() => {
-    source = source_json("a", `"name":"  José\nO'Neil ","phone":""`)
+    source = `{"id":"a","system":"crm","updated":"2020-01-01","name":"  José\nO'Neil ","phone":""}`
     expect send("ann", "TRUST crm 50") == "OK"
     expect send("ann", "ADD [{source}]") == "OK 1"
-    expect send("ann", "ADD [{source}, {source_json("b")}]") == "OK 1"
+    expect send("ann", "ADD [{source}, {as_json(pat("b"))}]") == "OK 1"
     restart_after_power_loss()
     expect send("bob", "SOURCE a") == "OK {source}"
   })
@@ -113,19 +214,20 @@ test "a source reads back exactly, and sending it again adds nothing" {
 test "one bad source stops its whole batch" {
   with_server(() => {
     expect send("ann", "TRUST crm 50") == "OK"
-    expect send("ann", "ADD [{source_json("a")}]") == "OK 1"
+    expect send("ann", add_request([pat("a")])) == "OK 1"
+    good = as_json(pat("c"))
     for (bad, code) in [
-      (source_json("a", `"name":"Sam"`), "id_taken"),
-      (source_json("new", `"name":"Sam"`), "id_taken"),
-      (source_json("c", system: "shop"), "no_system"),
-      (source_json("c", updated: "9999-12-31"), "future_date"),
-      (source_json("c", updated: "2020-02-30"), "bad_request"),
-      (source_json("c d"), "bad_request"),
-      (source_json("c", `"fax\nOK":"1"`), "bad_request"),
-      (source_json("c", "\"name\":\"{"x".repeat(501)}\""), "bad_request"),
-      (List.filled_by(100, i => source_json("c{i}")).join(","), "bad_request"),
+      (as_json(sample("a", "Sam")), "id_taken"),
+      (as_json(sample("new", "Sam")), "id_taken"),
+      (good.replace("crm", "shop"), "no_system"),
+      (good.replace("2020-01-01", "9999-12-31"), "future_date"),
+      (good.replace("2020-01-01", "2020-02-30"), "bad_request"),
+      (good.replace(`"c"`, `"c d"`), "bad_request"),
+      (good.replace(`"name":"Pat"`, `"fax\nOK":"1"`), "bad_request"),
+      (good.replace("Pat", "x".repeat(501)), "bad_request"),
+      (List.filled_by(100, i => as_json(pat("c{i}"))).join(","), "bad_request"),
     ] {
-      reply = send("ann", "ADD [{source_json("new")},{bad}]")
+      reply = send("ann", "ADD [{as_json(pat("new"))},{bad}]")
       expect reply.starts_with("ERR {code} ") and reply.lines().size == 1
       expect send("ann", "SOURCE new") == "ERR no_source new hasn't been imported"
     }
@@ -136,7 +238,7 @@ test "when two reviewers import different sources under one id, only one succeed
   with_server(() => {
     expect send("ann", "TRUST crm 50") == "OK"
     replies = simulate(only: [], () => tasks.map(["ann", "bob"], name => {
-      send(name, "ADD [{source_json("a", "\"name\":\"{name}\"")}]")
+      send(name, add_request([sample("a", name)]))
     }))
 
     expect replies.sorted() == ["ERR id_taken a was imported with other contents", "OK 1"]
@@ -148,7 +250,7 @@ test "when two reviewers import different sources under one id, only one succeed
 test "a record that was never merged cites its one source" {
   with_server(() => {
     expect send("ann", "TRUST crm 50") == "OK"
-    expect send("ann", "ADD [{source_json("a")}]") == "OK 1"
+    expect send("ann", add_request([pat("a")])) == "OK 1"
     expect send("ann", "SHOW a")
       == `OK {"sources":["a"],"name":{"value":"Pat","source":"a","system":"crm"}}`
     expect send("ann", "SHOW b") == "ERR no_source b hasn't been imported"
@@ -157,30 +259,13 @@ test "a record that was never merged cites its one source" {
 
 // ## Transactions
 
-// Starts the server with the sources a to d.
-fn with_sources(scenario: fn()) {
-  with_server(() => {
-    batch = ["a", "b", "c", "d"].map(id => source_json(id)).join(",")
-    send_all("ann", ["TRUST crm 50", "ADD [{batch}]"])
-    scenario()
-  })
-}
-
-fn send_all(connection: Str, requests: [Str]) {
-  for request in requests { expect send(connection, request).starts_with("OK") }
-}
-
-// The ids in the record that this connection sees, as in "a b".
-fn sources_of(connection: Str, id: Str) -> Text {
-  reply = send(connection, "SHOW {id}").trim_prefix("OK ")
-  json.decode<combined.Combined>(reply).sources.join(" ")
-}
-
 test "a join shows the combined record, which follows a later change of trust" {
   with_server(() => {
-    old_one = source_json("b1", `"name":"Pat Lee","phone":""`, "billing", "2015-05-05")
-    new_one = source_json("c1", `"name":"pat lee","phone":"555 0100"`)
-    send_all("ann", ["TRUST billing 90", "TRUST crm 50", "ADD [{old_one},{new_one}]", "BEGIN"])
+    import_sources([
+      sample("b1", "Pat Lee", phone: "", system: "billing", updated: "2015-05-05"),
+      sample("c1", "pat lee", phone: "555 0100"),
+    ])
+    send_all("ann", ["BEGIN"])
     expect send("ann", "JOIN c1 b1")
       == `OK {"sources":["b1","c1"],`
         + `"name":{"value":"Pat Lee","source":"b1","system":"billing"},`
@@ -192,7 +277,7 @@ test "a join shows the combined record, which follows a later change of trust" {
 }
 
 test "decisions are private until they're committed" {
-  with_sources(() => {
+  with_sources(a_to_d, () => {
     send_all("ann", ["BEGIN", "JOIN a b", "DIFFER a c"])
     expect sources_of("ann", "a") == "a b" and sources_of("bob", "a") == "a"
     send_all("bob", ["BEGIN", "JOIN a c", "ROLLBACK", "BEGIN"])
@@ -205,7 +290,7 @@ test "decisions are private until they're committed" {
 }
 
 test "a transaction is rolled back when its connection ends" {
-  with_sources(() => {
+  with_sources(a_to_d, () => {
     send_all("ann", ["BEGIN", "JOIN a b"])
     close("ann")
     send_all("ann", ["LOGIN ann-0123456789abcdef"])
@@ -214,7 +299,7 @@ test "a transaction is rolled back when its connection ends" {
 }
 
 test "a transaction outlasts a pause for thought, but not half an hour of silence" {
-  with_sources(() => {
+  with_sources(a_to_d, () => {
     send_all("ann", ["BEGIN", "JOIN a b"])
     send_all("bob", ["BEGIN", "JOIN c d"])
     wait(29m)
@@ -226,7 +311,7 @@ test "a transaction outlasts a pause for thought, but not half an hour of silenc
 }
 
 test "a refused request leaves the transaction as it was" {
-  with_sources(() => {
+  with_sources(a_to_d, () => {
     for request in ["JOIN a b", "DIFFER a b", "COMMIT", "ROLLBACK"] {
       expect send("ann", request) == "ERR no_transaction send BEGIN first"
     }
@@ -250,7 +335,7 @@ test "a refused request leaves the transaction as it was" {
 }
 
 test "joins that agree both commit, and add up" {
-  with_sources(() => {
+  with_sources(a_to_d, () => {
     send_all("ann", ["BEGIN", "JOIN a b"])
     send_all("bob", ["BEGIN", "JOIN b c", "JOIN a b", "COMMIT"])
     expect send("ann", "COMMIT") == "OK 1"
@@ -259,7 +344,7 @@ test "joins that agree both commit, and add up" {
 }
 
 test "a commit that would chain a declared pair together is refused whole" {
-  with_sources(() => {
+  with_sources(a_to_d, () => {
     send_all("ann", ["BEGIN", "DIFFER a d", "JOIN a b"])
     send_all("bob", ["BEGIN", "JOIN b c", "DIFFER a c", "COMMIT"])
     expect send("ann", "COMMIT") == "ERR conflict decision 2: bob declared a and c different"
@@ -269,7 +354,7 @@ test "a commit that would chain a declared pair together is refused whole" {
 }
 
 test "of two contradictory commits at once, exactly one succeeds" {
-  with_sources(() => {
+  with_sources(a_to_d, () => {
     send_all("ann", ["BEGIN", "JOIN a b", "JOIN b c"])
     send_all("bob", ["BEGIN", "DIFFER a c"])
     replies = simulate(only: [], () => tasks.map(["ann", "bob"], name => send(name, "COMMIT")))
@@ -283,7 +368,7 @@ test "of two contradictory commits at once, exactly one succeeds" {
 }
 
 test "a commit that couldn't be saved stays private, and can be tried again" {
-  with_sources(() => {
+  with_sources(a_to_d, () => {
     send_all("ann", ["BEGIN", "JOIN a b"])
     set_disk_fault(:full)
     expect send("ann", "COMMIT").starts_with("ERR not_saved ")
@@ -295,7 +380,7 @@ test "a commit that couldn't be saved stays private, and can be tried again" {
 }
 
 test "a commit whose sync fails isn't called unsaved, and ends the transaction" {
-  with_sources(() => {
+  with_sources(a_to_d, () => {
     send_all("ann", ["BEGIN", "JOIN a b"])
     set_disk_fault(:error)
     expect send("ann", "COMMIT").starts_with("ERR maybe_saved ")
@@ -305,7 +390,7 @@ test "a commit whose sync fails isn't called unsaved, and ends the transaction" 
 
 // This runs many times, with a crash, a power loss or a bad disk at each write and sync in turn.
 test "whatever fails, a commit is saved whole or not at all, and a confirmed one is kept" {
-  with_sources(() => {
+  with_sources(a_to_d, () => {
     send_all("ann", ["BEGIN", "JOIN a b", "DIFFER c d"])
     reply = simulate(() => send("ann", "COMMIT"))
 
@@ -321,19 +406,18 @@ test "whatever fails, a commit is saved whole or not at all, and a confirmed one
 // ## Separating
 
 test "separating a record restores its sources exactly, even after a restart" {
-  with_server(() => {
-    originals = [
-      source_json("a", `"name":" PAT  lée ","phone":""`),
-      source_json("b", `"name":"Pat Lee","address":"1 Elm St","email":"pat@example.com"`),
-      source_json("c", `"phone":"555 0100"`, updated: "2021-01-01"),
-    ].join(",")
-    send_all("ann", ["TRUST crm 50", "ADD [{originals}]"])
+  originals = [
+    sample("a", " PAT  lée ", phone: ""),
+    sample("b", "Pat Lee", "1 Elm St", email: "pat@example.com"),
+    sample("c", phone: "555 0100", updated: "2021-01-01"),
+  ]
+  with_sources(originals, () => {
     records_before = ["a", "b", "c"].map(id => send("ann", "SHOW {id}"))
     send_all("ann", ["BEGIN", "JOIN c a", "JOIN b a", "COMMIT"])
 
     restart_after_power_loss()
     send_all("bob", ["BEGIN"])
-    expect send("bob", "SEPARATE c") == "OK [{originals}]"
+    expect send("bob", "SEPARATE c") == "OK {as_json_list(originals)}"
     expect send("bob", "SEPARATE c") == "ERR not_merged c is on its own"
     expect send("bob", "SEPARATE z") == "ERR no_source z hasn't been imported"
     expect sources_of("ann", "a") == "a b c"
@@ -346,7 +430,7 @@ test "separating a record restores its sources exactly, even after a restart" {
 
 // The same faults as for a join, since a separation removes rows where a join adds them.
 test "whatever fails, a source is taken out whole or not at all, and stays out once confirmed" {
-  with_sources(() => {
+  with_sources(a_to_d, () => {
     send_all("ann", ["BEGIN", "JOIN a b", "JOIN b c", "COMMIT"])
     send_all("ann", ["BEGIN", "SEPARATE a", "JOIN b c"])
     reply = simulate(() => send("ann", "COMMIT"))
@@ -362,7 +446,7 @@ test "whatever fails, a source is taken out whole or not at all, and stays out o
 }
 
 test "one source is taken out by separating the record and joining the rest again" {
-  with_sources(() => {
+  with_sources(a_to_d, () => {
     send_all("ann", ["BEGIN", "JOIN a b", "JOIN b c", "COMMIT"])
     send_all("bob", ["BEGIN", "SEPARATE a", "JOIN a b", "DIFFER a c", "COMMIT"])
     expect sources_of("ann", "a") == "a b" and sources_of("ann", "c") == "c"
@@ -370,7 +454,7 @@ test "one source is taken out by separating the record and joining the rest agai
 }
 
 test "a separation doesn't undo a join that its reviewer never saw" {
-  with_sources(() => {
+  with_sources(a_to_d, () => {
     send_all("ann", ["BEGIN", "JOIN a b", "COMMIT", "BEGIN", "SEPARATE a"])
     send_all("bob", ["BEGIN", "JOIN b c", "COMMIT"])
     expect send("ann", "COMMIT") == "ERR conflict decision 1: bob has joined b since you began"
@@ -379,19 +463,11 @@ test "a separation doesn't undo a join that its reviewer never saw" {
 }
 
 test "a join doesn't redo a merge that was made and undone in the meantime" {
-  with_sources(() => {
+  with_sources(a_to_d, () => {
     send_all("ann", ["BEGIN", "JOIN a b"])
     send_all("bob", ["BEGIN", "JOIN a b", "COMMIT", "BEGIN", "SEPARATE b", "COMMIT"])
     expect send("ann", "COMMIT") == "ERR conflict decision 1: bob has separated a since you began"
     send_all("ann", ["BEGIN", "JOIN a b", "COMMIT"])
-  })
-}
-
-// Starts the server with a and b merged.
-fn with_merged_pair(scenario: fn()) {
-  with_sources(() => {
-    send_all("ann", ["BEGIN", "JOIN a b", "COMMIT"])
-    scenario()
   })
 }
 
@@ -440,7 +516,7 @@ test "a separation doesn't bind transactions that begin after it" {
 
 test "a join across two unrelated separations conflicts, and a retry gets through" {
   with_merged_pair(() => {
-    send_all("ann", ["ADD [{source_json("x")},{source_json("y")}]", "BEGIN", "JOIN c d", "COMMIT"])
+    send_all("ann", [add_request([pat("x"), pat("y")]), "BEGIN", "JOIN c d", "COMMIT"])
     send_all("ann", ["BEGIN", "JOIN x y"])
     send_all("bob", ["BEGIN", "SEPARATE a", "SEPARATE c", "JOIN a x", "JOIN c y", "COMMIT"])
     expect send("ann", "COMMIT") == "ERR conflict decision 1: bob has separated a since you began"
@@ -460,7 +536,7 @@ test "a declaration outlasts a separation of its record, and binds just the sour
 }
 
 test "two reviewers may separate the same record" {
-  with_sources(() => {
+  with_sources(a_to_d, () => {
     send_all("ann", ["BEGIN", "JOIN a b", "COMMIT", "BEGIN", "SEPARATE a"])
     send_all("bob", ["BEGIN", "SEPARATE b", "COMMIT"])
     expect send("ann", "COMMIT") == "OK 1"
@@ -468,7 +544,7 @@ test "two reviewers may separate the same record" {
 }
 
 test "of a join and a separation of one record at once, exactly one succeeds" {
-  with_sources(() => {
+  with_sources(a_to_d, () => {
     send_all("ann", ["BEGIN", "JOIN a b", "COMMIT", "BEGIN", "SEPARATE a"])
     send_all("bob", ["BEGIN", "JOIN b c"])
     replies = simulate(only: [], () => tasks.map(["ann", "bob"], name => send(name, "COMMIT")))
@@ -489,15 +565,6 @@ test "of a separation and a join that would undo it at once, exactly one succeed
 
 // ## Placeholders
 
-// Imports sources from billing, whose trust is 90, and from the CRM, whose trust is 50.
-fn add_sources(batch: [Text]) {
-  send_all("ann", ["TRUST billing 90", "TRUST crm 50", "ADD [{batch.join(",")}]"])
-}
-
-fn contact(name: Str, address: Str, phone: Str, email: Str) -> Text {
-  "\"name\":\"{name}\",\"address\":\"{address}\",\"phone\":\"{phone}\",\"email\":\"{email}\""
-}
-
 // The name, address, phone and email of the record in the reply, each as in "b1: Ann Lee".
 fn cited_fields(request: Str) -> List<Text> {
   record = json.decode<combined.Combined>(send("ann", request).trim_prefix("OK "))
@@ -510,9 +577,9 @@ fn cited_fields(request: Str) -> List<Text> {
 
 test "a merge keeps real contact details, and a separation brings the placeholders back" {
   with_server(() => {
-    b1 = source_json("b1", contact("Ann Lee", "N/A", "999-999-9999", "none"), "billing")
-    c1 = source_json("c1", contact("Ann Lee", "7 Oak Rd", "212 555 0100", "ann@example.com"))
-    add_sources([b1, c1])
+    b1 = sample("b1", "Ann Lee", "N/A", "999-999-9999", "none", system: "billing")
+    c1 = sample("c1", "Ann Lee", "7 Oak Rd", "212 555 0100", "ann@example.com")
+    import_sources([b1, c1])
 
     merged: List<Text> = ["b1: Ann Lee", "c1: 7 Oak Rd", "c1: 212 555 0100", "c1: ann@example.com"]
     send_all("ann", ["BEGIN"])
@@ -522,76 +589,62 @@ test "a merge keeps real contact details, and a separation brings the placeholde
     expect cited_fields("SHOW b1") == merged
 
     send_all("ann", ["BEGIN"])
-    expect send("ann", "SEPARATE c1") == "OK [{b1},{c1}]"
+    expect send("ann", "SEPARATE c1") == "OK {as_json_list([b1, c1])}"
     expect cited_fields("SHOW b1") == ["b1: Ann Lee", "b1: N/A", "b1: 999-999-9999", "b1: none"]
   })
 }
 
 // Imports two sources and joins them, and returns the combined record's fields.
-fn joined(a: Text, b: Text, request: Str) -> List<Text> {
-  add_sources([a, b])
+fn joined(a: Source, b: Source) -> List<Text> {
+  import_sources([a, b])
   send_all("ann", ["BEGIN"])
-  cited_fields(request)
+  cited_fields("JOIN {a.id} {b.id}")
 }
 
 test "a placeholder loses in any field, whatever its case and punctuation" {
   with_server(() => {
-    b2 = source_json("b2", contact(" UNKNOWN ", "--", "(000) 000-0000", "n.a."), "billing")
-    c2 = source_json("c2", contact("Bo Chen", "1 Elm St", "x204", "bo@example.com"))
-    expect joined(b2, c2, "JOIN b2 c2")
-      == ["c2: Bo Chen", "c2: 1 Elm St", "c2: x204", "c2: bo@example.com"]
+    b2 = sample("b2", " UNKNOWN ", "--", "(000) 000-0000", "n.a.", system: "billing")
+    c2 = sample("c2", "Bo Chen", "1 Elm St", "x204", "bo@example.com")
+    expect joined(b2, c2) == ["c2: Bo Chen", "c2: 1 Elm St", "c2: x204", "c2: bo@example.com"]
   })
 }
 
 test "a value that only resembles a placeholder is real" {
   with_server(() => {
-    lookalikes = contact("Christopher Null", "9999999", "999 999", "none@example.com")
-    b3 = source_json("b3", lookalikes, "billing")
-    c3 = source_json("c3", contact("Chris Null", "2 Elm St", "212 555 0101", "cn@example.com"))
-    expect joined(b3, c3, "JOIN b3 c3")
+    b3 = sample(
+      "b3",
+      "Christopher Null",
+      "9999999",
+      "999 999",
+      "none@example.com",
+      system: "billing",
+    )
+    c3 = sample("c3", "Chris Null", "2 Elm St", "212 555 0101", "cn@example.com")
+    expect joined(b3, c3)
       == ["b3: Christopher Null", "b3: 9999999", "b3: 999 999", "b3: none@example.com"]
   })
 }
 
 test "with no real value, trust decides among blanks and placeholders alike" {
   with_server(() => {
-    b4 = source_json("b4", `"address":"","phone":"N/A"`, "billing")
-    c4 = source_json("c4", `"address":"unknown","phone":"","email":"null"`)
-    expect joined(b4, c4, "JOIN b4 c4") == ["missing", "b4: ", "b4: N/A", "c4: null"]
+    b4 = sample("b4", address: "", phone: "N/A", system: "billing")
+    c4 = sample("c4", address: "unknown", phone: "", email: "null")
+    expect joined(b4, c4) == ["missing", "b4: ", "b4: N/A", "c4: null"]
   })
 }
 
 test "an old phone number beats a recent placeholder" {
   with_server(() => {
-    c5 = source_json("c5", `"phone":"1111111"`, updated: "2026-01-01")
-    c6 = source_json("c6", `"phone":"111-1112"`, updated: "2010-01-01")
-    expect joined(c5, c6, "JOIN c5 c6") == ["missing", "missing", "c6: 111-1112", "missing"]
+    c5 = sample("c5", phone: "1111111", updated: "2026-01-01")
+    c6 = sample("c6", phone: "111-1112", updated: "2010-01-01")
+    expect joined(c5, c6) == ["missing", "missing", "c6: 111-1112", "missing"]
   })
 }
 
 // ## Cursors
 
-// Starts the server with three spellings of one customer, and somebody else.
-fn with_duplicates(scenario: fn()) {
-  with_server(() => {
-    batch = [
-      source_json("a", `"name":"R. Fischer","address":"12 Elm St"`),
-      source_json("b", `"name":"Robert Fischer","address":"12 Elm Street","phone":"212 555 0100"`),
-      source_json("c", `"name":"FISCHER, Bob","address":"12 elm st.","phone":"(212) 555-0100"`),
-      source_json("d", `"name":"Ann Lee","address":"7 Oak Road"`),
-    ].join(",")
-    send_all("ann", ["TRUST crm 50", "ADD [{batch}]"])
-    scenario()
-  })
-}
-
-fn fetch(connection: Str, count: Int) -> List<Text> {
-  found = json.decode<List<offers.Offer>>(send(connection, "FETCH {count}").trim_prefix("OK "))
-  found.map(offer => "{offer.score} {offer.a.id} {offer.b.id}")
-}
-
 test "a cursor goes from the best pair to its lowest score, and survives a bad request" {
-  with_duplicates(() => {
+  with_sources(duplicates, () => {
     restart_after_power_loss()
     expect send("ann", "FETCH 1") == "ERR no_cursor send CURSOR first"
     send_all("ann", ["CURSOR"])
@@ -609,7 +662,7 @@ test "a cursor goes from the best pair to its lowest score, and survives a bad r
 }
 
 test "a cursor follows its own reviewer's trial decisions, and others' once they're committed" {
-  with_duplicates(() => {
+  with_sources(duplicates, () => {
     send_all("ann", ["BEGIN", "JOIN b c", "CURSOR"])
     expect fetch("ann", 9) == ["70 a b"]
 
@@ -624,20 +677,20 @@ test "a cursor follows its own reviewer's trial decisions, and others' once they
 }
 
 test "a source that's imported under an open cursor is offered, and a refused one isn't" {
-  with_duplicates(() => {
+  with_sources(duplicates, () => {
     send_all("ann", ["CURSOR"])
     expect fetch("ann", 1) == ["100 b c"]
-    twin = source_json("e", `"name":"Anne Lee","address":"7 Oak Rd"`)
-    refused = source_json("f", `"name":"Ann Lee"`)
-    expect send("bob", "ADD [{refused},{source_json("a")}]").starts_with("ERR id_taken ")
-    send_all("bob", ["ADD [{twin}]"])
+    twin = sample("e", "Anne Lee", "7 Oak Rd")
+    refused = sample("f", "Ann Lee")
+    expect send("bob", add_request([refused, pat("a")])).starts_with("ERR id_taken ")
+    send_all("bob", [add_request([twin])])
     expect fetch("ann", 9) == ["76 d e", "70 a b", "70 a c"]
   })
 }
 
-// Imports two sources, and returns the pairs that a cursor offers.
-fn offered(a_fields: Str, b_fields: Str) -> List<Text> {
-  add_sources([source_json("a", a_fields), source_json("b", b_fields)])
+// Imports the sources, and returns the pairs that a cursor offers.
+fn offered(batch: [Source]) -> List<Text> {
+  import_sources(batch)
   send_all("ann", ["CURSOR"])
   fetch("ann", 9)
 }
@@ -650,61 +703,60 @@ test "a nickname is offered with its own initial or a typo, as any other name is
       ("Karl Miller", "Carl Miller", "76 a b"),
       ("Kathy Miller", "Cathy Miller", "76 a b"),
     )
-    address = `"address":"12 Elm St"`
-    expect offered("\"name\":\"{a}\",{address}", "\"name\":\"{b}\",{address}") == [expected]
+    expect offered([sample("a", a, "12 Elm St"), sample("b", b, "12 Elm St")]) == [expected]
   })
 }
 
 test "a duplicate is offered whatever comes before its house number, and in any alphabet" {
   with_server(() => {
-    (a, b, expected) = each(
-      (`"J. Smith","address":"Flat 4, 12 Elm St"`, `"John Smith","address":"12 Elm St Apt 4"`, 70),
-      (`"J. Smith","address":"Rose Cottage, 12 Elm St"`, `"John Smith","address":"12 Elm St"`, 63),
-      (`"I. Petrov","address":"ul. Lenina 12"`, `"Ivan Petrov","address":"Lenina 12"`, 65),
-      (`"И. Петров","address":"ул. Ленина 12"`, `"Иван Петров","address":"Ленина 12"`, 65),
+    (a_name, a_address, b_name, b_address, score) = each(
+      ("J. Smith", "Flat 4, 12 Elm St", "John Smith", "12 Elm St Apt 4", 70),
+      ("J. Smith", "Rose Cottage, 12 Elm St", "John Smith", "12 Elm St", 63),
+      ("I. Petrov", "ul. Lenina 12", "Ivan Petrov", "Lenina 12", 65),
+      ("И. Петров", "ул. Ленина 12", "Иван Петров", "Ленина 12", 65),
     )
-    expect offered("\"name\":{a}", "\"name\":{b}") == ["{expected} a b"]
+    batch = [sample("a", a_name, a_address), sample("b", b_name, b_address)]
+    expect offered(batch) == ["{score} a b"]
   })
 }
 
 // ## Phone numbers
 
-// On a fresh server, and in either order of import, two sources are offered once at this score, or
-// not at all.
-fn expect_offered(a_fields: Str, b_fields: Str, score: Int?) {
+// On a fresh server, and with their fields either way round, the sources a and b are offered once
+// at this score, or not at all.
+fn expect_offered(a: Source, b: Source, score: Int?) {
   with_server(() => {
-    (first, second) = each((a_fields, b_fields), (b_fields, a_fields))
+    batch = each([a, b], [Source { ..b, id: a.id }, Source { ..a, id: b.id }])
     expected: List<Text> = if score is some(percent) { ["{percent} a b"] } else { [] }
-    expect offered(first, second) == expected
+    expect offered(batch) == expected
   })
 }
 
-fn with_phone(name: Str, phone: Str) -> Text { "\"name\":\"{name}\",\"phone\":\"{phone}\"" }
+// Two sources have the name Ann Lee, these phones and nothing else.
+fn expect_phones_offered(a: Value, b: Value, score: Int?) {
+  expect_offered(sample("a", "Ann Lee", phone: a), sample("b", "Ann Lee", phone: b), score)
+}
 
 test "a second phone number doesn't hide a duplicate" {
   both = "212 555 0100{each(" / ", ", ", ";", " OR ")}212 555 0199"
   one = each("212 555 0100", "212 555 0199")
-  expect_offered(with_phone("Ann Lee", both), with_phone("Ann Lee", one), 80)
+  expect_phones_offered(both, one, 80)
 }
 
 test "a pair is found through the second number of each" {
   expect_offered(
-    with_phone("A. Lee", "312 555 0177; 212 555 0100 x12"),
-    with_phone("Ann Lee", "415 555 0123 or 212 555 0100"),
+    sample("a", "A. Lee", phone: "312 555 0177; 212 555 0100 x12"),
+    sample("b", "Ann Lee", phone: "415 555 0123 or 212 555 0100"),
     70,
   )
 }
 
 test "a slash inside one number doesn't cut it" {
-  expect_offered(with_phone("Ann Lee", "212/555-0100"), with_phone("Ann Lee", "212 555 0100"), 80)
+  expect_phones_offered("212/555-0100", "212 555 0100", 80)
 }
 
 test "a filler among the numbers agrees with nothing" {
-  expect_offered(
-    with_phone("Ann Lee", "999-999-9999, 212 555 0100"),
-    with_phone("Ann Lee", "999-999-9999, 312 555 0177"),
-    none,
-  )
+  expect_phones_offered("999-999-9999, 212 555 0100", "999-999-9999, 312 555 0177", none)
 }
 
 test "an extension isn't part of a number, however short that is" {
@@ -715,7 +767,7 @@ test "an extension isn't part of a number, however short that is" {
     ("000-000-0000 x1234567", "212 123 4567", 60),
     ("212 555 0100, ext. 1234567", "212 123 4567", none),
   )
-  expect_offered(with_phone("Ann Lee", a), with_phone("Ann Lee", b), score)
+  expect_phones_offered(a, b, score)
 }
 
 test "a full number still counts after a label or an extension" {
@@ -724,12 +776,10 @@ test "a full number still counts after a label or an extension" {
     ("2345 x6 / 312 555 0177", "312 555 0177"),
     ("Home # 212-555-0100, Work # 312-555-0177", "312 555 0177"),
   )
-  expect_offered(with_phone("Ann Lee", a), with_phone("Ann Lee", b), 80)
+  expect_phones_offered(a, b, 80)
 }
 
 // ## Emails
-
-fn with_email(name: Str, email: Str) -> Text { "\"name\":\"{name}\",\"email\":\"{email}\"" }
 
 test "a customer who has moved is offered for an equal email, and just once" {
   (old_phone, new_phone, score) = each(
@@ -737,21 +787,24 @@ test "a customer who has moved is offered for an equal email, and just once" {
     ("212 555 0100 / 212 555 0199", "212 555 0100 / 212 555 0199", 100),
   )
   expect_offered(
-    contact("Ann Lee", "7 Oak Rd", old_phone, "ann@example.com"),
-    contact("Ann Lee", "12 Elm St", new_phone, " ANN@Example.com "),
+    sample("a", "Ann Lee", "7 Oak Rd", old_phone, "ann@example.com"),
+    sample("b", "Ann Lee", "12 Elm St", new_phone, " ANN@Example.com "),
     score,
   )
 }
 
 test "with an equal email, the name is still half of the score" {
-  lee = with_email("Ann Lee", "ann@example.com")
-  jones = with_email("Ann Jones", "ann@example.com")
-  address = `"address":"7 Oak Rd"`
-  match each("initial", "other name", "same house") {
-    "initial" => expect_offered(with_email("A. Lee", "ann@example.com"), lee, 70)
-    "other name" => expect_offered(jones, lee, none)
-    else => expect_offered("{jones},{address}", "{lee},{address}", 75)
-  }
+  (name, address, score) = each<(Text, Value?, Int?)>(
+    ("A. Lee", none, 70),
+    ("Ann Jones", none, none),
+    ("Ann Jones", "7 Oak Rd", 75),
+  )
+  email = "ann@example.com"
+  expect_offered(
+    sample("a", name, address, email: email),
+    sample("b", "Ann Lee", address, email: email),
+    score,
+  )
 }
 
 test "emails that are unusable or different change nothing" {
@@ -761,24 +814,24 @@ test "emails that are unusable or different change nothing" {
     ("ann", "ann"),
     ("ann.lee@example.com", "annlee@example.com"),
   )
-  expect_offered(with_email("Ann Lee", a), with_email("Ann Lee", b), 60)
+  expect_offered(sample("a", "Ann Lee", email: a), sample("b", "Ann Lee", email: b), 60)
 }
 
 test "a phone field and an email are still given whole, as they were imported" {
   with_server(() => {
     (phone, email) = ("999-999-9999 OR 212 555 0100 x12", " ANN@Example.com ")
-    b1 = source_json("b1", contact("Ann Lee", "7 Oak Rd", phone, email), "billing")
-    c1 = source_json("c1", contact("Ann Lee", "7 Oak Rd", "212 555 0100", "ann@example.com"))
-    expect joined(b1, c1, "JOIN b1 c1")[2..] == ["b1: {phone}", "b1: {email}"]
-    expect send("ann", "SOURCE b1") == "OK {b1}"
-    expect send("ann", "SEPARATE b1") == "OK [{b1},{c1}]"
+    b1 = sample("b1", "Ann Lee", "7 Oak Rd", phone, email, system: "billing")
+    c1 = sample("c1", "Ann Lee", "7 Oak Rd", "212 555 0100", "ann@example.com")
+    expect joined(b1, c1)[2..] == ["b1: {phone}", "b1: {email}"]
+    expect send("ann", "SOURCE b1") == "OK {as_json(b1)}"
+    expect send("ann", "SEPARATE b1") == "OK {as_json_list([b1, c1])}"
   })
 }
 
 // ## Titles
 
-fn at_home(name: Str) -> Text {
-  "\"name\":\"{name}\",\"address\":\"7 Oak Rd\",\"phone\":\"212 555 0100\""
+fn at_home(id: SourceId, name: Value, email: Value? = none) -> Source {
+  sample(id, name, "7 Oak Rd", "212 555 0100", email)
 }
 
 test "a husband and wife score at most 79, and other titles change nothing" {
@@ -790,16 +843,16 @@ test "a husband and wife score at most 79, and other titles change nothing" {
     ("Mrs J Smith", "Ms J Smith", 100),
     ("Mr & Mrs J Smith", "Mrs J Smith", 100),
   )
-  expect_offered(at_home(a), at_home(b), score)
+  expect_offered(at_home("a", a), at_home("b", b), score)
 }
 
 test "a husband and wife score 79 with an equal email too, and 60 with just their names" {
   (mr, mrs) = ("Mr J Smith", "Mrs J Smith")
   if each(true, false) {
-    email = `"email":"smiths@example.com"`
-    expect_offered("{at_home(mr)},{email}", "{at_home(mrs)},{email}", 79)
+    email = "smiths@example.com"
+    expect_offered(at_home("a", mr, email), at_home("b", mrs, email), 79)
   } else {
-    expect_offered("\"name\":\"{mr}\"", "\"name\":\"{mrs}\"", 60)
+    expect_offered(sample("a", mr), sample("b", mrs), 60)
   }
 }
 
@@ -811,9 +864,11 @@ test "a name matches its decomposed form, and each is kept as it was imported" {
     ("ゴトウ ジロウ", "コ\u{3099}トウ シ\u{3099}ロウ"),
   )
   with_server(() => {
-    expect offered(at_home(composed), at_home(decomposed)) == ["100 a b"]
-    expect send("ann", "SOURCE a") == "OK {source_json("a", at_home(composed))}"
-    expect send("ann", "SOURCE b") == "OK {source_json("b", at_home(decomposed))}"
+    batch = [at_home("a", composed), at_home("b", decomposed)]
+    expect offered(batch) == ["100 a b"]
+    for source in batch {
+      expect send("ann", "SOURCE {source.id}") == "OK {as_json(source)}"
+    }
   })
 }
 
@@ -821,60 +876,36 @@ test "an address matches its decomposed form" {
   seoul = "\u{1109}\u{1165}\u{110b}\u{116e}\u{11af}"
   gangnam = "\u{1100}\u{1161}\u{11bc}\u{1102}\u{1161}\u{11b7}\u{1100}\u{116e}"
   expect_offered(
-    contact("Ann Lee", "서울 강남구 12", "212 555 0100", ""),
-    contact("Ann Lee", "{seoul} {gangnam} 12", "212 555 0100", ""),
+    sample("a", "Ann Lee", "서울 강남구 12", "212 555 0100", ""),
+    sample("b", "Ann Lee", "{seoul} {gangnam} 12", "212 555 0100", ""),
     100,
   )
 }
 
 test "an email matches its decomposed form" {
   expect_offered(
-    with_email("Ann Lee", "josé@example.com"),
-    with_email("Ann Lee", "jose\u{301}@example.com"),
+    sample("a", "Ann Lee", email: "josé@example.com"),
+    sample("b", "Ann Lee", email: "jose\u{301}@example.com"),
     80,
   )
 }
 
 // ## Exports
 
-fn customer(id: Str) -> Text {
-  (system, updated, fields) = match id {
-    "a" => ("billing", "2019-03-01", `"name":"Ann Lee","address":"7 Oak Rd"`)
-    "b" => ("shop", "2024-06-09", `"name":"Ann Lee","address":"12 Elm St","phone":"212 555 0100"`)
-    "c" => ("shop", "2024-06-09", `"name":"Bob Ray"`)
-    "d" => ("shop", "2022-01-01", `"name":"A. Lee"`)
-    "e" => ("billing", "2020-01-01", `"name":"Cy Young"`)
-    else => ("shop", "2023-01-01", `"name":"Di Fox"`)
-  }
-
-  source_json(id, fields, system, updated)
-}
-
-fn import_customers() {
-  batch = ["e", "d", "c", "b", "a"].map(id => customer(id)).join(",")
-  send_all("ann", ["TRUST billing 90", "TRUST shop 40", "ADD [{batch}]"])
-}
-
-// Sends an EXPORT, and returns its mark.
-fn mark_of(connection: Str, request: Str) -> Int {
-  json.decode<Int>(send(connection, request).trim_prefix("OK "))
-}
-
-fn next_page(connection: Str, count: Int) -> List<combined.Combined> {
-  json.decode<List<combined.Combined>>(send(connection, "NEXT {count}").trim_prefix("OK "))
-}
-
-// The next records, as in "a+b c".
-fn next_ids(connection: Str, count: Int = 100) -> Text {
-  next_page(connection, count).map(record => record.sources.join("+")).join(" ")
-}
+const customers: List<Source> = [
+  sample("e", "Cy Young", system: "billing"),
+  sample("d", "A. Lee", system: "shop", updated: "2022-01-01"),
+  sample("c", "Bob Ray", system: "shop", updated: "2024-06-09"),
+  sample("b", "Ann Lee", "12 Elm St", "212 555 0100", system: "shop", updated: "2024-06-09"),
+  sample("a", "Ann Lee", "7 Oak Rd", system: "billing", updated: "2019-03-01"),
+]
 
 test "an export lists the records in order of id, and survives a bad request" {
   with_server(() => {
     expect send("ann", "NEXT 1") == "ERR no_export send EXPORT first"
     send_all("ann", ["EXPORT"])
     expect send("ann", "NEXT 1") == "OK []"
-    import_customers()
+    import_sources(customers)
     expect send("ann", "NEXT 1") == "OK []"
 
     m1 = mark_of("ann", "EXPORT")
@@ -895,7 +926,7 @@ test "an export lists the records in order of id, and survives a bad request" {
 
 test "a merged record is exported once, at its lowest id, just as SHOW gives it" {
   with_server(() => {
-    import_customers()
+    import_sources(customers)
     send_all("ann", ["BEGIN", each("JOIN b d", "JOIN d b"), each("JOIN e b", "JOIN d e"), "COMMIT"])
     shown = ["a", "b", "c"].map(id => Text(send("bob", "SHOW {id}").trim_prefix("OK ")))
     send_all("bob", ["EXPORT"])
@@ -906,7 +937,7 @@ test "a merged record is exported once, at its lowest id, just as SHOW gives it"
 }
 
 test "an export belongs to its connection, which may replace it, and needs no room on the disk" {
-  with_sources(() => {
+  with_sources(a_to_d, () => {
     set_disk_fault(:full, optional: true)  // Nothing should run into it.
     send_all("ann", ["EXPORT", "NEXT 2", "EXPORT"])
     expect next_ids("ann", 1) == "a"
@@ -918,19 +949,13 @@ test "an export belongs to its connection, which may replace it, and needs no ro
 }
 
 test "an export and a cursor don't disturb each other" {
-  with_duplicates(() => {
+  with_sources(duplicates, () => {
     send_all("ann", ["CURSOR", "FETCH 1", "EXPORT", "NEXT 1"])
     expect fetch("ann", 1) == ["70 a b"]
     expect next_ids("ann", 1) == "b"
     send_all("ann", ["CURSOR"])
     expect next_ids("ann") == "c d"
   })
-}
-
-// What Bob's export of the changes since that mark lists.
-fn changed_since(mark: Int) -> Text {
-  send_all("bob", ["EXPORT {mark}"])
-  next_ids("bob")
 }
 
 // The next record's sources and its address, as in "a+b at 7 Oak Rd from a".
@@ -942,8 +967,9 @@ fn next_address(connection: Str) -> Text {
 
 test "an export since a mark lists just what has changed, even after a crash" {
   with_server(() => {
+    add_f = add_request([sample("f", "Di Fox", system: "shop", updated: "2023-01-01")])
     m0 = mark_of("ann", "EXPORT")
-    import_customers()
+    import_sources(customers)
     m1 = mark_of("ann", "EXPORT")
 
     // A decision isn't exported until it's committed.
@@ -965,13 +991,13 @@ test "an export since a mark lists just what has changed, even after a crash" {
     // What's saved during an export waits for the next one.
     send_all("bob", ["EXPORT"])
     expect next_ids("bob", 1) == "a+b"
-    send_all("ann", ["BEGIN", "JOIN b d", "COMMIT", "ADD [{customer("f")}]"])
+    send_all("ann", ["BEGIN", "JOIN b d", "COMMIT", add_f])
     expect next_ids("bob", 10) == "c d e"
     m3 = mark_of("bob", "EXPORT {m2}")
     expect next_ids("bob") == "a+b+d f"
 
     // None of these counts.
-    send_all("ann", ["ADD [{customer("f")}]", "TRUST shop 40"])
+    send_all("ann", [add_f, "TRUST shop 40"])
     send_all("ann", ["BEGIN", "DIFFER c e", "JOIN a d", "COMMIT", "BEGIN", "JOIN c f", "ROLLBACK"])
     expect changed_since(m3) == ""
 
@@ -1018,13 +1044,13 @@ test "a decision doesn't count if another reviewer had committed it first" {
 }
 
 test "no part of a refused commit or import counts" {
-  with_sources(() => {
+  with_sources(a_to_d, () => {
     mark = mark_of("bob", "EXPORT")
     send_all("ann", ["BEGIN", "JOIN a b", "JOIN c d"])
     send_all("bob", ["BEGIN", "DIFFER c d", "COMMIT"])
     expect send("ann", "COMMIT").starts_with("ERR conflict decision 2")
-    batch = "{source_json("e")},{source_json("f", system: "shop")}"
-    expect send("ann", "ADD [{batch}]").starts_with("ERR no_system ")
+    batch = [pat("e"), sample("f", "Pat", system: "shop")]
+    expect send("ann", add_request(batch)).starts_with("ERR no_system ")
     expect changed_since(mark) == "" and mark_of("bob", "EXPORT") == mark
   })
 }
@@ -1042,7 +1068,7 @@ test "an export during a commit and an import has all of each or none, and the n
     send_all("ann", ["BEGIN", "SEPARATE a", "JOIN a c", "JOIN b d"])
     requests: List<(Text, Text)> = [
       ("ann", "COMMIT"),
-      ("importer", "ADD [{source_json("e")}]"),
+      ("importer", add_request([pat("e")])),
       ("bob", "EXPORT"),
     ]
     replies =
@@ -1070,7 +1096,7 @@ test "whatever fails during a commit, a mark that was given out still brings its
     if replies[1].trim_prefix("OK ").to_int() is some(during) { expect first <= during <= second }
 
     restart_after_power_loss()
-    send_all("ann", ["ADD [{source_json("e")}]", "EXPORT"])
+    send_all("ann", [add_request([pat("e")]), "EXPORT"])
     whole = next_ids("ann")
     expect updated("a+b c d", changed_since(first)) == whole
     expect updated(second_list, changed_since(second)) == whole
@@ -1079,26 +1105,8 @@ test "whatever fails during a commit, a mark that was given out still brings its
 
 // ## Accepting a page
 
-// Starts the server with sources whose pairs are a1/a2, b1/b2, c1/c2, c1/c3 and c2/c3.
-fn with_queue(scenario: fn()) {
-  with_server(() => {
-    batch = ["a1", "a2", "b1", "b2", "c1", "c2", "c3"].map(id => {
-      fields = match id[0] {
-        'a' => `"name":"Ann Lee","address":"7 Oak Rd","phone":"212 555 0100"`
-        'b' => `"name":"Bob Ray","address":"12 Elm St","phone":"312 555 0177"`
-        else => `"name":"Cy Young","address":"40 Pine Ave","phone":"415 555 0142"`
-      }
-
-      source_json(id, fields, "shop", "2024-06-09")
-    })
-
-    send_all("ann", ["TRUST shop 40", "ADD [{batch.join(",")}]"])
-    scenario()
-  })
-}
-
 test "a page is accepted privately, just once, and without moving the cursor" {
-  with_queue(() => {
+  with_sources(queue, () => {
     send_all("ann", ["CURSOR", "FETCH 2", "BEGIN"])
     expect send("ann", "ACCEPT") == "OK 2"
     expect sources_of("ann", "a1") == "a1 a2" and sources_of("bob", "a1") == "a1"
@@ -1110,7 +1118,7 @@ test "a page is accepted privately, just once, and without moving the cursor" {
 }
 
 test "accepting passes over a pair that was declared different" {
-  with_queue(() => {
+  with_sources(queue, () => {
     send_all("ann", ["BEGIN", "CURSOR", "FETCH 3", "DIFFER b1 b2"])
     expect send("ann", "ACCEPT") == "OK 2"
     expect send("ann", "COMMIT") == "OK 3"
@@ -1120,7 +1128,7 @@ test "accepting passes over a pair that was declared different" {
 }
 
 test "just the latest fetch is accepted, even if it's empty" {
-  with_queue(() => {
+  with_sources(queue, () => {
     send_all("ann", ["CURSOR", "FETCH 2", "FETCH 10", "BEGIN"])
     expect send("ann", "ACCEPT") == "OK 2"
     expect sources_of("ann", "c3") == "c1 c2 c3" and sources_of("ann", "a1") == "a1"
@@ -1131,7 +1139,7 @@ test "just the latest fetch is accepted, even if it's empty" {
 }
 
 test "accepting needs a transaction and its own connection's page, which a new cursor clears" {
-  with_queue(() => {
+  with_sources(queue, () => {
     no_page = "ERR no_page send FETCH first"
     expect send("ann", "ACCEPT 5") == "ERR bad_request usage: ACCEPT"
     expect send("ann", "ACCEPT") == "ERR no_transaction send BEGIN first"
@@ -1152,7 +1160,7 @@ test "accepting needs a transaction and its own connection's page, which a new c
 }
 
 test "a page can be accepted again after a rollback" {
-  with_queue(() => {
+  with_sources(queue, () => {
     send_all("ann", ["CURSOR", "FETCH 2", "BEGIN", "ACCEPT", "ROLLBACK"])
     expect sources_of("ann", "a1") == "a1"
     send_all("ann", ["BEGIN"])
@@ -1161,7 +1169,7 @@ test "a page can be accepted again after a rollback" {
 }
 
 test "a page can be accepted again after a conflict" {
-  with_queue(() => {
+  with_sources(queue, () => {
     send_all("ann", ["CURSOR", "FETCH 2", "BEGIN", "ACCEPT"])
     send_all("bob", ["BEGIN", "JOIN b1 b2", "COMMIT", "BEGIN", "SEPARATE b1", "COMMIT"])
     expect send("ann", "COMMIT") == "ERR conflict decision 2: bob has separated b1 since you began"
@@ -1173,7 +1181,7 @@ test "a page can be accepted again after a conflict" {
 }
 
 test "a page that would chain a declared pair together isn't accepted until its reviewer chooses" {
-  with_queue(() => {
+  with_sources(queue, () => {
     send_all("ann", ["CURSOR", "FETCH 5", "BEGIN", "DIFFER c2 c3"])
     expect send("ann", "ACCEPT") == "ERR different ann declared c3 and c2 different"
     for id in ["a1", "b1", "c1"] { expect sources_of("ann", id) == id }
@@ -1187,7 +1195,7 @@ test "a page that would chain a declared pair together isn't accepted until its 
 }
 
 test "another's decision settles a pair if it came before BEGIN, and otherwise counts at COMMIT" {
-  with_queue(() => {
+  with_sources(queue, () => {
     send_all("ann", ["CURSOR", "FETCH 3", "BEGIN"])
     send_all("bob", ["BEGIN", "JOIN a1 a2", "DIFFER b1 b2", "COMMIT"])
     expect send("ann", "ACCEPT") == "OK 3"
@@ -1200,7 +1208,7 @@ test "another's decision settles a pair if it came before BEGIN, and otherwise c
 }
 
 test "a page outlasts a commit, and a separation doesn't settle its pairs" {
-  with_queue(() => {
+  with_sources(queue, () => {
     mark = mark_of("bob", "EXPORT")
     send_all("ann", ["BEGIN", "CURSOR", "FETCH 2", "ACCEPT", "COMMIT", "BEGIN", "SEPARATE b1"])
     expect changed_since(mark) == "a1+a2 b1+b2"
@@ -1210,7 +1218,7 @@ test "a page outlasts a commit, and a separation doesn't settle its pairs" {
 }
 
 test "two reviewers may accept one page at once, unless they disagree on a pair" {
-  with_queue(() => {
+  with_sources(queue, () => {
     for name in ["ann", "bob"] { send_all(name, ["CURSOR", "FETCH 2", "BEGIN"]) }
     do_agree = each(true, false)
     if not do_agree { send_all("bob", ["DIFFER b1 b2"]) }
@@ -1237,7 +1245,7 @@ fn differ_dropped(a: Str, b: Str) -> Text {
 
 // Starts the server, and has Ann's commit of these requests conflict over a1 and a2.
 fn with_conflict(requests: [Str], scenario: fn()) {
-  with_queue(() => {
+  with_sources(queue, () => {
     send_all("ann", requests)
     send_all("bob", ["BEGIN", "DIFFER a1 a2", "COMMIT"])
     expect send("ann", "COMMIT").starts_with("ERR conflict ")
@@ -1293,7 +1301,7 @@ test "a dropped DIFFER is forgotten at the next FETCH, but not at one that's ref
 }
 
 test "a commit that may not have been saved holds ACCEPT back too" {
-  with_queue(() => {
+  with_sources(queue, () => {
     send_all("ann", ["CURSOR", "FETCH 2", "BEGIN", "DIFFER b1 b2"])
     set_disk_fault(:error)
     expect send("ann", "COMMIT").starts_with("ERR maybe_saved ")
@@ -1381,7 +1389,7 @@ fn Retries.end(edit self, ending: Ending) {
 test "however her commits fail, ACCEPT never merges two sources whose DIFFER Ann has lost" (
   _seed: u64,
 ) {
-  with_queue(() => {
+  with_sources(queue, () => {
     var retries = Retries {}
     send_all("ann", ["CURSOR", "FETCH {3 + Sim.below(3)}"])
     for _ in 0..8 { retries.run_transaction() }
