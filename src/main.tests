@@ -1,9 +1,8 @@
 // These tests run the real main on a simulated network, disk and clock.
 import json
-import sim
 import tasks
 import server/scenarios {
-  checkpoint, close, kill, power_loss, send_sigterm, set_disk_fault, start, wait, write_bytes,
+  checkpoint, close, power_loss, send_sigterm, set_disk_fault, start, wait, write_bytes,
 }
 import ./combined
 import ./offers
@@ -15,7 +14,7 @@ with scenarios
 // ## Running the server
 
 // Starts the server, and signs in Ann and Bob on connections with their names.
-fn with_server(scenario: fn()) {
+pub fn with_server(scenario: fn()) {
   reviewers = "REVIEWERS=ann:ann-0123456789abcdef,bob:bob-0123456789abcdef"
   scenarios.run(main, settings: ["--listen", "127.0.0.1:8090", reviewers], () => {
     sign_in_both()
@@ -29,12 +28,12 @@ fn sign_in_both() {
   }
 }
 
-fn restart_after_power_loss() {
+pub fn restart_after_power_loss() {
   power_loss()
   restart()
 }
 
-fn restart() {
+pub fn restart() {
   for name in ["ann", "bob"] { close(name) }
   start([])
   sign_in_both()
@@ -44,11 +43,11 @@ fn restart() {
 
 // Sends a request on the named connection, which stays open. Returns the reply, which is empty if
 // there wasn't one.
-fn send(connection: Str, request: Str) -> Text {
+pub fn send(connection: Str, request: Str) -> Text {
   write_bytes(connection, "{request}\n", 10s).bytes().utf8_lossy().trim_end()
 }
 
-fn send_all(connection: Str, requests: [Str]) {
+pub fn send_all(connection: Str, requests: [Str]) {
   for request in requests { expect send(connection, request).starts_with("OK") }
 }
 
@@ -68,38 +67,38 @@ fn as_json(source: Source) -> Text {
 
 fn as_json_list(batch: [Source]) -> Text { "[{batch.map(source => as_json(source)).join(",")}]" }
 
-fn add_request(batch: [Source]) -> Text { "ADD {as_json_list(batch)}" }
+pub fn add_request(batch: [Source]) -> Text { "ADD {as_json_list(batch)}" }
 
 // ## Reading replies
 
 // The ids in the record that this connection sees, as in "a b".
-fn sources_of(connection: Str, id: Str) -> Text {
+pub fn sources_of(connection: Str, id: Str) -> Text {
   reply = send(connection, "SHOW {id}").trim_prefix("OK ")
   json.decode<combined.Combined>(reply).sources.join(" ")
 }
 
 // The next pairs, each as in "100 a b".
-fn fetch(connection: Str, count: Int) -> List<Text> {
+pub fn fetch(connection: Str, count: Int) -> List<Text> {
   found = json.decode<List<offers.Offer>>(send(connection, "FETCH {count}").trim_prefix("OK "))
   found.map(offer => "{offer.score} {offer.a.id} {offer.b.id}")
 }
 
 // Sends an EXPORT, and returns its mark.
-fn mark_of(connection: Str, request: Str) -> Int {
+pub fn mark_of(connection: Str, request: Str) -> Int {
   json.decode<Int>(send(connection, request).trim_prefix("OK "))
 }
 
-fn next_page(connection: Str, count: Int) -> List<combined.Combined> {
+pub fn next_page(connection: Str, count: Int) -> List<combined.Combined> {
   json.decode<List<combined.Combined>>(send(connection, "NEXT {count}").trim_prefix("OK "))
 }
 
 // The next records, as in "a+b c".
-fn next_ids(connection: Str, count: Int = 100) -> Text {
+pub fn next_ids(connection: Str, count: Int = 100) -> Text {
   next_page(connection, count).map(record => record.sources.join("+")).join(" ")
 }
 
 // What Bob's export of the changes since that mark lists.
-fn changed_since(mark: Int) -> Text {
+pub fn changed_since(mark: Int) -> Text {
   send_all("bob", ["EXPORT {mark}"])
   next_ids("bob")
 }
@@ -107,7 +106,7 @@ fn changed_since(mark: Int) -> Text {
 // ## Sources to start from
 
 // Ann registers the systems that the batch comes from, and imports it.
-fn import_sources(batch: [Source]) {
+pub fn import_sources(batch: [Source]) {
   for (system, trust) in [("billing", 90), ("crm", 50), ("shop", 40)] {
     if batch.any(source => source.system == system) { send_all("ann", ["TRUST {system} {trust}"]) }
   }
@@ -116,19 +115,19 @@ fn import_sources(batch: [Source]) {
 }
 
 // Starts the server with these sources.
-fn with_sources(batch: [Source], scenario: fn()) {
+pub fn with_sources(batch: [Source], scenario: fn()) {
   with_server(() => {
     import_sources(batch)
     scenario()
   })
 }
 
-fn pat(id: SourceId) -> Source { sample(id, "Pat") }
+pub fn pat(id: SourceId) -> Source { sample(id, "Pat") }
 
-const a_to_d: List<Source> = [pat("a"), pat("b"), pat("c"), pat("d")]
+pub const a_to_d: List<Source> = [pat("a"), pat("b"), pat("c"), pat("d")]
 
 // Starts the server with the sources a to d, of which a and b are merged.
-fn with_merged_pair(scenario: fn()) {
+pub fn with_merged_pair(scenario: fn()) {
   with_sources(a_to_d, () => {
     send_all("ann", ["BEGIN", "JOIN a b", "COMMIT"])
     scenario()
@@ -136,7 +135,7 @@ fn with_merged_pair(scenario: fn()) {
 }
 
 // Three spellings of one customer, and somebody else.
-const duplicates: List<Source> = [
+pub const duplicates: List<Source> = [
   sample("a", "R. Fischer", "12 Elm St"),
   sample("b", "Robert Fischer", "12 Elm Street", "212 555 0100"),
   sample("c", "FISCHER, Bob", "12 elm st.", "(212) 555-0100"),
@@ -144,7 +143,7 @@ const duplicates: List<Source> = [
 ]
 
 // Their pairs are a1/a2, b1/b2, c1/c2, c1/c3 and c2/c3.
-const queue: List<Source> = copies(["a1", "a2"], "Ann Lee", "7 Oak Rd", "212 555 0100")
+pub const queue: List<Source> = copies(["a1", "a2"], "Ann Lee", "7 Oak Rd", "212 555 0100")
   + copies(["b1", "b2"], "Bob Ray", "12 Elm St", "312 555 0177")
   + copies(["c1", "c2", "c3"], "Cy Young", "40 Pine Ave", "415 555 0142")
 
@@ -888,510 +887,4 @@ test "an email matches its decomposed form" {
     sample("b", "Ann Lee", email: "jose\u{301}@example.com"),
     80,
   )
-}
-
-// ## Exports
-
-const customers: List<Source> = [
-  sample("e", "Cy Young", system: "billing"),
-  sample("d", "A. Lee", system: "shop", updated: "2022-01-01"),
-  sample("c", "Bob Ray", system: "shop", updated: "2024-06-09"),
-  sample("b", "Ann Lee", "12 Elm St", "212 555 0100", system: "shop", updated: "2024-06-09"),
-  sample("a", "Ann Lee", "7 Oak Rd", system: "billing", updated: "2019-03-01"),
-]
-
-test "an export lists the records in order of id, and survives a bad request" {
-  with_server(() => {
-    expect send("ann", "NEXT 1") == "ERR no_export send EXPORT first"
-    send_all("ann", ["EXPORT"])
-    expect send("ann", "NEXT 1") == "OK []"
-    import_sources(customers)
-    expect send("ann", "NEXT 1") == "OK []"
-
-    m1 = mark_of("ann", "EXPORT")
-    expect next_ids("ann", 3) == "a b c"
-    for request in ["NEXT 0", "NEXT 101", "NEXT", "EXPORT -1", "EXPORT x", "EXPORT 1 1"] {
-      expect send("ann", request).starts_with("ERR bad_request ")
-    }
-
-    for request in ["EXPORT {m1 + 1}", "EXPORT {"9".repeat(30)}"] {
-      expect send("ann", request) == "ERR no_mark the present mark is {m1}, so take a whole export"
-    }
-
-    expect next_ids("ann", 3) == "d e"
-    for _ in 0..2 { expect send("ann", "NEXT 3") == "OK []" }
-    expect mark_of("bob", "EXPORT") == m1
-  })
-}
-
-test "a merged record is exported once, at its lowest id, just as SHOW gives it" {
-  with_server(() => {
-    import_sources(customers)
-    send_all("ann", ["BEGIN", each("JOIN b d", "JOIN d b"), each("JOIN e b", "JOIN d e"), "COMMIT"])
-    shown = ["a", "b", "c"].map(id => Text(send("bob", "SHOW {id}").trim_prefix("OK ")))
-    send_all("bob", ["EXPORT"])
-    send_all("ann", ["TRUST shop 95", "BEGIN", "SEPARATE b", "JOIN a c", "COMMIT"])
-    for record in shown { expect send("bob", "NEXT 1") == "OK [{record}]" }
-    expect send("bob", "NEXT 1") == "OK []"
-  })
-}
-
-test "an export belongs to its connection, which may replace it, and needs no room on the disk" {
-  with_sources(a_to_d, () => {
-    set_disk_fault(:full, optional: true)  // Nothing should run into it.
-    send_all("ann", ["EXPORT", "NEXT 2", "EXPORT"])
-    expect next_ids("ann", 1) == "a"
-    expect send("bob", "NEXT 1").starts_with("ERR no_export ")
-    close("ann")
-    send_all("ann", ["LOGIN ann-0123456789abcdef"])
-    expect send("ann", "NEXT 1").starts_with("ERR no_export ")
-  })
-}
-
-test "an export and a cursor don't disturb each other" {
-  with_sources(duplicates, () => {
-    send_all("ann", ["CURSOR", "FETCH 1", "EXPORT", "NEXT 1"])
-    expect fetch("ann", 1) == ["70 a b"]
-    expect next_ids("ann", 1) == "b"
-    send_all("ann", ["CURSOR"])
-    expect next_ids("ann") == "c d"
-  })
-}
-
-// The next record's sources and its address, as in "a+b at 7 Oak Rd from a".
-fn next_address(connection: Str) -> Text {
-  [record] = next_page(connection, 1)[..] else panic("the export has ended")
-  address = record.address else panic("the record has no address")
-  "{record.sources.join("+")} at {address.value} from {address.source}"
-}
-
-test "an export since a mark lists just what has changed, even after a crash" {
-  with_server(() => {
-    add_f = add_request([sample("f", "Di Fox", system: "shop", updated: "2023-01-01")])
-    m0 = mark_of("ann", "EXPORT")
-    import_sources(customers)
-    m1 = mark_of("ann", "EXPORT")
-
-    // A decision isn't exported until it's committed.
-    send_all("ann", ["BEGIN", "JOIN a b"])
-    for request in ["EXPORT 0", "EXPORT 999"] {
-      expect send("ann", request).starts_with("ERR in_transaction ")
-    }
-
-    expect send("ann", "EXPORT") == "ERR in_transaction send COMMIT or ROLLBACK first"
-    expect next_ids("ann", 2) == "a b"
-    expect changed_since(m1) == ""
-    send_all("ann", ["COMMIT"])
-    m2 = mark_of("bob", "EXPORT {m1}")
-    expect send("bob", "NEXT 10")
-      == `OK [{"sources":["a","b"],"name":{"value":"Ann Lee","source":"a","system":"billing"},`
-        + `"address":{"value":"7 Oak Rd","source":"a","system":"billing"},`
-        + `"phone":{"value":"212 555 0100","source":"b","system":"shop"}}]`
-
-    // What's saved during an export waits for the next one.
-    send_all("bob", ["EXPORT"])
-    expect next_ids("bob", 1) == "a+b"
-    send_all("ann", ["BEGIN", "JOIN b d", "COMMIT", add_f])
-    expect next_ids("bob", 10) == "c d e"
-    m3 = mark_of("bob", "EXPORT {m2}")
-    expect next_ids("bob") == "a+b+d f"
-
-    // None of these counts.
-    send_all("ann", [add_f, "TRUST shop 40"])
-    send_all("ann", ["BEGIN", "DIFFER c e", "JOIN a d", "COMMIT", "BEGIN", "JOIN c f", "ROLLBACK"])
-    expect changed_since(m3) == ""
-
-    // A trust only counts for merged records.
-    send_all("bob", ["EXPORT"])
-    send_all("ann", ["TRUST shop 95"])
-    expect next_address("bob") == "a+b+d at 7 Oak Rd from a"
-    m4 = mark_of("bob", "EXPORT {m3}")
-    expect next_address("bob") == "a+b+d at 12 Elm St from b"
-    expect next_ids("bob") == ""
-
-    send_all("ann", ["BEGIN", "SEPARATE a", "JOIN a b", "COMMIT"])
-    kill()
-    restart()
-    expect changed_since(m4) == "a+b d"
-    expect changed_since(m1) == "a+b d f"
-    for mark in [0, m0] { expect changed_since(mark) == "a+b c d e f" }
-  })
-}
-
-test "a change counts even if it was undone" {
-  with_merged_pair(() => {
-    mark = mark_of("ann", "EXPORT")
-    (requests, listed) = each(
-      ("TRUST crm 60;TRUST crm 50", "a+b"),
-      ("BEGIN;SEPARATE a;JOIN a b;COMMIT", "a+b"),
-      ("BEGIN;JOIN c d;SEPARATE c;COMMIT", "c d"),
-      ("BEGIN;JOIN c d;COMMIT;BEGIN;SEPARATE c;COMMIT", "c d"),
-    )
-    send_all("ann", requests.split(';').list())
-    expect changed_since(mark) == listed
-  })
-}
-
-test "a decision doesn't count if another reviewer had committed it first" {
-  with_merged_pair(() => {
-    decision = each("JOIN c d", "SEPARATE a")
-    send_all("ann", ["BEGIN", decision])
-    send_all("bob", ["BEGIN", decision, "COMMIT"])
-    mark = mark_of("bob", "EXPORT")
-    expect send("ann", "COMMIT") == "OK 1"
-    expect changed_since(mark) == ""
-  })
-}
-
-test "no part of a refused commit or import counts" {
-  with_sources(a_to_d, () => {
-    mark = mark_of("bob", "EXPORT")
-    send_all("ann", ["BEGIN", "JOIN a b", "JOIN c d"])
-    send_all("bob", ["BEGIN", "DIFFER c d", "COMMIT"])
-    expect send("ann", "COMMIT").starts_with("ERR conflict decision 2")
-    batch = [pat("e"), sample("f", "Pat", system: "shop")]
-    expect send("ann", add_request(batch)).starts_with("ERR no_system ")
-    expect changed_since(mark) == "" and mark_of("bob", "EXPORT") == mark
-  })
-}
-
-// The owner's nightly routine, on lists such as "a+b c".
-fn updated(mine: Str, listed: Str) -> Text {
-  replaced = listed.replace("+", " ")
-  kept = mine.words().filter(record => not record.split('+').any(id => replaced.words().has(id)))
-  (kept + listed.words().list()).sorted().join(" ")
-}
-
-test "an export during a commit and an import has all of each or none, and the next has the rest" {
-  with_merged_pair(() => {
-    send_all("importer", ["LOGIN ann-0123456789abcdef"])
-    send_all("ann", ["BEGIN", "SEPARATE a", "JOIN a c", "JOIN b d"])
-    requests: List<(Text, Text)> = [
-      ("ann", "COMMIT"),
-      ("importer", add_request([pat("e")])),
-      ("bob", "EXPORT"),
-    ]
-    replies =
-      simulate(only: [], () => tasks.map(requests, ((name, request)) => send(name, request)))
-
-    whole = next_ids("bob")
-    expect whole.trim_suffix(" e") is "a+b c d" | "a+c b+d"
-    mark = json.decode<Int>(replies[2].trim_prefix("OK "))
-    expect updated(whole, changed_since(mark)) == "a+c b+d e"
-  })
-}
-
-// A mark that got ahead of the disk could be given out again, for other data.
-test "whatever fails during a commit, a mark that was given out still brings its copy up to date" {
-  with_merged_pair(() => {
-    first = mark_of("bob", "EXPORT")
-    send_all("ann", ["BEGIN", "SEPARATE a", "JOIN a c"])
-    requests: List<(Text, Text)> = [("ann", "COMMIT"), ("bob", "EXPORT")]
-    replies = simulate(() => tasks.map(requests, ((name, request)) => send(name, request)))
-
-    send_all("later", ["LOGIN bob-0123456789abcdef"])
-    second = mark_of("later", "EXPORT")
-    second_list = next_ids("later")
-    expect second_list is "a+b c d" | "a+c b d"
-    if replies[1].trim_prefix("OK ").to_int() is some(during) { expect first <= during <= second }
-
-    restart_after_power_loss()
-    send_all("ann", [add_request([pat("e")]), "EXPORT"])
-    whole = next_ids("ann")
-    expect updated("a+b c d", changed_since(first)) == whole
-    expect updated(second_list, changed_since(second)) == whole
-  })
-}
-
-// ## Accepting a page
-
-test "a page is accepted privately, just once, and without moving the cursor" {
-  with_sources(queue, () => {
-    send_all("ann", ["CURSOR", "FETCH 2", "BEGIN"])
-    expect send("ann", "ACCEPT") == "OK 2"
-    expect sources_of("ann", "a1") == "a1 a2" and sources_of("bob", "a1") == "a1"
-    expect send("ann", "ACCEPT") == "OK 0"
-    expect send("ann", "COMMIT") == "OK 2"
-    expect sources_of("bob", "b1") == "b1 b2"
-    expect fetch("ann", 1) == ["100 c1 c2"]
-  })
-}
-
-test "accepting passes over a pair that was declared different" {
-  with_sources(queue, () => {
-    send_all("ann", ["BEGIN", "CURSOR", "FETCH 3", "DIFFER b1 b2"])
-    expect send("ann", "ACCEPT") == "OK 2"
-    expect send("ann", "COMMIT") == "OK 3"
-    send_all("bob", ["EXPORT"])
-    expect next_ids("bob") == "a1+a2 b1 b2 c1+c2 c3"
-  })
-}
-
-test "just the latest fetch is accepted, even if it's empty" {
-  with_sources(queue, () => {
-    send_all("ann", ["CURSOR", "FETCH 2", "FETCH 10", "BEGIN"])
-    expect send("ann", "ACCEPT") == "OK 2"
-    expect sources_of("ann", "c3") == "c1 c2 c3" and sources_of("ann", "a1") == "a1"
-    expect send("ann", "FETCH 10") == "OK []"
-    expect send("ann", "ACCEPT") == "OK 0"
-    expect send("ann", "COMMIT") == "OK 2"
-  })
-}
-
-test "accepting needs a transaction and its own connection's page, which a new cursor clears" {
-  with_sources(queue, () => {
-    no_page = "ERR no_page send FETCH first"
-    expect send("ann", "ACCEPT 5") == "ERR bad_request usage: ACCEPT"
-    expect send("ann", "ACCEPT") == "ERR no_transaction send BEGIN first"
-    send_all("ann", ["BEGIN"])
-    expect send("ann", "ACCEPT") == no_page
-    send_all("bob", ["CURSOR", "FETCH 1"])
-    expect send("ann", "ACCEPT") == no_page
-    send_all("ann", ["CURSOR", "FETCH 1", "CURSOR"])
-    expect send("ann", "ACCEPT") == no_page
-
-    send_all("ann", ["FETCH 1"])
-    for request in ["FETCH 0", "CURSOR 101", "ACCEPT 5"] {
-      expect send("ann", request).starts_with("ERR bad_request ")
-    }
-
-    expect send("ann", "ACCEPT") == "OK 1"
-  })
-}
-
-test "a page can be accepted again after a rollback" {
-  with_sources(queue, () => {
-    send_all("ann", ["CURSOR", "FETCH 2", "BEGIN", "ACCEPT", "ROLLBACK"])
-    expect sources_of("ann", "a1") == "a1"
-    send_all("ann", ["BEGIN"])
-    expect send("ann", "ACCEPT") == "OK 2"
-  })
-}
-
-test "a page can be accepted again after a conflict" {
-  with_sources(queue, () => {
-    send_all("ann", ["CURSOR", "FETCH 2", "BEGIN", "ACCEPT"])
-    send_all("bob", ["BEGIN", "JOIN b1 b2", "COMMIT", "BEGIN", "SEPARATE b1", "COMMIT"])
-    expect send("ann", "COMMIT") == "ERR conflict decision 2: bob has separated b1 since you began"
-    expect sources_of("ann", "a1") == "a1"
-    send_all("ann", ["BEGIN", "DIFFER b1 b2"])
-    expect send("ann", "ACCEPT") == "OK 1"
-    expect send("ann", "COMMIT") == "OK 2"
-  })
-}
-
-test "a page that would chain a declared pair together isn't accepted until its reviewer chooses" {
-  with_sources(queue, () => {
-    send_all("ann", ["CURSOR", "FETCH 5", "BEGIN", "DIFFER c2 c3"])
-    expect send("ann", "ACCEPT") == "ERR different ann declared c3 and c2 different"
-    for id in ["a1", "b1", "c1"] { expect sources_of("ann", id) == id }
-
-    (choice, joins, decisions) = each(("JOIN c1 c3", 2, 4), ("DIFFER c1 c2", 3, 5))
-    send_all("ann", [choice])
-    expect send("ann", "ACCEPT") == "OK {joins}"
-    expect send("ann", "COMMIT") == "OK {decisions}"
-    expect changed_since(0) == "a1+a2 b1+b2 c1+c3 c2"
-  })
-}
-
-test "another's decision settles a pair if it came before BEGIN, and otherwise counts at COMMIT" {
-  with_sources(queue, () => {
-    send_all("ann", ["CURSOR", "FETCH 3", "BEGIN"])
-    send_all("bob", ["BEGIN", "JOIN a1 a2", "DIFFER b1 b2", "COMMIT"])
-    expect send("ann", "ACCEPT") == "OK 3"
-    expect send("ann", "COMMIT") == "ERR conflict decision 2: bob declared b2 and b1 different"
-    send_all("ann", ["BEGIN"])
-    expect send("ann", "ACCEPT") == "OK 1"
-    expect send("ann", "COMMIT") == "OK 1"
-    expect changed_since(0) == "a1+a2 b1 b2 c1+c2 c3"
-  })
-}
-
-test "a page outlasts a commit, and a separation doesn't settle its pairs" {
-  with_sources(queue, () => {
-    mark = mark_of("bob", "EXPORT")
-    send_all("ann", ["BEGIN", "CURSOR", "FETCH 2", "ACCEPT", "COMMIT", "BEGIN", "SEPARATE b1"])
-    expect changed_since(mark) == "a1+a2 b1+b2"
-    expect send("ann", "ACCEPT") == "OK 1"
-    expect sources_of("ann", "b1") == "b1 b2"
-  })
-}
-
-test "two reviewers may accept one page at once, unless they disagree on a pair" {
-  with_sources(queue, () => {
-    for name in ["ann", "bob"] { send_all(name, ["CURSOR", "FETCH 2", "BEGIN"]) }
-    do_agree = each(true, false)
-    if not do_agree { send_all("bob", ["DIFFER b1 b2"]) }
-    replies = simulate(only: [], () => tasks.map(["ann", "bob"], name => {
-      send_all(name, ["ACCEPT"])
-      send(name, "COMMIT")
-    }))
-
-    if do_agree {
-      expect replies == ["OK 2", "OK 2"] and sources_of("ann", "b1") == "b1 b2"
-    } else if sources_of("ann", "b1") == "b1 b2" {
-      expect replies == ["OK 2", "ERR conflict decision 1: b1 and b2 are in the same record"]
-    } else {
-      expect replies == ["ERR conflict decision 2: bob declared b2 and b1 different", "OK 2"]
-    }
-  })
-}
-
-// ## DIFFERs that a failed commit dropped
-
-fn differ_dropped(a: Str, b: Str) -> Text {
-  "ERR differ_dropped {a} and {b} were declared different in your failed commit"
-}
-
-// Starts the server, and has Ann's commit of these requests conflict over a1 and a2.
-fn with_conflict(requests: [Str], scenario: fn()) {
-  with_sources(queue, () => {
-    send_all("ann", requests)
-    send_all("bob", ["BEGIN", "DIFFER a1 a2", "COMMIT"])
-    expect send("ann", "COMMIT").starts_with("ERR conflict ")
-    scenario()
-  })
-}
-
-test "a DIFFER that a conflict dropped holds ACCEPT back until it's sent again" {
-  with_conflict(["CURSOR", "FETCH 2", "BEGIN", "DIFFER b1 b2", "ACCEPT"], () => {
-    send_all("ann", ["BEGIN"])
-    expect send("ann", "ACCEPT") == differ_dropped("b1", "b2")
-    send_all("ann", ["ROLLBACK", "BEGIN"])
-    expect send("ann", "ACCEPT") == differ_dropped("b1", "b2")
-    send_all("ann", ["DIFFER b1 b2"])
-    expect send("ann", "ACCEPT") == "OK 0"
-    expect send("ann", "COMMIT") == "OK 1"
-  })
-}
-
-test "a JOIN settles a dropped DIFFER, and one that's rolled back holds nothing back" {
-  with_conflict(["CURSOR", "FETCH 2", "BEGIN", "DIFFER b1 b2", "ACCEPT"], () => {
-    send_all("ann", ["BEGIN", "JOIN b1 b2"])
-    expect send("ann", "ACCEPT") == "OK 0"
-    send_all("ann", ["ROLLBACK", "CURSOR"])
-    expect fetch("ann", 1) == ["100 b1 b2"]
-    send_all("ann", ["BEGIN", "DIFFER b1 b2", "ROLLBACK", "BEGIN"])
-    expect send("ann", "ACCEPT") == "OK 1"
-  })
-}
-
-test "a page that would chain a dropped DIFFER's sources together is refused whole" {
-  with_conflict(["CURSOR", "FETCH 4", "BEGIN", "DIFFER c2 c3", "JOIN a1 a2"], () => {
-    send_all("ann", ["BEGIN"])
-    expect send("ann", "ACCEPT") == differ_dropped("c2", "c3")
-    expect sources_of("ann", "b1") == "b1"
-
-    send_all("ann", ["DIFFER c1 c3"])
-    expect send("ann", "ACCEPT") == "OK 2"
-  })
-}
-
-test "a dropped DIFFER is forgotten at the next FETCH, but not at one that's refused" {
-  with_conflict(["CURSOR", "FETCH 2", "BEGIN", "DIFFER b1 b2", "DIFFER c1 c2", "ACCEPT"], () => {
-    send_all("ann", ["BEGIN"])
-    for request in ["FETCH 0", "CURSOR 101"] {
-      expect send("ann", request).starts_with("ERR bad_request ")
-    }
-
-    expect send("ann", "ACCEPT") == differ_dropped("b1", "b2")
-    expect fetch("ann", 1) == ["100 c1 c2"]
-    expect send("ann", "ACCEPT") == "OK 1"
-  })
-}
-
-test "a commit that may not have been saved holds ACCEPT back too" {
-  with_sources(queue, () => {
-    send_all("ann", ["CURSOR", "FETCH 2", "BEGIN", "DIFFER b1 b2"])
-    set_disk_fault(:error)
-    expect send("ann", "COMMIT").starts_with("ERR maybe_saved ")
-    send_all("ann", ["BEGIN"])
-    expect send("ann", "ACCEPT") == differ_dropped("b1", "b2")
-  })
-}
-
-test "an accepted page doesn't chain a dropped DIFFER's sources through a join that came later" {
-  with_conflict(["CURSOR", "FETCH 3", "BEGIN", "DIFFER c2 c3", "JOIN a1 a2"], () => {
-    send_all("ann", ["BEGIN", "ACCEPT"])
-    send_all("bob", ["BEGIN", "JOIN c1 c3", "COMMIT"])
-    expect send("ann", "COMMIT")
-      == "ERR conflict decision 2: c2 and c3 were declared different in your failed commit"
-    expect changed_since(0) == "a1 a2 b1 b2 c1+c3 c2"
-    send_all("ann", ["BEGIN"])
-    expect send("ann", "ACCEPT") == differ_dropped("c2", "c3")
-  })
-}
-
-type Ending = commit | conflict | maybe_saved | not_saved | rollback
-type Step = differ | join | accept | turn_page | bob_joins | bob_separates
-
-// What Ann has declared in her open transaction, and what she has lost since she got her page.
-type Retries { declared: List<(Text, Text)> = [], lost: List<(Text, Text)> = [] }
-
-fn are_together(connection: Str, pair: (Text, Text)) -> Bool {
-  sources_of(connection, pair.0).words().has(pair.1)
-}
-
-fn Retries.run_transaction(edit self) {
-  ids: List<Text> = ["b1", "c1", "c2", "c3"]
-  var has_own_join = false
-  @declared.clear()
-  send_all("ann", ["BEGIN"])
-  for _ in 0..Sim.below(5) {
-    (a, b) = (sim.one_of(ids), sim.one_of(ids))
-    match sim.one_of(Step.all[..] + [Step.differ, :differ, :accept, :accept]) {
-      :differ => if send("ann", "DIFFER {a} {b}") == "OK" { @declared.push((a, b)) }
-      :join => if send("ann", "JOIN {a} {b}").starts_with("OK") { has_own_join = true }
-      :accept => @accept()
-      :turn_page => {
-        send_all("ann", ["CURSOR", "FETCH {3 + Sim.below(3)}"])
-        @lost.clear()
-      }
-      :bob_joins => for request in ["BEGIN", "JOIN {a} {b}", "COMMIT"] { _ = send("bob", request) }
-      :bob_separates => for request in ["BEGIN", "SEPARATE {a}", "COMMIT"] {
-        _ = send("bob", request)
-      }
-    }
-  }
-
-  apart = @lost.filter(pair => not are_together("ann", pair) and not are_together("bob", pair))
-  @end(sim.one_of(Ending.all))
-  if not has_own_join { expect not apart.any(pair => are_together("bob", pair)) }
-}
-
-fn Retries.accept(self) {
-  apart = @lost.filter(pair => not are_together("ann", pair))
-  reply = send("ann", "ACCEPT")
-  expect not apart.any(pair => are_together("ann", pair))
-  if not reply.starts_with("OK ") and not reply.starts_with("ERR different ") {
-    expect apart.any(((a, b)) => reply == differ_dropped(a, b))
-  }
-}
-
-fn Retries.end(edit self, ending: Ending) {
-  // This gives the commit something to write, and to conflict over.
-  send_all("ann", ["JOIN a1 a2"])
-  match ending {
-    :commit => {}
-    :conflict => send_all("bob", ["BEGIN", "JOIN a1 a2", "SEPARATE a1", "COMMIT"])
-    :maybe_saved => set_disk_fault(:error, optional: true)
-    :not_saved => set_disk_fault(:full, optional: true)
-    :rollback => return send_all("ann", ["ROLLBACK"])
-  }
-
-  code = send("ann", "COMMIT").words().get(1) else ""
-  if code is "conflict" | "maybe_saved" { @lost.extend(@declared) }
-  if code == "not_saved" { send_all("ann", ["ROLLBACK"]) }
-  set_disk_fault(:ok)
-  wait(10s)  // The store takes writes again once it has mended its journal.
-}
-
-test "however her commits fail, ACCEPT never merges two sources whose DIFFER Ann has lost" (
-  _seed: u64,
-) {
-  with_sources(queue, () => {
-    var retries = Retries {}
-    send_all("ann", ["CURSOR", "FETCH {3 + Sim.below(3)}"])
-    for _ in 0..8 { retries.run_transaction() }
-  })
 }
