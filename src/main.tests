@@ -52,7 +52,7 @@ pub fn send_all(connection: Str, requests: [Str]) {
 }
 
 // This is written by hand, so that what a test expects doesn't come from the server's own encoder.
-fn as_json(source: Source) -> Text {
+pub fn as_json(source: Source) -> Text {
   var members: List<(Text, Text)> = [
     ("id", source.id),
     ("system", source.system),
@@ -65,7 +65,9 @@ fn as_json(source: Source) -> Text {
   "\{{members.map(((name, value)) => "\"{name}\":{json.quote(value)}").join(",")}}"
 }
 
-fn as_json_list(batch: [Source]) -> Text { "[{batch.map(source => as_json(source)).join(",")}]" }
+pub fn as_json_list(batch: [Source]) -> Text {
+  "[{batch.map(source => as_json(source)).join(",")}]"
+}
 
 pub fn add_request(batch: [Source]) -> Text { "ADD {as_json_list(batch)}" }
 
@@ -244,36 +246,7 @@ test "when two reviewers import different sources under one id, only one succeed
   })
 }
 
-// ## Combined records
-
-test "a record that was never merged cites its one source" {
-  with_server(() => {
-    expect send("ann", "TRUST crm 50") == "OK"
-    expect send("ann", add_request([pat("a")])) == "OK 1"
-    expect send("ann", "SHOW a")
-      == `OK {"sources":["a"],"name":{"value":"Pat","source":"a","system":"crm"}}`
-    expect send("ann", "SHOW b") == "ERR no_source b hasn't been imported"
-  })
-}
-
 // ## Transactions
-
-test "a join shows the combined record, which follows a later change of trust" {
-  with_server(() => {
-    import_sources([
-      sample("b1", "Pat Lee", phone: "", system: "billing", updated: "2015-05-05"),
-      sample("c1", "pat lee", phone: "555 0100"),
-    ])
-    send_all("ann", ["BEGIN"])
-    expect send("ann", "JOIN c1 b1")
-      == `OK {"sources":["b1","c1"],`
-        + `"name":{"value":"Pat Lee","source":"b1","system":"billing"},`
-        + `"phone":{"value":"555 0100","source":"c1","system":"crm"}}`
-
-    send_all("ann", ["COMMIT", "TRUST billing 10"])
-    expect send("bob", "SHOW b1").contains(`"name":{"value":"pat lee","source":"c1",`)
-  })
-}
 
 test "decisions are private until they're committed" {
   with_sources(a_to_d, () => {
@@ -560,331 +533,4 @@ test "of a separation and a join that would undo it at once, exactly one succeed
     expect replies.count(reply => reply.starts_with("ERR conflict ")) == 1
     expect sources_of("ann", "a") == if replies[0] == "OK 1" { "a b" } else { "a c" }
   })
-}
-
-// ## Placeholders
-
-// The name, address, phone and email of the record in the reply, each as in "b1: Ann Lee".
-fn cited_fields(request: Str) -> List<Text> {
-  record = json.decode<combined.Combined>(send("ann", request).trim_prefix("OK "))
-  [record.name, record.address, record.phone, record.email].map(field => if field is some(cited) {
-    "{cited.source}: {cited.value}"
-  } else {
-    "missing"
-  })
-}
-
-test "a merge keeps real contact details, and a separation brings the placeholders back" {
-  with_server(() => {
-    b1 = sample("b1", "Ann Lee", "N/A", "999-999-9999", "none", system: "billing")
-    c1 = sample("c1", "Ann Lee", "7 Oak Rd", "212 555 0100", "ann@example.com")
-    import_sources([b1, c1])
-
-    merged: List<Text> = ["b1: Ann Lee", "c1: 7 Oak Rd", "c1: 212 555 0100", "c1: ann@example.com"]
-    send_all("ann", ["BEGIN"])
-    expect cited_fields("JOIN b1 c1") == merged
-    send_all("ann", ["COMMIT"])
-    restart_after_power_loss()
-    expect cited_fields("SHOW b1") == merged
-
-    send_all("ann", ["BEGIN"])
-    expect send("ann", "SEPARATE c1") == "OK {as_json_list([b1, c1])}"
-    expect cited_fields("SHOW b1") == ["b1: Ann Lee", "b1: N/A", "b1: 999-999-9999", "b1: none"]
-  })
-}
-
-// Imports two sources and joins them, and returns the combined record's fields.
-fn joined(a: Source, b: Source) -> List<Text> {
-  import_sources([a, b])
-  send_all("ann", ["BEGIN"])
-  cited_fields("JOIN {a.id} {b.id}")
-}
-
-test "a placeholder loses in any field, whatever its case and punctuation" {
-  with_server(() => {
-    b2 = sample("b2", " UNKNOWN ", "--", "(000) 000-0000", "n.a.", system: "billing")
-    c2 = sample("c2", "Bo Chen", "1 Elm St", "x204", "bo@example.com")
-    expect joined(b2, c2) == ["c2: Bo Chen", "c2: 1 Elm St", "c2: x204", "c2: bo@example.com"]
-  })
-}
-
-test "a value that only resembles a placeholder is real" {
-  with_server(() => {
-    b3 = sample(
-      "b3",
-      "Christopher Null",
-      "9999999",
-      "999 999",
-      "none@example.com",
-      system: "billing",
-    )
-    c3 = sample("c3", "Chris Null", "2 Elm St", "212 555 0101", "cn@example.com")
-    expect joined(b3, c3)
-      == ["b3: Christopher Null", "b3: 9999999", "b3: 999 999", "b3: none@example.com"]
-  })
-}
-
-test "with no real value, trust decides among blanks and placeholders alike" {
-  with_server(() => {
-    b4 = sample("b4", address: "", phone: "N/A", system: "billing")
-    c4 = sample("c4", address: "unknown", phone: "", email: "null")
-    expect joined(b4, c4) == ["missing", "b4: ", "b4: N/A", "c4: null"]
-  })
-}
-
-test "an old phone number beats a recent placeholder" {
-  with_server(() => {
-    c5 = sample("c5", phone: "1111111", updated: "2026-01-01")
-    c6 = sample("c6", phone: "111-1112", updated: "2010-01-01")
-    expect joined(c5, c6) == ["missing", "missing", "c6: 111-1112", "missing"]
-  })
-}
-
-// ## Cursors
-
-test "a cursor goes from the best pair to its lowest score, and survives a bad request" {
-  with_sources(duplicates, () => {
-    restart_after_power_loss()
-    expect send("ann", "FETCH 1") == "ERR no_cursor send CURSOR first"
-    send_all("ann", ["CURSOR"])
-    expect fetch("ann", 2) == ["100 b c", "70 a b"]
-    for request in ["FETCH 0", "FETCH 101", "FETCH", "CURSOR 101"] {
-      expect send("ann", request).starts_with("ERR bad_request ")
-    }
-
-    expect fetch("ann", 2) == ["70 a c"]
-    expect fetch("ann", 2) == []
-
-    send_all("ann", ["CURSOR 71"])
-    expect fetch("ann", 9) == ["100 b c"]
-  })
-}
-
-test "a cursor follows its own reviewer's trial decisions, and others' once they're committed" {
-  with_sources(duplicates, () => {
-    send_all("ann", ["BEGIN", "JOIN b c", "CURSOR"])
-    expect fetch("ann", 9) == ["70 a b"]
-
-    send_all("bob", ["CURSOR"])
-    expect fetch("bob", 1) == ["100 b c"]
-    send_all("ann", ["DIFFER a c", "COMMIT"])
-    expect fetch("bob", 9) == []
-
-    send_all("bob", ["BEGIN", "SEPARATE b", "COMMIT", "CURSOR"])
-    expect fetch("bob", 9) == ["100 b c", "70 a b"]
-  })
-}
-
-test "a source that's imported under an open cursor is offered, and a refused one isn't" {
-  with_sources(duplicates, () => {
-    send_all("ann", ["CURSOR"])
-    expect fetch("ann", 1) == ["100 b c"]
-    twin = sample("e", "Anne Lee", "7 Oak Rd")
-    refused = sample("f", "Ann Lee")
-    expect send("bob", add_request([refused, pat("a")])).starts_with("ERR id_taken ")
-    send_all("bob", [add_request([twin])])
-    expect fetch("ann", 9) == ["76 d e", "70 a b", "70 a c"]
-  })
-}
-
-// Imports the sources, and returns the pairs that a cursor offers.
-fn offered(batch: [Source]) -> List<Text> {
-  import_sources(batch)
-  send_all("ann", ["CURSOR"])
-  fetch("ann", 9)
-}
-
-test "a nickname is offered with its own initial or a typo, as any other name is" {
-  with_server(() => {
-    (a, b, expected) = each(
-      ("Ben Fischer", "B. Fischer", "70 a b"),
-      ("Bob Fischer", "B. Fischer", "70 a b"),
-      ("Karl Miller", "Carl Miller", "76 a b"),
-      ("Kathy Miller", "Cathy Miller", "76 a b"),
-    )
-    expect offered([sample("a", a, "12 Elm St"), sample("b", b, "12 Elm St")]) == [expected]
-  })
-}
-
-test "a duplicate is offered whatever comes before its house number, and in any alphabet" {
-  with_server(() => {
-    (a_name, a_address, b_name, b_address, score) = each(
-      ("J. Smith", "Flat 4, 12 Elm St", "John Smith", "12 Elm St Apt 4", 70),
-      ("J. Smith", "Rose Cottage, 12 Elm St", "John Smith", "12 Elm St", 63),
-      ("I. Petrov", "ul. Lenina 12", "Ivan Petrov", "Lenina 12", 65),
-      ("И. Петров", "ул. Ленина 12", "Иван Петров", "Ленина 12", 65),
-    )
-    batch = [sample("a", a_name, a_address), sample("b", b_name, b_address)]
-    expect offered(batch) == ["{score} a b"]
-  })
-}
-
-// ## Phone numbers
-
-// On a fresh server, and with their fields either way round, the sources a and b are offered once
-// at this score, or not at all.
-fn expect_offered(a: Source, b: Source, score: Int?) {
-  with_server(() => {
-    batch = each([a, b], [Source { ..b, id: a.id }, Source { ..a, id: b.id }])
-    expected: List<Text> = if score is some(percent) { ["{percent} a b"] } else { [] }
-    expect offered(batch) == expected
-  })
-}
-
-// Two sources have the name Ann Lee, these phones and nothing else.
-fn expect_phones_offered(a: Value, b: Value, score: Int?) {
-  expect_offered(sample("a", "Ann Lee", phone: a), sample("b", "Ann Lee", phone: b), score)
-}
-
-test "a second phone number doesn't hide a duplicate" {
-  both = "212 555 0100{each(" / ", ", ", ";", " OR ")}212 555 0199"
-  one = each("212 555 0100", "212 555 0199")
-  expect_phones_offered(both, one, 80)
-}
-
-test "a pair is found through the second number of each" {
-  expect_offered(
-    sample("a", "A. Lee", phone: "312 555 0177; 212 555 0100 x12"),
-    sample("b", "Ann Lee", phone: "415 555 0123 or 212 555 0100"),
-    70,
-  )
-}
-
-test "a slash inside one number doesn't cut it" {
-  expect_phones_offered("212/555-0100", "212 555 0100", 80)
-}
-
-test "a filler among the numbers agrees with nothing" {
-  expect_phones_offered("999-999-9999, 212 555 0100", "999-999-9999, 312 555 0177", none)
-}
-
-test "an extension isn't part of a number, however short that is" {
-  (a, b, score) = each<(Text, Text, Int?)>(
-    ("234567 ext 12", "01865 234567", 60),
-    ("234567 x12", "234567 x15", 60),
-    ("234567 #12", "23456712", 60),
-    ("000-000-0000 x1234567", "212 123 4567", 60),
-    ("212 555 0100, ext. 1234567", "212 123 4567", none),
-  )
-  expect_phones_offered(a, b, score)
-}
-
-test "a full number still counts after a label or an extension" {
-  (a, b) = each(
-    ("Tel 1 fax 212 555 0100", "212 555 0100"),
-    ("2345 x6 / 312 555 0177", "312 555 0177"),
-    ("Home # 212-555-0100, Work # 312-555-0177", "312 555 0177"),
-  )
-  expect_phones_offered(a, b, 80)
-}
-
-// ## Emails
-
-test "a customer who has moved is offered for an equal email, and just once" {
-  (old_phone, new_phone, score) = each(
-    ("212 555 0100", "312 555 0177", 75),
-    ("212 555 0100 / 212 555 0199", "212 555 0100 / 212 555 0199", 100),
-  )
-  expect_offered(
-    sample("a", "Ann Lee", "7 Oak Rd", old_phone, "ann@example.com"),
-    sample("b", "Ann Lee", "12 Elm St", new_phone, " ANN@Example.com "),
-    score,
-  )
-}
-
-test "with an equal email, the name is still half of the score" {
-  (name, address, score) = each<(Text, Value?, Int?)>(
-    ("A. Lee", none, 70),
-    ("Ann Jones", none, none),
-    ("Ann Jones", "7 Oak Rd", 75),
-  )
-  email = "ann@example.com"
-  expect_offered(
-    sample("a", name, address, email: email),
-    sample("b", "Ann Lee", address, email: email),
-    score,
-  )
-}
-
-test "emails that are unusable or different change nothing" {
-  (a, b) = each(
-    ("N/A", "N/A"),
-    ("n@a", "n@a"),
-    ("ann", "ann"),
-    ("ann.lee@example.com", "annlee@example.com"),
-  )
-  expect_offered(sample("a", "Ann Lee", email: a), sample("b", "Ann Lee", email: b), 60)
-}
-
-test "a phone field and an email are still given whole, as they were imported" {
-  with_server(() => {
-    (phone, email) = ("999-999-9999 OR 212 555 0100 x12", " ANN@Example.com ")
-    b1 = sample("b1", "Ann Lee", "7 Oak Rd", phone, email, system: "billing")
-    c1 = sample("c1", "Ann Lee", "7 Oak Rd", "212 555 0100", "ann@example.com")
-    expect joined(b1, c1)[2..] == ["b1: {phone}", "b1: {email}"]
-    expect send("ann", "SOURCE b1") == "OK {as_json(b1)}"
-    expect send("ann", "SEPARATE b1") == "OK {as_json_list([b1, c1])}"
-  })
-}
-
-// ## Titles
-
-fn at_home(id: SourceId, name: Value, email: Value? = none) -> Source {
-  sample(id, name, "7 Oak Rd", "212 555 0100", email)
-}
-
-test "a husband and wife score at most 79, and other titles change nothing" {
-  (a, b, score) = each(
-    ("Mr J Smith", "Mrs J Smith", 79),
-    ("MR. J Smith", "Smith, Miss J", 79),
-    ("Mr John Smith", "Mrs Mary Smith", 75),
-    ("Mr J Smith", "Dr J Smith", 100),
-    ("Mrs J Smith", "Ms J Smith", 100),
-    ("Mr & Mrs J Smith", "Mrs J Smith", 100),
-  )
-  expect_offered(at_home("a", a), at_home("b", b), score)
-}
-
-test "a husband and wife score 79 with an equal email too, and 60 with just their names" {
-  (mr, mrs) = ("Mr J Smith", "Mrs J Smith")
-  if each(true, false) {
-    email = "smiths@example.com"
-    expect_offered(at_home("a", mr, email), at_home("b", mrs, email), 79)
-  } else {
-    expect_offered(sample("a", mr), sample("b", mrs), 60)
-  }
-}
-
-// ## Composed and decomposed text
-
-test "a name matches its decomposed form, and each is kept as it was imported" {
-  (composed, decomposed) = each(
-    ("김민수", "\u{1100}\u{1175}\u{11b7}\u{1106}\u{1175}\u{11ab}\u{1109}\u{116e}"),
-    ("ゴトウ ジロウ", "コ\u{3099}トウ シ\u{3099}ロウ"),
-  )
-  with_server(() => {
-    batch = [at_home("a", composed), at_home("b", decomposed)]
-    expect offered(batch) == ["100 a b"]
-    for source in batch {
-      expect send("ann", "SOURCE {source.id}") == "OK {as_json(source)}"
-    }
-  })
-}
-
-test "an address matches its decomposed form" {
-  seoul = "\u{1109}\u{1165}\u{110b}\u{116e}\u{11af}"
-  gangnam = "\u{1100}\u{1161}\u{11bc}\u{1102}\u{1161}\u{11b7}\u{1100}\u{116e}"
-  expect_offered(
-    sample("a", "Ann Lee", "서울 강남구 12", "212 555 0100", ""),
-    sample("b", "Ann Lee", "{seoul} {gangnam} 12", "212 555 0100", ""),
-    100,
-  )
-}
-
-test "an email matches its decomposed form" {
-  expect_offered(
-    sample("a", "Ann Lee", email: "josé@example.com"),
-    sample("b", "Ann Lee", email: "jose\u{301}@example.com"),
-    80,
-  )
 }
