@@ -140,11 +140,10 @@ pub const duplicates: List<Source> = [
   sample("d", "Ann Lee", "7 Oak Road"),
 ]
 
-// Their pairs are a1/a2, b1/b2, c1/c2, c1/c3 and c2/c3.
-pub const queue: List<Source> = copies(["a1", "a2"], "Ann Lee", "7 Oak Rd", "212 555 0100")
-  + copies(["b1", "b2"], "Bob Ray", "12 Elm St", "312 555 0177")
-  + copies(["c1", "c2", "c3"], "Cy Young", "40 Pine Ave", "415 555 0142")
+pub fn from_shop(id: SourceId, name: Value, address: Value?, phone: Value?) -> Source {
+  sample(id, name, address, phone, system: "shop", updated: "2024-06-09")
+}
 
-fn copies(ids: [Text], name: Value, address: Value, phone: Value) -> List<Source> {
-  ids.map(id => sample(id, name, address, phone, system: "shop", updated: "2024-06-09"))
+pub fn at_home(id: SourceId, name: Value) -> Source {
+  from_shop(id, name, "7 Oak Rd", "212 555 0100")
 }

@@ -3,10 +3,23 @@ import sim
 import tasks
 import server/scenarios { set_disk_fault, wait }
 import ../main {
-  changed_since, fetch, mark_of, next_ids, queue, send, send_all, sources_of, with_sources,
+  at_home, changed_since, fetch, from_shop, mark_of, next_ids, send, send_all, sources_of,
+  with_sources,
 }
+import ../sources { Source }
 
 with scenarios
+
+// Their pairs are a1/a2, b1/b2, c1/c2, c1/c3 and c2/c3.
+const queue: List<Source> = [
+  from_shop("a1", "Ann Lee", "7 Oak Rd", "212 555 0100"),
+  from_shop("a2", "Ann Lee", "7 Oak Rd", "212 555 0100"),
+  from_shop("b1", "Bob Ray", "12 Elm St", "312 555 0177"),
+  from_shop("b2", "Bob Ray", "12 Elm St", "312 555 0177"),
+  from_shop("c1", "Cy Young", "40 Pine Ave", "415 555 0142"),
+  from_shop("c2", "Cy Young", "40 Pine Ave", "415 555 0142"),
+  from_shop("c3", "Cy Young", "40 Pine Ave", "415 555 0142"),
+]
 
 // ## Accepting a page
 
@@ -122,6 +135,28 @@ test "a page outlasts a commit, and a separation doesn't settle its pairs" {
   })
 }
 
+test "a pair's whole records are joined, even if one has grown since the fetch" {
+  with_sources(queue, () => {
+    send_all("ann", ["CURSOR", "FETCH 1"])
+    send_all("bob", ["BEGIN", "JOIN a2 b1", "COMMIT"])
+    send_all("ann", ["BEGIN"])
+    expect send("ann", "ACCEPT") == "OK 1"
+    expect sources_of("ann", "a1") == "a1 a2 b1"
+  })
+}
+
+test "a name with no title chains a husband and wife, unless they're declared different" {
+  smiths = [at_home("j", "J Smith"), at_home("m", "Mr J Smith"), at_home("w", "Mrs J Smith")]
+  with_sources(smiths, () => {
+    send_all("ann", ["CURSOR"])
+    expect fetch("ann", 10) == ["100 j m", "100 j w", "79 m w"]
+    send_all("ann", ["CURSOR 90", "FETCH 10", "BEGIN"])
+    expect send("ann", "ACCEPT") == "OK 2"
+    send_all("ann", ["ROLLBACK", "BEGIN", "DIFFER m w"])
+    expect send("ann", "ACCEPT").starts_with("ERR different ")
+  })
+}
+
 test "two reviewers may accept one page at once, unless they disagree on a pair" {
   with_sources(queue, () => {
     for name in ["ann", "bob"] { send_all(name, ["CURSOR", "FETCH 2", "BEGIN"]) }
@@ -178,6 +213,30 @@ test "a JOIN settles a dropped DIFFER, and one that's rolled back holds nothing 
     expect fetch("ann", 1) == ["100 b1 b2"]
     send_all("ann", ["BEGIN", "DIFFER b1 b2", "ROLLBACK", "BEGIN"])
     expect send("ann", "ACCEPT") == "OK 1"
+  })
+}
+
+test "a dropped DIFFER holds ACCEPT back again once the join that settled it is separated" {
+  with_conflict(["CURSOR", "FETCH 2", "BEGIN", "DIFFER b1 b2", "JOIN a1 a2"], () => {
+    send_all("ann", ["BEGIN", "JOIN b1 b2", "SEPARATE b1"])
+    expect send("ann", "ACCEPT") == differ_dropped("b1", "b2")
+  })
+}
+
+test "dropped DIFFERs add up over failed commits, and are named in the order of the page" {
+  with_conflict(["CURSOR", "FETCH 3", "BEGIN", "DIFFER c1 c2", "JOIN a1 a2"], () => {
+    send_all("ann", ["BEGIN", "DIFFER b1 b2", "JOIN a1 c3"])
+    send_all("bob", ["BEGIN", "DIFFER a1 c3", "COMMIT"])
+    expect send("ann", "COMMIT").starts_with("ERR conflict ")
+
+    send_all("ann", ["BEGIN"])
+    for (a, b) in [("b1", "b2"), ("c1", "c2")] {
+      expect send("ann", "ACCEPT") == differ_dropped(a, b)
+      send_all("ann", ["DIFFER {a} {b}"])
+    }
+
+    expect send("ann", "ACCEPT") == "OK 0"
+    expect send("ann", "COMMIT") == "OK 2"
   })
 }
 

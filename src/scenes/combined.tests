@@ -3,8 +3,8 @@ import json
 import server/scenarios
 import ../combined
 import ../main {
-  add_request, as_json, as_json_list, import_sources, pat, restart_after_power_loss, send, send_all,
-  with_server,
+  add_request, as_json, as_json_list, at_home, import_sources, pat, restart_after_power_loss, send,
+  send_all, with_server,
 }
 import ../samples { sample }
 import ../sources { Source }
@@ -99,6 +99,13 @@ test "a value that only resembles a placeholder is real" {
     c3 = sample("c3", "Chris Null", "2 Elm St", "212 555 0101", "cn@example.com")
     expect joined(b3, c3)
       == ["b3: Christopher Null", "b3: 9999999", "b3: 999 999", "b3: none@example.com"]
+  })
+}
+
+test "accents and apostrophes count in telling a placeholder, though a score drops them" {
+  with_server(() => {
+    (name, shown) = each(("Noné", "a: Noné"), ("N'A", "b: Ann Lee"))
+    expect joined(at_home("a", name), at_home("b", "Ann Lee"))[0] == shown
   })
 }
 

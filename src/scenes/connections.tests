@@ -24,6 +24,14 @@ test "a malformed request is explained, and the connection stays open" {
   })
 }
 
+test "a line may end in a carriage return, and have extra spaces and a verb in any case" {
+  with_server(() => {
+    expect send("other", "login ann-0123456789abcdef\r") == `OK "ann"`
+    expect send("other", "  trust  shop  40\r") == "OK"
+    expect send("other", "Systems\r") == `OK {"shop":40}`
+  })
+}
+
 test "a shutdown doesn't wait for an idle client" {
   with_server(() => {
     expect send("ann", "TRUST crm 5") == "OK"

@@ -1,8 +1,8 @@
 // Which pairs are offered, and at what score.
 import server/scenarios
-import ../main { as_json, fetch, import_sources, send, send_all, with_server }
+import ../main { as_json, at_home, fetch, from_shop, import_sources, send, send_all, with_server }
 import ../samples { sample }
-import ../sources { Source, SourceId, Value }
+import ../sources { Source, Value }
 
 with scenarios
 
@@ -25,11 +25,7 @@ fn expect_offered(a: Source, b: Source, score: Int?) {
 
 // Two sources have the name Ann Lee, these phones and nothing else.
 fn expect_phones_offered(a: Value, b: Value, score: Int?) {
-  expect_offered(sample("a", "Ann Lee", phone: a), sample("b", "Ann Lee", phone: b), score)
-}
-
-fn at_home(id: SourceId, name: Value, email: Value? = none) -> Source {
-  sample(id, name, "7 Oak Rd", "212 555 0100", email)
+  expect_offered(from_shop("a", "Ann Lee", none, a), from_shop("b", "Ann Lee", none, b), score)
 }
 
 // ## Names and addresses
@@ -59,6 +55,11 @@ test "a duplicate is offered whatever comes before its house number, and in any 
   })
 }
 
+test "a score drops accents and apostrophes before it looks for a filler" {
+  (name, score) = each(("Noné", 60), ("N'A", 100))
+  expect_offered(at_home("a", name), at_home("b", name), score)
+}
+
 // ## Titles
 
 test "a husband and wife score at most 79, and other titles change nothing" {
@@ -77,7 +78,7 @@ test "a husband and wife score 79 with an equal email too, and 60 with just thei
   (mr, mrs) = ("Mr J Smith", "Mrs J Smith")
   if each(true, false) {
     email = "smiths@example.com"
-    expect_offered(at_home("a", mr, email), at_home("b", mrs, email), 79)
+    expect_offered(Source { ..at_home("a", mr), email }, Source { ..at_home("b", mrs), email }, 79)
   } else {
     expect_offered(sample("a", mr), sample("b", mrs), 60)
   }
@@ -125,6 +126,16 @@ test "a full number still counts after a label or an extension" {
     ("Home # 212-555-0100, Work # 312-555-0177", "312 555 0177"),
   )
   expect_phones_offered(a, b, 80)
+}
+
+test "a field that doesn't show what's an extension is read as README.md warns" {
+  (a, b, score) = each(
+    ("234567-12", "23456712", 80),
+    ("212 555 0100, #1234567", "212 123 4567", 80),
+    ("Line 1 # 212-555-0100", "212 555 0100", 60),
+    ("2345 x6 or 999-999-9999", "212 555 0100", 60),
+  )
+  expect_phones_offered(a, b, score)
 }
 
 // ## Emails
