@@ -2,8 +2,7 @@
 """Passes a data folder between the built server and EARLIER, a build from before exports."""
 import contextlib, itertools, os
 
-from exports import export, merge, updated
-from load import Client, launch, source
+from support import Client, launch, source, updated
 
 
 @contextlib.contextmanager
@@ -24,14 +23,14 @@ def go_back_and_forward(folder, ids, requests, stop):
     with running("PROGRAM", folder, stop) as client:
         for request in requests:
             client.ok(request)
-        mark, mine = export(client)
+        mark, mine = client.export()
         assert mine == [[id] for id in ids]
     with running("EARLIER", folder) as client:
         if client:
             client.add([source(id) for id in "abcd"])
-            merge(client, ["a", "b"])
+            client.merge(["a", "b"])
     with running("PROGRAM", folder) as client:
-        assert updated(mine, export(client, mark)[1]) == export(client)[1], folder
+        assert updated(mine, client.export(mark)[1]) == client.export()[1], folder
 
 
 cases = [("abc", []), ("abc", ["TRUST shop 70"]), ("abc", ["BEGIN", "DIFFER a c", "COMMIT"]), ("", [])]

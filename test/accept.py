@@ -5,8 +5,7 @@ RECORD_SIZE sets the size of the slowest page's records, from 100 to the 1,000 o
 """
 import os
 
-from exports import export, merge, others_are_served
-from load import Client, server, source, timed
+from support import Client, others_are_served, server, source, timed
 
 RECORD_SIZE = int(os.environ.get("RECORD_SIZE", 100))
 
@@ -16,7 +15,7 @@ def add_record(client, name, size, customers=()):
     ids = [f"{name}-{n:03}".ljust(64, ".") for n in range(size)]
     known = [source(id, name="Pat Lee", address=f"{n + 1} Elm St", phone=f"212 555 0{n:03}") for id, n in zip(ids, customers)]
     client.add(known + [source(id) for id in ids[len(known) :]])
-    merge(client, ids)
+    client.merge(ids)
     return ids
 
 
@@ -43,7 +42,7 @@ def accept_the_heaviest_page():
         assert client.send(f"DIFFER {pairs[0][0][0]} {pairs[1][0][0]}").startswith("ERR transaction_full ")
         assert client.ok("ACCEPT") == 0
         assert client.ok("COMMIT") == 100
-        assert export(client)[1] == [a + b for a, b in pairs]
+        assert client.export()[1] == [a + b for a, b in pairs]
 
 
 def refuse_pages_that_dont_fit():
@@ -53,7 +52,7 @@ def refuse_pages_that_dont_fit():
         client.ok("TRUST crm 50")
         pairs = add_pairs(client, [(1, 1), (1, 1000), (1, 1)])
         (first,), (last,) = pairs[0][0], pairs[2][0]
-        saved = export(client)
+        saved = client.export()
         for room, code in [(2, "too_many_sources"), (1, "transaction_full"), (0, "transaction_full")]:
             begin_with_page(client, 3)
             for _ in range(10_000 - room):
@@ -64,7 +63,7 @@ def refuse_pages_that_dont_fit():
             for _ in range(room):
                 client.ok(f"DIFFER {first} {last}")
             assert client.ok("COMMIT") == 10_000
-            assert export(client) == saved
+            assert client.export() == saved
 
 
 def accept_after_losing_full_transactions():
@@ -81,8 +80,7 @@ def accept_after_losing_full_transactions():
             for a, b in differs[at : at + 9_999]:
                 client.ok(f"DIFFER {a} {b}")
             client.ok("JOIN x y")
-            for request in ["BEGIN", "JOIN x y", "SEPARATE x", "COMMIT"]:
-                other.ok(request)
+            other.commit(["JOIN x y", "SEPARATE x"])
             assert client.send("COMMIT").startswith("ERR conflict ")
             client.ok("BEGIN")
 

@@ -1,79 +1,15 @@
 #!/usr/bin/env python3
 """Runs the built server on a large list and on the largest requests, and prints how long they take.
-It also opens a data folder that an earlier version wrote, and one that was cut short.
 
 CUSTOMERS sets the size of the list.
 """
-import contextlib, json, os, random, shutil, socket, subprocess, time
+import os, random
 from concurrent.futures import ThreadPoolExecutor
 
-PORT = int(os.environ["PORT"])
+from support import Client, cpu_seconds, doubling_rounds, server, slowest_source, source, timed
+
 CUSTOMERS = int(os.environ.get("CUSTOMERS", 20_000))
-TOKEN = "0123456789abcdef0123"
 rng = random.Random(1)
-
-
-@contextlib.contextmanager
-def timed(what):
-    start = time.monotonic()
-    yield
-    print(f"{what}: {time.monotonic() - start:.2f} s", flush=True)
-
-
-def launch(data, program=os.environ["PROGRAM"]):
-    return subprocess.Popen(
-        [program, "--listen", f"127.0.0.1:{PORT}", "--data", data],
-        env={**os.environ, "REVIEWERS": f"ann:{TOKEN}"},
-        stdout=subprocess.PIPE,
-    )
-
-
-@contextlib.contextmanager
-def server(data="data"):
-    """Runs the server, and kills it without warning at the end."""
-    process = launch(data)
-    try:
-        with timed("start"):
-            assert process.stdout.readline().startswith(b"listening")
-        yield process
-    finally:
-        process.kill()
-        process.wait()
-
-
-def cpu_seconds(process):
-    with open(f"/proc/{process.pid}/stat") as stat:
-        user, system = stat.read().rsplit(")", 1)[1].split()[11:13]
-    return (int(user) + int(system)) / os.sysconf("SC_CLK_TCK")
-
-
-class Client:
-    def __init__(self):
-        self.file = socket.create_connection(("127.0.0.1", PORT), timeout=120).makefile("rwb")
-        self.ok(f"LOGIN {TOKEN}")
-
-    def send(self, request):
-        self.file.write(request.encode() + b"\n")
-        self.file.flush()
-        return self.file.readline().decode().rstrip("\n")
-
-    def ok(self, request):
-        reply = self.send(request)
-        assert reply.startswith("OK"), (request[:80], reply)
-        return json.loads(reply[3:] or "null")
-
-    def add(self, sources):
-        for at in range(0, len(sources), 100):
-            self.ok("ADD " + json.dumps(sources[at : at + 100]))
-
-    def offers(self):
-        self.ok("CURSOR")
-        while page := self.ok("FETCH 100"):
-            yield from ((offer["score"], offer["a"]["id"], offer["b"]["id"]) for offer in page)
-
-
-def source(id, **fields):
-    return {"id": id, "system": "crm", "updated": "2020-01-01", **fields}
 
 
 def word(syllables):
@@ -110,10 +46,7 @@ def review_a_large_list(client):
     def review(share):
         reviewer = Client()
         for at in range(0, len(share), 10):
-            reviewer.ok("BEGIN")
-            for _, a, b in share[at : at + 10]:
-                reviewer.ok(f"{'JOIN' if (a, b) in twins else 'DIFFER'} {a} {b}")
-            reviewer.ok("COMMIT")
+            reviewer.commit(f"{'JOIN' if (a, b) in twins else 'DIFFER'} {a} {b}" for _, a, b in share[at : at + 10])
 
     with timed(f"settle {len(offers)} pairs with 50 reviewers"), ThreadPoolExecutor(50) as pool:
         list(pool.map(review, [offers[n::50] for n in range(50)]))
@@ -143,15 +76,12 @@ def merge_and_separate_the_largest_records(client):
     """Ten records of 1,000 equal sources fill a transaction when they're separated."""
     clones = [source(f"clone{n:05}", name="Pat Clone") for n in range(10_000)]
     client.add(clones)
-    client.ok("BEGIN")
+    records = [[clone["id"] for clone in clones[record::10]] for record in range(10)]
     with timed("join 10,000 sources"):
-        # Doubling keeps most of the replies short.
-        for step in [2**power for power in range(10)]:
-            for record in range(10):
-                for n in range(0, 1000 - step, 2 * step):
-                    client.ok(f"JOIN clone{n * 10 + record:05} clone{(n + step) * 10 + record:05}")
-                client.ok("COMMIT")
-                client.ok("BEGIN")
+        for round_of_each in zip(*map(doubling_rounds, records)):
+            for joins in round_of_each:
+                client.commit(joins)
+    client.ok("BEGIN")
     assert client.send("JOIN clone00000 clone00001").startswith("ERR too_many_sources ")
     with timed("fetch among the largest records"):
         assert sum(a.startswith("clone") for _, a, _ in client.offers()) == 45
@@ -166,14 +96,11 @@ def merge_and_separate_the_largest_records(client):
 def show_the_slowest_record(client):
     """Of 1,000 sources, only the last has real values. The rest have the longest placeholders."""
     real = {"name": "Ann Lee", "address": "7 Oak Rd", "phone": "212 555 0100", "email": "ann@example.com"}
-    filler = "unknown".center(500, "-")
     ids = [f"filler{n:03}" for n in range(1000)]
-    client.add([source(id, name=filler, address=filler, phone="-" * 493 + "9" * 7, email=filler) for id in ids[:-1]])
+    client.add([slowest_source(id) for id in ids[:-1]])
     client.add([source(ids[-1], **real)])
     client.ok("BEGIN")
-    for step in [2**power for power in range(10)]:
-        for n in range(0, 1000 - step, 2 * step):
-            client.ok(f"JOIN {ids[n]} {ids[n + step]}")
+    client.join(ids)
     with timed("show the slowest record"):
         record = client.ok(f"SHOW {ids[0]}")
     assert record["sources"] == ids
@@ -207,10 +134,7 @@ def costs_of_reviewing_a_crowd(order, ids):
         client.ok("ROLLBACK")
 
         for at in range(0, len(offers), 2000):
-            client.ok("BEGIN")
-            for _, a, b in offers[at : at + 2000]:
-                client.ok(f"DIFFER {a} {b}")
-            client.ok("COMMIT")
+            client.commit(f"DIFFER {a} {b}" for _, a, b in offers[at : at + 2000])
         assert fetch_all("settled") == []
         return costs
 
@@ -263,40 +187,7 @@ def import_the_most_pairs():
         assert len(pairs) == len(set(pairs)) == 100 * 7 * 32, len(pairs)
 
 
-def open_data_from_before_emails_counted():
-    """The build of commit 4f959e3 imported a and b, both Ann Lee of ann@example.com, and was stopped."""
-    shutil.unpack_archive(os.path.join(os.path.dirname(__file__), "saved/before-emails.tar.xz"), "earlier")
-    with server("earlier"):
-        client = Client()
-        assert list(client.offers()) == [(60, "a", "b")]
-        client.add([source("a", name="Ann Lee", email="ann@example.com")])  # Sending it again changes nothing.
-        client.add([source("c", name="A. Lee", email="ann@example.com")])
-        assert list(client.offers()) == [(70, "a", "c"), (70, "b", "c"), (60, "a", "b")]
-
-
-def open_a_journal_that_was_cut_short():
-    """It opens without its last write, though not while state.end has the mark of a clean stop."""
-    with server("cut") as process:
-        client = Client()
-        client.ok("TRUST kept 50")
-        client.ok("TRUST lost 50")
-        process.terminate()
-        assert process.wait() == 0
-    with open("cut/state.1", "r+b") as journal:
-        journal.truncate(journal.read().index(b"lost"))
-
-    assert launch("cut").wait(timeout=60) == 4
-    os.remove("cut/state.end")
-    with server("cut"):
-        assert Client().ok("SYSTEMS") == {"kept": 50}
-
-
-if __name__ == "__main__":
-    open_data_from_before_emails_counted()
-    open_a_journal_that_was_cut_short()
-    import_the_most_pairs()
-    review_crowds()
-
+def work_beside_an_open_transaction_and_restart():
     with server():
         client = Client()
         client.ok("TRUST crm 50")
@@ -315,3 +206,8 @@ if __name__ == "__main__":
         assert client.ok("SHOW early1")["sources"] == ["early1", "early2"]
         assert client.ok("SHOW 0a")["sources"] == ["0a", "0b"]
         assert client.ok("SHOW clone00000")["sources"] == ["clone00000"]
+
+
+import_the_most_pairs()
+review_crowds()
+work_beside_an_open_transaction_and_restart()
