@@ -115,7 +115,7 @@ pub fn Decision.apply(self, edit state: State, reviewer: Str) {
   match self {
     :join(a, b) => {
       state.check_imported([a, b])
-      if state.groups.leader(a) == state.groups.leader(b) { return }
+      if state.groups.are_together(a, b) { return }
       state.groups.join(a, b)
 
       // One source stands for the record, since a separation notes any that leave it.

@@ -192,7 +192,7 @@ pub fn Groups.join(edit self, a: Text, b: Text) {
     }
   }
 
-  if @leader(a) == @leader(b) { return }
+  if @are_together(a, b) { return }
   if @find_difference(a, b) is some(declaration) { fail Rejection.different(declaration) }
   if @size(a) + @size(b) > max_group_size { fail Rejection.too_many_sources(max_group_size) }
 
@@ -225,7 +225,7 @@ pub fn Groups.declare_different(edit self, a: Text, b: Text, reviewer: Str) {
     }
   }
 
-  if @leader(a) == @leader(b) { fail Rejection.together(a, b) }
+  if @are_together(a, b) { fail Rejection.together(a, b) }
   if @differences.has((a, b)) { return }
   @differences.put((a, b), Difference { reviewer })
   @differences.put((b, a), Difference { reviewer })

@@ -133,7 +133,7 @@ pub fn Transaction.after_accepting(self, page: [Pair], dropped: Dropped) -> Tran
       }
     }
 
-    if trial.draft.groups.leader(pair.a) == trial.draft.groups.leader(pair.b) { continue }
+    if trial.draft.groups.are_together(pair.a, pair.b) { continue }
     if @draft.groups.find_difference(pair.a, pair.b) is not none { continue }
     spec before = trial.draft.groups
     trial.accept_pair(pair, held)
@@ -394,7 +394,7 @@ fn Transaction.check_against(self, state: State, decision: Decision) {
 // A separated source may since have been joined to a, and another to b. The history doesn't say
 // whether the two came from one record, so any two count.
 fn check_no_reunion(state: State, begun: Int, a: Text, b: Text) {
-  if state.groups.leader(a) == state.groups.leader(b) { return }
+  if state.groups.are_together(a, b) { return }
   (near, far) = state.groups.smaller_first(a, b)
   if state.groups.members(near).any(id => state.history.is_separated_since(begun, id)) {
     state.history.check_not_separated_since(begun, state.groups.members(far))
@@ -416,9 +416,7 @@ fn Transaction.check_still_apart(self, groups: Groups, ids: [Text]) {
     }
 
     first = first_by_leader.get_or_insert(groups.leader(id), id)
-    if @draft.groups.leader(first) != @draft.groups.leader(id) {
-      fail Rejection.reunited(first, id)
-    }
+    if not @draft.groups.are_together(first, id) { fail Rejection.reunited(first, id) }
   }
 }
 
