@@ -1,11 +1,10 @@
-// An export lists the records of one snapshot of the saved data, a page at a time. A record goes by
+// An export lists the records of one snapshot of the saved data, a few at a time. A record goes by
 // its lowest source id, which also gives the order.
 import ./changes { first_mark }
 import ./combined { Combined }
+import ./protocol { ReplySize }
 import ./rejection { Rejection }
 import ./state { State }
-
-pub type PageSize = Int where 1 <= it <= 100
 
 // A whole export walks the sources as it goes, so it needs no list of its own.
 type Scope = whole | changed(ids: List<Text>)
@@ -21,12 +20,12 @@ pub fn Export.new(take snapshot: State, since: Size) -> Export {
   Export { snapshot, scope: :changed(ids) }
 }
 
-// The next records. They come again until they're passed.
-pub fn Export.page(self, count: PageSize) -> List<Combined> {
+// These come again until they're passed.
+pub fn Export.next_records(self, count: ReplySize) -> List<Combined> {
   @next_ids(count).map(id => @snapshot.record_of(id))
 }
 
-fn Export.next_ids(self, count: PageSize) -> List<Text> {
+fn Export.next_ids(self, count: ReplySize) -> List<Text> {
   match @scope {
     :whole => @snapshot.record_ids_after(@passed, count)
     :changed(ids) => {
@@ -36,8 +35,8 @@ fn Export.next_ids(self, count: PageSize) -> List<Text> {
   }
 }
 
-pub fn Export.pass(edit self, page: [Combined]) {
-  if page.last() is some(last) {
+pub fn Export.pass(edit self, records: [Combined]) {
+  if records.last() is some(last) {
     @passed = last.sources[0]
   } else {
     // The connection may stay for days, so let go of the old rows.

@@ -86,19 +86,19 @@ fn Timeline.counts_for(self, event: Event, record: Combined) -> Bool {
   }
 }
 
-// Reads an export to its end, in pages of any size.
+// Reads an export to its end, asking for any number of records at a time.
 fn Timeline.exported(self, since: Size) -> List<Combined> {
   var export = Export(copy @saved, since), records = List<Combined>()
   loop {
     count = 1 + Sim.below(3)
-    page = export.page(count)
-    expect page.size <= count
-    export.pass(page)
-    records.extend(page)
-    if page.size < count { break }
+    next = export.next_records(count)
+    expect next.size <= count
+    export.pass(next)
+    records.extend(next)
+    if next.size < count { break }
   }
 
-  expect export.page(1) == []
+  expect export.next_records(1) == []
   records
 }
 

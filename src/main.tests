@@ -86,13 +86,13 @@ pub fn mark_of(connection: Str, request: Str) -> Int {
   json.decode<Int>(send(connection, request).trim_prefix("OK "))
 }
 
-pub fn next_page(connection: Str, count: Int) -> List<combined.Combined> {
+pub fn next_records(connection: Str, count: Int) -> List<combined.Combined> {
   json.decode<List<combined.Combined>>(send(connection, "NEXT {count}").trim_prefix("OK "))
 }
 
 // The next records, as in "a+b c".
 pub fn next_ids(connection: Str, count: Int = 100) -> Text {
-  next_page(connection, count).map(record => record.sources.join("+")).join(" ")
+  next_records(connection, count).map(record => record.sources.join("+")).join(" ")
 }
 
 // What Bob's export of the changes since that mark lists.

@@ -2,11 +2,10 @@
 // decisions and an idle cursor costs nothing.
 import json { Json }
 import ./pairs { Pair }
+import ./protocol { ReplySize }
 import ./scoring { Percent }
 import ./sources { Source }
 import ./state { State }
-
-pub type FetchSize = Int where 1 <= it <= 100
 
 pub data Cursor { min_score: Percent, passed: Pair? = none }
 
@@ -21,7 +20,7 @@ spec fn is_in_order(pairs: [Pair]) -> Bool {
   }
 }
 
-pub fn Cursor.fetch(self, state: State, count: FetchSize) -> Page {
+pub fn Cursor.fetch(self, state: State, count: ReplySize) -> Page {
   // Nothing is offered that has been merged, or that a declaration would stop from being merged.
   claim if state.groups.is_valid() {
     every pair in result.pairs {
@@ -60,8 +59,8 @@ pub proof fn later_pairs_are_new_and_no_better(
   cursor: Cursor,
   before: State,
   after: State,
-  count: FetchSize,
-  next_count: FetchSize,
+  count: ReplySize,
+  next_count: ReplySize,
 ) {
   claim if cursor.fetch(before, count) returns first {
     if first.cursor.fetch(after, next_count) returns second {

@@ -1,13 +1,14 @@
 // Parses a line into a request. README.md describes each one.
 import json
-import ./exports { PageSize }
-import ./offers { FetchSize }
 import ./rejection { Rejection }
 import ./scoring { Percent }
 import ./sources { Source, SourceId, SystemName, Trust }
 
 // Other writers wait for an import, so a long list has to come in batches.
 const max_batch_size = 100
+
+// How many pairs a FETCH may ask for, and how many records a NEXT may.
+pub type ReplySize = Int where 1 <= it <= 100
 
 pub type Request =
   | set_trust(system: SystemName, trust: Trust)
@@ -16,7 +17,7 @@ pub type Request =
   | source(id: SourceId)
   | show(id: SourceId)
   | open_cursor(min_score: Percent)
-  | fetch(count: FetchSize)
+  | fetch(count: ReplySize)
   | begin
   | join(a: SourceId, b: SourceId)
   | differ(a: SourceId, b: SourceId)
@@ -25,7 +26,7 @@ pub type Request =
   | commit
   | rollback
   | export(since: Size)
-  | next(count: PageSize)
+  | next(count: ReplySize)
 
 table Verb | usage: Str {
   trust    | "TRUST system 0-100"
@@ -72,7 +73,7 @@ fn parse_arguments(verb: Verb, arguments: Str) -> Request? {
     (:show, [id]) => :show(try SourceId.of(id))
     (:cursor, []) => :open_cursor(0)
     (:cursor, [score]) => :open_cursor(try Percent.of(try score.parse_digits(10)))
-    (:fetch, [count]) => :fetch(try FetchSize.of(try count.parse_digits(10)))
+    (:fetch, [count]) => :fetch(try ReplySize.of(try count.parse_digits(10)))
     (:begin, []) => :begin
     (:join, [a, b]) if a != b => :join(try SourceId.of(a), try SourceId.of(b))
     (:differ, [a, b]) if a != b => :differ(try SourceId.of(a), try SourceId.of(b))
@@ -83,7 +84,7 @@ fn parse_arguments(verb: Verb, arguments: Str) -> Request? {
     (:export, []) => :export(0)
     // A number that's too long to hold is still higher than any mark, and is refused as that.
     (:export, [mark]) => :export(try mark.bytes.parse_size_clamped())
-    (:next, [count]) => :next(try PageSize.of(try count.parse_digits(10)))
+    (:next, [count]) => :next(try ReplySize.of(try count.parse_digits(10)))
     else => none
   }
 }

@@ -5,10 +5,10 @@ import json
 import time
 import server/rules
 import server/saved_state
-import ./exports { Export, PageSize }
-import ./offers { Cursor, FetchSize }
+import ./exports { Export }
+import ./offers { Cursor }
 import ./pairs { Pair }
-import ./protocol { Request }
+import ./protocol { ReplySize, Request }
 import ./rejection { Rejection }
 import ./review { changes_only_page, Dropped, merges_none_of, Transaction }
 import ./state { database, State }
@@ -113,7 +113,7 @@ fn Session.view(self) -> State {
 fn Session.show(self, id: Str) -> Text { "OK {json.encode(@view().record_of(id))}" }
 
 // A fetch may have to pass a great many settled pairs, so other reviewers are served meanwhile.
-fn Session.fetch(edit self, count: FetchSize) -> Text {
+fn Session.fetch(edit self, count: ReplySize) -> Text {
   cursor = @cursor else fail Rejection.no_cursor
   state = @view()
   page = cores.compute(() => cursor.fetch(state, count)) else fail Rejection.busy
@@ -156,12 +156,12 @@ fn Session.start_export(edit self, since: Size) -> Text {
   "OK {saved.changes.mark}"
 }
 
-// A page can hold 100,000 sources, so other reviewers are served meanwhile.
-fn Session.next_records(edit self, count: PageSize) -> Text {
+// The records can hold 100,000 sources, so other reviewers are served meanwhile.
+fn Session.next_records(edit self, count: ReplySize) -> Text {
   edit export = @export else fail Rejection.no_export
-  page = cores.compute(() => export.page(count)) else fail Rejection.busy
-  export.pass(page)
-  "OK {json.encode(page)}"
+  records = cores.compute(() => export.next_records(count)) else fail Rejection.busy
+  export.pass(records)
+  "OK {json.encode(records)}"
 }
 
 fn Session.open_transaction(edit self) -> edit Transaction fails Rejection {

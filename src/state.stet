@@ -256,7 +256,7 @@ pub fn State.record_ids_after(self, passed: Text?, count: Size) -> List<Text> {
 
   claim result.size <= count and every i in 1..result.size { result[i - 1] < result[i] }
 
-  // A record is only left out if it comes after a full page.
+  // A record is only left out if that many come before it.
   claim if @groups.is_valid() {
     every id: Text {
       if @is_record_after(passed, id) and not result.has(id) {

@@ -53,10 +53,10 @@ def export_a_large_list():
         assert cpu_seconds(process) - start < 1.5
 
 
-def export_the_slowest_page():
+def export_the_slowest_records():
     """Each record has 1,000 sources with the longest ids and placeholders."""
     merged = [[f"{record:03}-{n:03}".ljust(64, '"') for n in range(1000)] for record in range(RECORDS)]
-    with server("slowest-page"):
+    with server("slowest-records"):
         client = Client()
         client.ok("TRUST crm 50")
         for ids in merged:
@@ -67,4 +67,4 @@ def export_the_slowest_page():
 
 
 export_a_large_list()
-export_the_slowest_page()
+export_the_slowest_records()

@@ -4,8 +4,8 @@ import tasks
 import server/scenarios { close, kill, set_disk_fault }
 import ../main {
   a_to_d, add_request, changed_since, duplicates, fetch, import_sources, mark_of, next_ids,
-  next_page, pat, restart, restart_after_power_loss, send, send_all, with_merged_pair, with_server,
-  with_sources,
+  next_records, pat, restart, restart_after_power_loss, send, send_all, with_merged_pair,
+  with_server, with_sources,
 }
 import ../samples { sample }
 import ../sources { Source }
@@ -80,7 +80,7 @@ test "an export and a cursor don't disturb each other" {
 
 // The next record's sources and its address, as in "a+b at 7 Oak Rd from a".
 fn next_address(connection: Str) -> Text {
-  [record] = next_page(connection, 1)[..] else panic("the export has ended")
+  [record] = next_records(connection, 1)[..] else panic("the export has ended")
   address = record.address else panic("the record has no address")
   "{record.sources.join("+")} at {address.value} from {address.source}"
 }
