@@ -10,13 +10,12 @@ ChangeIndexes is store.Indexes<Text, Change> {
   fn add_keys(edit self, _id: Text, change: Change) { @mark.add(change.mark) }
 }
 
-// A build from before exports can change data that's at this mark, and notes nothing. It refuses
-// data at any later one.
+// The mark of data in which nothing has been noted. 0 is taken, since it asks for the whole list.
+// older_folders.stet says why such data needn't be empty.
 pub const first_mark = 1
 
 pub type Changes {
-  // Data from before exports has no rows here. It's at mark 1, since 0 asks for the whole list.
-  pub readonly mark: Int = 1,
+  pub readonly mark: Int = first_mark,
   // A batch is one row, under its mark. A row for each source would slow imports and restarts.
   imports: store.Table<Int, Import> = store.Table(),
   // These keep just the latest change of each source or system, so they can't outgrow the list.
@@ -55,6 +54,10 @@ pub spec fn Changes.remembers(self, earlier: Changes) -> Bool {
   }
 }
 
+pub spec fn Changes.only_advances(self, earlier: Changes) -> Bool {
+  identical(self, Changes { ..earlier, mark: @mark }) and @remembers(earlier)
+}
+
 // ## Writing and reading
 
 pub fn Changes.note_import(edit self, take ids: List<Text>) {
@@ -76,11 +79,11 @@ pub fn Changes.note_trust(edit self, system: Text) {
   @trusts.put(system, Change { mark: @mark })
 }
 
-pub fn Changes.pass_first_mark(edit self) {
-  claim identical(self, Changes { ..old self, mark: @mark })
-  claim @mark > first_mark and @remembers(old self)
+// Raises the mark to at least that one, and notes nothing.
+pub fn Changes.advance_to(edit self, mark: Int) {
+  claim @mark >= mark and @only_advances(old self)
 
-  @mark = max(@mark, first_mark + 1)
+  @mark = max(@mark, mark)
 }
 
 // The sources that were noted since that mark, for an import or a decision. One may come twice.

@@ -1,7 +1,7 @@
 // An export lists the records of one snapshot of the saved data, a few at a time. A record goes by
 // its lowest source id, which also gives the order.
-import ./changes { first_mark }
 import ./combined { Combined }
+import ./older_folders { may_have_unnoted_changes }
 import ./protocol { ReplySize }
 import ./rejection { Rejection }
 import ./state { State }
@@ -11,11 +11,10 @@ type Scope = whole | changed(ids: List<Text>)
 
 pub type Export { snapshot: State, scope: Scope, passed: Text? = none }
 
-// Lists the records that have changed since that mark. At the first mark or before it, any of them
-// may have changed without being noted.
+// Lists the records that have changed since that mark, or every record for 0.
 pub fn Export.new(take snapshot: State, since: Size) -> Export {
   if since > snapshot.changes.mark { fail Rejection.no_mark(snapshot.changes.mark) }
-  if since <= first_mark { return Export { snapshot, scope: :whole } }
+  if since == 0 or may_have_unnoted_changes(since) { return Export { snapshot, scope: :whole } }
   ids = snapshot.changed_record_ids(since)
   Export { snapshot, scope: :changed(ids) }
 }

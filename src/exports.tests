@@ -146,8 +146,8 @@ test "going back to a build from before exports, any number of times, leaves no 
       timeline.go_back_a_version()
 
       // This is how main starts, unless the disk fails.
-      if timeline.saved.is_from_before_exports() and Sim.below(3) == 0 {
-        timeline.saved.changes.pass_first_mark()
+      if older_folders.is_from_before_exports(timeline.saved) and Sim.below(3) == 0 {
+        older_folders.pass_first_mark(edit timeline.saved.changes)
       }
 
       timeline.update_copies(edit copies)

@@ -7,27 +7,21 @@ import system
 import tasks
 import server/config
 import server/listener
-import server/rules
 import server/saved_state
+import ./older_folders
 import ./session
 import ./state { database }
 import ./talk
 
 // Only a request changes the records, so the claims of `Session.run` cover every such change.
-claim never uses saved_state.Database.change except [session.Session.run, mark_older_data]
+claim never uses saved_state.Database.change except [
+  session.Session.run,
+  older_folders.mark_at_start,
+]
 
 data Options is cli.Cli {
   listen: net.Address,  // where reviewers connect
   data: cli.File?,      // the folder that holds the records (data by default)
-}
-
-// Gives data from before exports a mark of its own, which also keeps those builds from changing it.
-// The server can do without, since an export from the first mark lists every record.
-fn mark_older_data() {
-  if not database.state().is_from_before_exports() { return }
-  database.change(rules.no_caller(), (state, _) => state.changes.pass_first_mark()) catch e {
-    Log.line("can't mark the data from before exports: {e}")
-  }
 }
 
 fn run_listener(address: net.Address, reviewers: config.Tokens) {
@@ -50,7 +44,7 @@ fn main() {
   reviewers = config.tokens_from_env("REVIEWERS")
   data: Path = options.data?.path() else "data"
   with saved_state.Store = database.open_in(data, saved_state.Options {}) {
-    mark_older_data()
+    older_folders.mark_at_start()
     database.upkeep().run(() => run_listener(options.listen, reviewers))
   }
 }

@@ -5,7 +5,7 @@ part listing
 import time
 import server/saved_state
 import server/store
-import ./changes { Changes, first_mark }
+import ./changes { Changes }
 import ./combined { Combined, is_best, Member }
 import ./groups { Groups }
 import ./history { History }
@@ -138,6 +138,8 @@ pub spec fn State.has_source(self, id: Text) -> Bool { @sources.row(id) is not n
 
 pub spec fn State.is_imported(self, source: Source) -> Bool { @sources.row(source.id) == source }
 
+pub fn State.source_count(self) -> Size { @sources.size() }
+
 pub fn State.source(self, id: Str) -> Source {
   claim fails == not @has_source(id)
   claim if @is_valid() and succeeds { result.id == id and @is_imported(result) }
@@ -193,11 +195,6 @@ fn State.store_without_noting(edit self, source: Source, today: time.Date) -> Bo
   for pair in pairs.find(@sources, source) { @pairs.insert(pair, Found {}) }
   @sources.insert(source.id, source)
   true
-}
-
-// Whether there are sources, and yet nothing has been noted.
-pub fn State.is_from_before_exports(self) -> Bool {
-  @changes.mark == first_mark and @sources.size() > 0
 }
 
 // ## Combined records
