@@ -1,7 +1,8 @@
 // Recognizes what people enter when a form demands a value that they don't have.
 //
-// Scoring is looser, since it also drops accents, short phone numbers and extensions. Here that
-// would cost a record a real value.
+// A score shares the list of fillers, but splits a value into words in its own way
+// (normalize.stet). It also drops accents, short phone numbers and extensions, which here would
+// cost a record a real value.
 import unicode
 import ./sources { Field }
 
@@ -12,6 +13,9 @@ const min_repeated_digits = 7
 pub fn is_placeholder(value: Str, field: Field) -> Bool {
   is_blank_or_filler(value) or (field is :phone and is_one_digit_repeated(value))
 }
+
+// The words have to be in lower case, with one space between them.
+pub fn is_filler(words: Str) -> Bool { fillers.any(filler => filler == words) }
 
 // Case is ignored, and punctuation and symbols are read as spaces.
 fn is_blank_or_filler(value: Str) -> Bool {
@@ -30,7 +34,7 @@ fn is_blank_or_filler(value: Str) -> Bool {
     if not fillers.any(filler => filler.starts_with(words)) { return false }
   }
 
-  words.is_empty() or fillers.has(words)
+  words.is_empty() or is_filler(words)
 }
 
 fn is_one_digit_repeated(value: Str) -> Bool {
