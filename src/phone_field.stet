@@ -1,115 +1,181 @@
-// Reads the numbers in a phone field.
+// Reads the numbers in a phone field. README.md gives three rules, and each has a section here,
+// after the tokens: where the field is cut, what's an extension, and where a number ends.
 import unicode
 
-const min_phone_digits = 7
-const max_phone_numbers = 3
+const min_digits = 7
+const max_numbers = 3
 
-// What a phone field is read as. Digits run on through punctuation, as in "(212)555-0100". A word
-// is a run of letters, so "floor" isn't "or", and "#", "," and ";" count as words too.
-type Token = digits(Str) | extension(Str) | word(Str)
-
-// A separator may also stand inside a number, as in 212/555-0100. So a field is only taken apart if
+// A cut may also stand inside a number, as in 212/555-0100. So a field is only taken apart if
 // several of its pieces are long enough to be numbers.
-pub fn numbers(text: Str) -> List<Text> {
-  var pieces = phone_pieces(text)
-  mark_extensions(edit pieces)
-  full = pieces.filter(piece => total_digits(piece) >= min_phone_digits)
+pub fn numbers(field: Str) -> List<Text> {
+  var tokens = read_tokens(field)
+  pieces = cut_into_pieces(tokens)
+  mark_extensions(edit tokens, pieces)
+  full = pieces.filter(piece => piece.digit_count >= min_digits)
   if full.size < 2 {
-    return if phone(pieces.join([])) is some(only) { [only] } else { [] }
+    return if read_number(tokens) is some(only) { [only] } else { [] }
   }
 
-  full.first_items(max_phone_numbers).filter_map(number => phone(number))
+  full.first_items(max_numbers).filter_map(piece => read_number(tokens[piece.start..piece.end]))
 }
 
-fn phone_pieces(text: Str) -> List<List<Token>> {
-  var pieces = List<List<Token>>(), piece = List<Token>(), rest = text
-  while rest.bytes.decode_char(0) is some((first, size)) {
-    (run, after) = if unicode.is_letter(first) {
-      unicode.split_prefix_where(rest, c => unicode.is_letter(c))
-    } else if ends_digits(first) {
-      (rest[..size], rest[size..])
-    } else {
-      unicode.split_prefix_where(rest, c => not ends_digits(c))
-    }
+// ## Tokens
 
-    is_separator = first is '/' | ',' | ';' or run.equals_no_case_ascii("or")
-    if is_separator { pieces.push(replace(edit piece, [])) }
-    if unicode.is_letter(first) or first is '#' | ',' | ';' {
-      piece.push(:word(run))
-    } else if digit_count(run) > 0 {
-      piece.push(:digits(run))
-    }
+type Token =
+  | digits(Str)     // with the punctuation among them, as in "(212)555-0100"
+  | extension(Str)  // digits that `mark_extensions` has found to be one
+  | slash
+  | separator  // ",", ";" or the word "or"
+  | hash
+  | extension_word  // "x", "ext" or "extension"
+  | other_word
 
+fn read_tokens(field: Str) -> List<Token> {
+  var tokens = List<Token>(), rest = field
+  while rest.bytes.decode_char(0) is some((first, _)) {
+    (found, after) = split_token(rest, first)
+    if found is some(token) { tokens.push(token) }
     rest = after
   }
 
-  pieces.push(piece)
-  pieces
+  tokens
+}
+
+// Returns the token that the text begins with, and the rest. A space has no token, and nor does
+// punctuation with no digits among it. A word is a run of letters, so "floor" has no "or".
+fn split_token(text: Str, first: Char) -> (Token?, Str) {
+  if unicode.is_letter(first) {
+    (word, rest) = unicode.split_prefix_where(text, c => unicode.is_letter(c))
+    return (word_token(word), rest)
+  }
+
+  if ends_digits(first) { return (sign_token(first), text[first.utf8_size()..]) }
+  (run, rest) = unicode.split_prefix_where(text, c => not ends_digits(c))
+  (if run.chars.any(c => unicode.is_digit(c)) { :digits(run) } else { none }, rest)
 }
 
 fn ends_digits(c: Char) -> Bool {
-  c.is_space() or c is '#' | '/' | ',' | ';' or unicode.is_letter(c)
+  c.is_space() or sign_token(c) is not none or unicode.is_letter(c)
 }
 
-// An extension is the first run of digits after its marker. But where a whole number may begin, "#"
-// is only its label, as in "212 555 0100, Work # 312 555 0177".
-fn mark_extensions(edit pieces: [List<Token>]) {
-  var is_after_digit = false, is_after_marker = false
-  for edit piece in pieces {
-    var digits_left = total_digits(piece)
-    var may_begin_number = digits_left >= min_phone_digits
-    if may_begin_number { is_after_marker = false }
-    for edit token in piece {
-      if token is :word(word) {
-        is_marker = is_extension_word(word) or (word == "#" and not may_begin_number)
-        if is_marker and is_after_digit { is_after_marker = true }
-      } else if token is :digits(run) {
-        digits_left -= digit_count(run)
-        may_begin_number = is_after_marker and digits_left >= min_phone_digits
-        if is_after_marker { token = :extension(run) }
-        is_after_marker = false
-        is_after_digit = true
-      }
-    }
+table sign_token(c: Char) -> Token? {
+  '/'        => :slash
+  ',' or ';' => :separator
+  '#'        => :hash
+  else       => none
+}
+
+fn word_token(word: Str) -> Token {
+  match word.lower_ascii() {
+    "or" => :separator
+    "x" | "ext" | "extension" => :extension_word
+    else => :other_word
   }
 }
 
-fn is_extension_word(word: Str) -> Bool { word.lower_ascii() is "x" | "ext" | "extension" }
-
-fn total_digits(piece: [Token]) -> Int {
-  piece.sum(token => if token is :digits(run) | :extension(run) { digit_count(run) } else { 0 })
-}
-
-fn digit_count(text: Str) -> Int {
+fn digit_count(run: Str) -> Int {
   var count = 0
-  for c in text.chars {
+  for c in run.chars {
     if unicode.is_digit(c) { count += 1 }
   }
 
   count
 }
 
-// The digits of one number, without a dialing prefix of zeros. A word ends it once seven digits
-// have been read, so whatever comes before an extension that's met sooner is too short to be the
-// number.
-fn phone(tokens: [Token]) -> Text? {
-  var read = "", start = 0
+// ## Where the field is cut
+
+// A range of the tokens. Each piece but the first begins with its cut.
+type Piece { start: Size, end: Size, digit_count: Int = 0 }
+
+fn cut_into_pieces(tokens: [Token]) -> List<Piece> {
+  var pieces = List<Piece>(), piece = Piece { start: 0, end: 0 }
+  for at, token in tokens {
+    if token is :slash | :separator {
+      pieces.push(replace(edit piece, Piece { start: at, end: at }))
+    }
+
+    if token is :digits(run) { piece.digit_count += digit_count(run) }
+    piece.end = at + 1
+  }
+
+  pieces.push(piece)
+  pieces
+}
+
+// ## What's an extension
+
+// An extension is the first run of digits after a marker, which is "#" or an extension word.
+type Place = before_digits | in_number | after_marker | between_numbers
+
+// A full number is ahead if the rest of the piece has enough digits for one.
+table place_after(place: Place, token: Token, is_full_number_ahead: Bool) -> Place {
+  :after_marker    | :digits(_) or :extension(_) | _     => :between_numbers
+  _                | :digits(_) or :extension(_) | _     => :in_number
+
+  // Nothing is a marker before the first digit, as in "Tel # 555 0100".
+  :before_digits   | _                           | _     => :before_digits
+
+  // Nor is the label of a later number, as in "212 555 0100, Work # 312 555 0177".
+  :between_numbers | :hash                       | true  => :between_numbers
+  _                | :hash or :extension_word    | _     => :after_marker
+
+  // A marker only reaches across a cut into a short piece, as in "212 555 0100 ext, 12".
+  :after_marker    | :slash or :separator        | false => :after_marker
+  _                | :slash or :separator        | _     => :between_numbers
+  _                | :other_word                 | _     => place
+}
+
+fn mark_extensions(edit tokens: [Token], pieces: [Piece]) {
+  var place = Place.before_digits
+  for piece in pieces {
+    var digits_ahead = piece.digit_count
+    for edit token in tokens[piece.start..piece.end] {
+      if token is :digits(run) {
+        digits_ahead -= digit_count(run)
+        if place is :after_marker { token = :extension(run) }
+      }
+
+      place = place_after(place, token, digits_ahead >= min_digits)
+    }
+  }
+}
+
+// ## Where a number ends
+
+// Reads the tokens as one number. Once seven digits have been seen, a word, a "#" or a separator
+// ends it, as in "555 0100 x12".
+//
+// So an extension is only reached after a shorter number, as in "2345 x6 312 555 0177". Both are
+// dropped, and the number is what follows them, though their digits still count toward the seven.
+fn read_number(tokens: [Token]) -> Text? {
+  var seen = "", dropped_size = 0
   for token in tokens {
     match token {
-      :word(_) => if read.size >= min_phone_digits { break }
-      :digits(run) | :extension(run) => {
-        for c in run.replace("(0)", "").chars {
-          digit = unicode.digit_value(c) else continue
-          if digit != 0 or not read.is_empty() { read.add_int(digit) }
-        }
-
-        if token is :extension(_) { start = read.size }
+      :digits(run) => add_digits(edit seen, run)
+      :extension(run) => {
+        add_digits(edit seen, run)
+        dropped_size = seen.size
       }
+      :slash => {}
+      :separator | :hash | :extension_word | :other_word => if seen.size >= min_digits { break }
     }
   }
 
-  // A form that demands a number gets 999-999-9999.
-  digits = read[read.skip(start, "0")..]
-  is_real = digits.size >= min_phone_digits and digits.bytes.any(c => c != digits[0])
-  if is_real { digits } else { none }
+  real_number(seen[dropped_size..])
+}
+
+// Adds them in ASCII, without leading zeros or the "(0)" of "+44 (0)20 7946 0000".
+fn add_digits(edit seen: Text, run: Str) {
+  for c in run.replace("(0)", "").chars {
+    digit = unicode.digit_value(c) else continue
+    if digit != 0 or not seen.is_empty() { seen.add_int(digit) }
+  }
+}
+
+// Returns the digits without a dialing prefix of zeros, unless they're too few, or are a filler
+// such as 999-999-9999.
+fn real_number(digits: Str) -> Text? {
+  number = digits[digits.skip(0, "0")..]
+  is_real = number.size >= min_digits and number.bytes.any(c => c != number[0])
+  if is_real { number } else { none }
 }
