@@ -7,7 +7,7 @@ data Accepted { number: Int, source: Text }
 // Joins the page's open pairs in a copy of the transaction, so that a refusal makes none of them.
 // A pair that's only kept apart by an earlier one's join is refused too, since just the reviewer
 // can say which of the two is wrong.
-pub fn Transaction.after_accepting(self, page: [Pair], dropped: Dropped) -> Transaction {
+pub fn Transaction.after_accepting(self, page: [Pair], dropped: DroppedDiffers) -> Transaction {
   claim if succeeds { result.begun() == @begun() }
   claim if @draft.is_valid() and succeeds { result.draft.is_valid() }
   claim if @draft.groups.is_valid() and succeeds {
@@ -26,7 +26,7 @@ pub fn Transaction.after_accepting(self, page: [Pair], dropped: Dropped) -> Tran
 
   claim if succeeds { merges_none_of(dropped, result.draft.groups, @draft.groups) }
 
-  held = apart_in(@draft.groups, dropped.keys())
+  unmerged = dropped.unmerged_in(@draft.groups)
   var trial = copy self
   for done, pair in page {
     invariant if @draft.groups.is_valid() {
@@ -42,7 +42,7 @@ pub fn Transaction.after_accepting(self, page: [Pair], dropped: Dropped) -> Tran
     if trial.draft.groups.are_together(pair.a, pair.b) { continue }
     if @draft.groups.find_difference(pair.a, pair.b) is not none { continue }
     spec before = trial.draft.groups
-    trial.accept_pair(pair, held)
+    trial.accept_pair(pair, unmerged)
     proof join_stays_on_page(@draft.groups, before, trial.draft.groups, page, done)
     prove if @draft.groups.is_valid() {
       every x: Text, y: Text {
@@ -54,21 +54,20 @@ pub fn Transaction.after_accepting(self, page: [Pair], dropped: Dropped) -> Tran
   trial
 }
 
-// Joins the pair, and fails if that brings together one of those held. Discard it after a failure.
-fn Transaction.accept_pair(edit self, pair: Pair, held: [(Text, Text)]) {
+// Joins the pair, and fails if the sources of a dropped DIFFER are then together. Discard the
+// transaction after a failure.
+fn Transaction.accept_pair(edit self, pair: Pair, dropped: DroppedDiffers) {
   claim if succeeds { @decisions == old @decisions + [:join(pair.a, pair.b)] }
   claim if old @draft.groups.is_valid() and succeeds {
     @draft.groups.is_valid()
       and is_outcome(@draft.groups, old @draft.groups, [:join(pair.a, pair.b)])
   }
 
-  claim if succeeds { are_apart(@draft.groups, held) }
+  claim if succeeds { dropped.are_unmerged(@draft.groups) }
 
   @join(pair.a, pair.b)
   @accepted.push(Accepted { number: @decisions.size, source: pair.a })
-  for (a, b) in held {
-    if @draft.groups.are_together(a, b) { fail Rejection.differ_dropped(a, b) }
-  }
+  dropped.check_unmerged(@draft.groups)
 }
 
 // No record is parted, no declaration changes, and only records with a source on the page grow.

@@ -4,8 +4,8 @@ part of review
 
 // Each decision worked on the draft, so one that fails now has met another reviewer's. The earlier
 // ones will have been applied, so discard `state` after a failure.
-pub fn Transaction.commit(self, edit state: State, dropped: Dropped) {
-  // No declaration is dropped on the way, so the rule in `State.rules` covers each one from now on.
+pub fn Transaction.commit(self, edit state: State, dropped: DroppedDiffers) {
+  // Each of its declarations is saved, so the rule in `State.rules` covers each one from now on.
   claim if succeeds {
     every decision in @decisions {
       if decision is :differ(a, b) { state.groups.declared(a, b) }
@@ -33,7 +33,7 @@ pub fn Transaction.commit(self, edit state: State, dropped: Dropped) {
   // reviewer has seen them together.
   claim if succeeds {
     every a: Text, b: Text {
-      if dropped.has((a, b)) and @has_accepted_join(state.groups, a) and state.groups.same(a, b) {
+      if dropped.has(a, b) and @has_accepted_join(state.groups, a) and state.groups.same(a, b) {
         (old state).groups.same(a, b) or @draft.groups.same(a, b)
       }
     }
@@ -47,7 +47,7 @@ pub fn Transaction.commit(self, edit state: State, dropped: Dropped) {
   // The history gains just these decisions, for the transactions that are still open.
   claim if succeeds { has_recorded(state.history, old state.history, @decisions) }
 
-  held = @held_apart(state.groups, dropped)
+  at_risk = dropped.at_risk_from(self, state.groups)
   for index, decision in @decisions {
     invariant if old state.groups.is_valid() {
       state.groups.is_valid() and is_outcome(state.groups, old state.groups, @decisions[..index])
@@ -88,7 +88,7 @@ pub fn Transaction.commit(self, edit state: State, dropped: Dropped) {
     }
   }
 
-  @check_accepted(state.groups, held)
+  at_risk.check_not_chained_by(self, state.groups)
 
   // This comes last, or the transaction would conflict with itself.
   @record_in(edit state.history)

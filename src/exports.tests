@@ -1,7 +1,7 @@
 // Compares exports with a slow model that has no marks: it keeps every event in a list.
 import sim
 import ./changes { Changes }
-import ./review { Transaction }
+import ./review { DroppedDiffers, Transaction }
 import ./samples { sample, today }
 
 // One id begins with another, which a walk by key mustn't skip.
@@ -63,7 +63,7 @@ fn Timeline.review_at_random(edit self) {
   }
 
   if Sim.below(5) == 0 { return }  // It's rolled back.
-  transaction.commit(edit @saved, Set())
+  transaction.commit(edit @saved, DroppedDiffers())
   @events.append(events)
 }
 

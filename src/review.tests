@@ -6,10 +6,14 @@ const ids: List<Text> = ["a", "b", "c", "d", "e"]
 
 fn new_state() -> State { state_with(blank_samples(ids)) }
 
+fn dropped_of(differs: [(Text, Text)]) -> DroppedDiffers {
+  DroppedDiffers { sources: Set.of(differs) }
+}
+
 // Like the store, this keeps the edits only if the commit succeeds.
-fn try_commit(edit state: State, transaction: Transaction, dropped: Dropped = Set()) -> Bool {
+fn try_commit(edit state: State, transaction: Transaction, dropped: [(Text, Text)] = []) -> Bool {
   var changed = copy state
-  transaction.commit(edit changed, dropped) catch _ { return false }
+  transaction.commit(edit changed, dropped_of(dropped)) catch _ { return false }
   state = changed
   true
 }
@@ -56,7 +60,7 @@ type Trial {
   view: Model,
   actions: List<Action> = [],
   missed: List<Action> = [],  // what others have committed since it began
-  dropped: Dropped = Set(),
+  dropped: List<(Text, Text)> = [],
   accepted: List<Text> = [],  // a source of each join that ACCEPT made
 }
 
@@ -269,18 +273,19 @@ test "a full transaction refuses more decisions, and can still be committed" {
 fn pair_of(a: Text, b: Text) -> Pair { Pair { shortfall: 0, a, b } }
 
 fn Trial.accept(edit self, page: [Pair]) {
+  dropped = dropped_of(@dropped)
   var view = copy @view, joins = List<Action>(), sources = List<Text>()
   for pair in page {
     action = Action.joined(pair.a, pair.b)
     if @view.after(action) is none or view.record(pair.a).has(pair.b) { continue }
     view = view.after(action) else {
-      expect @real.after_accepting(page, @dropped) fails :different(_)
+      expect @real.after_accepting(page, dropped) fails :different(_)
       return
     }
 
     for (a, b) in @dropped {
       if view.record(a).has(b) and not @view.record(a).has(b) {
-        expect @real.after_accepting(page, @dropped) fails :differ_dropped(a, b)
+        expect @real.after_accepting(page, dropped) fails :differ_dropped(a, b)
         return
       }
     }
@@ -289,7 +294,7 @@ fn Trial.accept(edit self, page: [Pair]) {
     sources.push(pair.a)
   }
 
-  accepted = @real.after_accepting(page, @dropped)
+  accepted = @real.after_accepting(page, dropped)
   for id in ids {
     record = @view.record(id)
     if not page.any(pair => record.has(pair.a) or record.has(pair.b)) {
@@ -305,7 +310,7 @@ fn Trial.accept(edit self, page: [Pair]) {
 }
 
 test "pages that are accepted among other decisions and commits agree with the model" {
-  dropped = each<Dropped>(Set(), Set.of([("a", "b")]), Set.of([("c", "a"), ("d", "e")]))
+  dropped = each<List<(Text, Text)>>([], [("a", "b")], [("c", "a"), ("d", "e")])
   simulate(() => {
     var team = Team(2)
     for _ in 0..30 {
@@ -329,28 +334,28 @@ test "a page's joins have to fit by weight, and a pair that's passed over weighs
   var transaction = Transaction("ann", new_state())
   for _ in 0..9_997 { transaction.differ("d", "e") }
   heavy = [pair_of("a", "b"), pair_of("c", "d"), pair_of("a", "c")]
-  expect transaction.after_accepting(heavy, Set()) fails :transaction_full
+  expect transaction.after_accepting(heavy, dropped_of([])) fails :transaction_full
 
   light = [pair_of("a", "b"), pair_of("a", "c"), pair_of("c", "d")]
-  full = transaction.after_accepting(light + [pair_of("b", "c"), pair_of("d", "e")], Set())
+  full = transaction.after_accepting(light + [pair_of("b", "c"), pair_of("d", "e")], dropped_of([]))
   expect full.decision_count() == 10_000
-  expect full.after_accepting(heavy, Set()).decision_count() == 10_000
+  expect full.after_accepting(heavy, dropped_of([])).decision_count() == 10_000
 }
 
 test "for one pair, a dropped DIFFER is the last reason to refuse a page" {
   var transaction = Transaction("ann", new_state())
   page = [pair_of("a", "b"), pair_of("a", "c")]
   transaction.differ("b", "c")
-  expect transaction.after_accepting(page, Set.of([("a", "c")])) fails :different(_)
-  expect transaction.after_accepting(page, Set.of([("b", "a")])) fails :differ_dropped("b", "a")
+  expect transaction.after_accepting(page, dropped_of([("a", "c")])) fails :different(_)
+  expect transaction.after_accepting(page, dropped_of([("b", "a")])) fails :differ_dropped("b", "a")
 
   for _ in 0..9_999 { transaction.differ("d", "e") }
-  expect transaction.after_accepting(page, Set.of([("a", "b")])) fails :transaction_full
+  expect transaction.after_accepting(page, dropped_of([("a", "b")])) fails :transaction_full
 }
 
 test "a commit may chain a dropped DIFFER's sources, unless it's by ACCEPT and nobody saw it" {
   var team = Team(2)
-  team.trials[0].dropped = Set.of([("b", "c")])
+  team.trials[0].dropped = [("b", "c")]
   team.trials[1].decide(:joined("a", "c"))
   how = each("accepted", "by hand", "she joined them", "he joined them", "elsewhere")
   match how {

@@ -10,7 +10,7 @@ import ./offers { Cursor }
 import ./pairs { Pair }
 import ./protocol { ReplySize, Request }
 import ./rejection { Rejection }
-import ./review { changes_only_page, Dropped, merges_none_of, Transaction }
+import ./review { changes_only_page, DroppedDiffers, merges_none_of, Transaction }
 import ./state { database, State }
 
 // The connection's task owns this, so a transaction is rolled back when its connection ends.
@@ -19,7 +19,8 @@ pub type Session {
   transaction: Transaction? = none,
   cursor: Cursor? = none,
   page: List<Pair>? = none,  // what the cursor's latest fetch returned
-  dropped: Dropped = Set(),  // the DIFFERs that have been lost since that fetch
+  // the DIFFERs that have been dropped since that fetch
+  dropped: DroppedDiffers = DroppedDiffers(),
   export: Export? = none,
 }
 
@@ -39,14 +40,14 @@ pub fn Session.run(edit self, request: Request) -> Text {
     saved_state.Database.change returned _
   }
 
-  // Only a failed COMMIT loses a DIFFER, which is then remembered for as long as the page is kept.
+  // Only a failed COMMIT drops a DIFFER, which is then remembered for as long as the page is kept.
   claim if succeeds and request is :fetch(_) | :open_cursor(_) {
     @dropped.is_empty()
   } else {
     @page == old @page and every a: Text, b: Text {
-      @dropped.has((a, b))
-        == ((old @dropped).has((a, b))
-          or (request is :commit and fails and @has_lost(old @transaction, a, b)))
+      @dropped.has(a, b)
+        == ((old @dropped).has(a, b)
+          or (request is :commit and fails and @has_dropped(old @transaction, a, b)))
     }
   }
 
@@ -68,7 +69,7 @@ pub fn Session.run(edit self, request: Request) -> Text {
     :open_cursor(min_score) => {
       @cursor = Cursor { min_score }
       @page = none
-      @dropped = Set()
+      @dropped = DroppedDiffers()
       "OK"
     }
     :fetch(count) => @fetch(count)
@@ -97,7 +98,7 @@ pub fn Session.run(edit self, request: Request) -> Text {
   }
 }
 
-spec fn Session.has_lost(self, was_open: Transaction?, a: Text, b: Text) -> Bool {
+spec fn Session.has_dropped(self, was_open: Transaction?, a: Text, b: Text) -> Bool {
   @page is not none and @transaction is none and was_open is some(ended) and ended.has_differ(a, b)
 }
 
@@ -120,7 +121,7 @@ fn Session.fetch(edit self, count: ReplySize) -> Text {
   offered = page.offers(state)
   @cursor = page.cursor
   @page = page.pairs
-  @dropped = Set()
+  @dropped = DroppedDiffers()
   "OK {json.encode(offered)}"
 }
 
@@ -182,7 +183,7 @@ fn Session.commit(edit self) -> Text {
     if rejection is :not_saved {
       @transaction = transaction  // The reviewer's work is kept for another try.
     } else if @page is not none {
-      transaction.add_differs_to(edit @dropped)
+      @dropped.add_from(transaction)
     }
 
     fail rejection

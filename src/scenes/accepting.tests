@@ -289,8 +289,9 @@ test "an accepted page doesn't chain a dropped DIFFER's sources through a join t
 type Ending = commit | conflict | maybe_saved | not_saved | rollback
 type Step = differ | join | accept | turn_page | bob_joins | bob_separates
 
-// What Ann has declared in her open transaction, and what she has lost since she got her page.
-type Retries { declared: List<(Text, Text)> = [], lost: List<(Text, Text)> = [] }
+// What Ann has declared in her open transaction, and what failed commits have dropped since she got
+// her page.
+type Retries { declared: List<(Text, Text)> = [], dropped: List<(Text, Text)> = [] }
 
 fn are_together(connection: Str, pair: (Text, Text)) -> Bool {
   sources_of(connection, pair.0).words().has(pair.1)
@@ -309,7 +310,7 @@ fn Retries.run_transaction(edit self) {
       :accept => @accept()
       :turn_page => {
         send_all("ann", ["CURSOR", "FETCH {3 + Sim.below(3)}"])
-        @lost.clear()
+        @dropped.clear()
       }
       :bob_joins => for request in ["BEGIN", "JOIN {a} {b}", "COMMIT"] { _ = send("bob", request) }
       :bob_separates => for request in ["BEGIN", "SEPARATE {a}", "COMMIT"] {
@@ -318,13 +319,13 @@ fn Retries.run_transaction(edit self) {
     }
   }
 
-  apart = @lost.filter(pair => not are_together("ann", pair) and not are_together("bob", pair))
+  apart = @dropped.filter(pair => not are_together("ann", pair) and not are_together("bob", pair))
   @end(sim.one_of(Ending.all))
   if not has_own_join { expect not apart.any(pair => are_together("bob", pair)) }
 }
 
 fn Retries.accept(self) {
-  apart = @lost.filter(pair => not are_together("ann", pair))
+  apart = @dropped.filter(pair => not are_together("ann", pair))
   reply = send("ann", "ACCEPT")
   expect not apart.any(pair => are_together("ann", pair))
   if not reply.starts_with("OK ") and not reply.starts_with("ERR different ") {
@@ -344,15 +345,13 @@ fn Retries.end(edit self, ending: Ending) {
   }
 
   code = send("ann", "COMMIT").words().get(1) else ""
-  if code is "conflict" | "maybe_saved" { @lost.extend(@declared) }
+  if code is "conflict" | "maybe_saved" { @dropped.extend(@declared) }
   if code == "not_saved" { send_all("ann", ["ROLLBACK"]) }
   set_disk_fault(:ok)
   wait(10s)  // The store takes writes again once it has mended its journal.
 }
 
-test "however her commits fail, ACCEPT never merges two sources whose DIFFER Ann has lost" (
-  _seed: u64,
-) {
+test "however commits fail, ACCEPT never merges two sources whose DIFFER was dropped" (_seed: u64) {
   with_sources(queue, () => {
     var retries = Retries {}
     send_all("ann", ["CURSOR", "FETCH {3 + Sim.below(3)}"])
