@@ -9,7 +9,7 @@ import ./state { State }
 
 pub data Cursor { min_score: Percent, passed: Pair? = none }
 
-// The pairs that a fetch found, and the cursor for the next one.
+// What one FETCH returns: the pairs that it found, and the cursor for the next one.
 pub data Page { pairs: List<Pair>, cursor: Cursor }
 
 spec fn Cursor.has_passed(self, pair: Pair) -> Bool { @passed is some(last) and pair <= last }

@@ -272,20 +272,20 @@ test "a full transaction refuses more decisions, and can still be committed" {
 
 fn pair_of(a: Text, b: Text) -> Pair { Pair { shortfall: 0, a, b } }
 
-fn Trial.accept(edit self, page: [Pair]) {
+fn Trial.accept(edit self, pairs: [Pair]) {
   dropped = dropped_of(@dropped)
   var view = copy @view, joins = List<Action>(), sources = List<Text>()
-  for pair in page {
+  for pair in pairs {
     action = Action.joined(pair.a, pair.b)
     if @view.after(action) is none or view.record(pair.a).has(pair.b) { continue }
     view = view.after(action) else {
-      expect @real.after_accepting(page, dropped) fails :different(_)
+      expect @real.after_accepting(pairs, dropped) fails :different(_)
       return
     }
 
     for (a, b) in @dropped {
       if view.record(a).has(b) and not @view.record(a).has(b) {
-        expect @real.after_accepting(page, dropped) fails :differ_dropped(a, b)
+        expect @real.after_accepting(pairs, dropped) fails :differ_dropped(a, b)
         return
       }
     }
@@ -294,10 +294,10 @@ fn Trial.accept(edit self, page: [Pair]) {
     sources.push(pair.a)
   }
 
-  accepted = @real.after_accepting(page, dropped)
+  accepted = @real.after_accepting(pairs, dropped)
   for id in ids {
     record = @view.record(id)
-    if not page.any(pair => record.has(pair.a) or record.has(pair.b)) {
+    if not pairs.any(pair => record.has(pair.a) or record.has(pair.b)) {
       expect accepted.draft.record_of(id) == @real.draft.record_of(id)
     }
   }
@@ -319,8 +319,8 @@ test "pages that are accepted among other decisions and commits agree with the m
       match Sim.below(4) {
         0 => team.commit(turn)
         1 => {
-          page = List.filled_by(Sim.below(5), _ => pair_of(sim.one_of(ids), sim.one_of(ids)))
-          team.trials[turn].accept(page)
+          pairs = List.filled_by(Sim.below(5), _ => pair_of(sim.one_of(ids), sim.one_of(ids)))
+          team.trials[turn].accept(pairs)
         }
         else => team.trials[turn].decide_at_random()
       }
@@ -344,13 +344,16 @@ test "a page's joins have to fit by weight, and a pair that's passed over weighs
 
 test "for one pair, a dropped DIFFER is the last reason to refuse a page" {
   var transaction = Transaction("ann", new_state())
-  page = [pair_of("a", "b"), pair_of("a", "c")]
+  pairs = [pair_of("a", "b"), pair_of("a", "c")]
   transaction.differ("b", "c")
-  expect transaction.after_accepting(page, dropped_of([("a", "c")])) fails :different(_)
-  expect transaction.after_accepting(page, dropped_of([("b", "a")])) fails :differ_dropped("b", "a")
+  expect transaction.after_accepting(pairs, dropped_of([("a", "c")])) fails :different(_)
+  expect transaction.after_accepting(pairs, dropped_of([("b", "a")])) fails :differ_dropped(
+    "b",
+    "a",
+  )
 
   for _ in 0..9_999 { transaction.differ("d", "e") }
-  expect transaction.after_accepting(page, dropped_of([("a", "b")])) fails :transaction_full
+  expect transaction.after_accepting(pairs, dropped_of([("a", "b")])) fails :transaction_full
 }
 
 test "a commit may chain a dropped DIFFER's sources, unless it's by ACCEPT and nobody saw it" {

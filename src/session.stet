@@ -7,7 +7,7 @@ import server/rules
 import server/saved_state
 import ./exports { Export }
 import ./offers { Cursor }
-import ./pairs { Pair }
+import ./paging { Paging }
 import ./protocol { ReplySize, Request }
 import ./rejection { Rejection }
 import ./review { changes_only_page, DroppedDiffers, merges_none_of, Transaction }
@@ -17,10 +17,7 @@ import ./state { database, State }
 pub type Session {
   reviewer: Text,
   transaction: Transaction? = none,
-  cursor: Cursor? = none,
-  page: List<Pair>? = none,  // what the cursor's latest fetch returned
-  // the DIFFERs that have been dropped since that fetch
-  dropped: DroppedDiffers = DroppedDiffers(),
+  paging: Paging = :no_cursor,
   export: Export? = none,
 }
 
@@ -42,11 +39,11 @@ pub fn Session.run(edit self, request: Request) -> Text {
 
   // Only a failed COMMIT drops a DIFFER, which is then remembered for as long as the page is kept.
   claim if succeeds and request is :fetch(_) | :open_cursor(_) {
-    @dropped.is_empty()
+    @paging.dropped().is_empty()
   } else {
-    @page == old @page and every a: Text, b: Text {
-      @dropped.has(a, b)
-        == ((old @dropped).has(a, b)
+    @paging.page() == (old @paging).page() and every a: Text, b: Text {
+      @paging.dropped().has(a, b)
+        == ((old @paging).dropped().has(a, b)
           or (request is :commit and fails and @has_dropped(old @transaction, a, b)))
     }
   }
@@ -67,9 +64,7 @@ pub fn Session.run(edit self, request: Request) -> Text {
     :source(id) => "OK {json.encode(@view().source(id))}"
     :show(id) => @show(id)
     :open_cursor(min_score) => {
-      @cursor = Cursor { min_score }
-      @page = none
-      @dropped = DroppedDiffers()
+      @paging = :opened(Cursor { min_score })
       "OK"
     }
     :fetch(count) => @fetch(count)
@@ -99,7 +94,10 @@ pub fn Session.run(edit self, request: Request) -> Text {
 }
 
 spec fn Session.has_dropped(self, was_open: Transaction?, a: Text, b: Text) -> Bool {
-  @page is not none and @transaction is none and was_open is some(ended) and ended.has_differ(a, b)
+  @paging.page() is not none
+    and @transaction is none
+    and was_open is some(ended)
+    and ended.has_differ(a, b)
 }
 
 // The data as this reviewer sees it. The copy shares its tables' rows, so it's cheap.
@@ -115,13 +113,11 @@ fn Session.show(self, id: Str) -> Text { "OK {json.encode(@view().record_of(id))
 
 // A fetch may have to pass a great many settled pairs, so other reviewers are served meanwhile.
 fn Session.fetch(edit self, count: ReplySize) -> Text {
-  cursor = @cursor else fail Rejection.no_cursor
+  cursor = @paging.cursor() else fail Rejection.no_cursor
   state = @view()
   page = cores.compute(() => cursor.fetch(state, count)) else fail Rejection.busy
   offered = page.offers(state)
-  @cursor = page.cursor
-  @page = page.pairs
-  @dropped = DroppedDiffers()
+  @paging = :fetched(page, DroppedDiffers())
   "OK {json.encode(offered)}"
 }
 
@@ -132,17 +128,17 @@ fn Session.accept(edit self) -> Text {
   claim if succeeds {
     old @transaction is some(before)
       and @transaction is some(after)
-      and @page is some(offered)
-      and merges_none_of(@dropped, after.draft.groups, before.draft.groups)
+      and @paging.page() is some(page)
+      and merges_none_of(@paging.dropped(), after.draft.groups, before.draft.groups)
       and if before.draft.groups.is_valid() {
-        changes_only_page(after.draft.groups, before.draft.groups, offered)
+        changes_only_page(after.draft.groups, before.draft.groups, page.pairs)
       }
   }
 
   edit transaction = @transaction else fail Rejection.no_transaction
-  page = @page else fail Rejection.no_page
-  accepted =
-    cores.compute(() => transaction.after_accepting(page, @dropped)) else fail Rejection.busy
+  page = @paging.page() else fail Rejection.no_page
+  accepted = cores.compute(() => transaction.after_accepting(page.pairs, @paging.dropped()))
+    else fail Rejection.busy
   join_count = accepted.decision_count() - transaction.decision_count()
   transaction = accepted
   "OK {join_count}"
@@ -177,13 +173,13 @@ fn Session.check_no_transaction(self) {
 fn Session.commit(edit self) -> Text {
   transaction = @transaction.take() else fail Rejection.no_transaction
   save((state, _) => {
-    transaction.commit(edit state, @dropped)
+    transaction.commit(edit state, @paging.dropped())
     "OK {transaction.decision_count()}"
   }) catch rejection {
     if rejection is :not_saved {
       @transaction = transaction  // The reviewer's work is kept for another try.
-    } else if @page is not none {
-      @dropped.add_from(transaction)
+    } else {
+      @paging.remember_differs_of(transaction)
     }
 
     fail rejection
