@@ -32,8 +32,7 @@ type Token =
 
 fn read_tokens(field: Str) -> List<Token> {
   var tokens = List<Token>(), rest = field
-  while rest.bytes.decode_char(0) is some((first, _)) {
-    (found, after) = split_token(rest, first)
+  while split_token(rest) is some((found, after)) {
     if found is some(token) { tokens.push(token) }
     rest = after
   }
@@ -41,15 +40,17 @@ fn read_tokens(field: Str) -> List<Token> {
   tokens
 }
 
-// Returns the token that the text begins with, and the rest. A space has no token, and nor does
-// punctuation with no digits among it. A word is a run of letters, so "floor" has no "or".
-fn split_token(text: Str, first: Char) -> (Token?, Str) {
+// Returns the token that the text begins with and the rest, or none if it's empty. A space has no
+// token, and nor does punctuation with no digits among it. A word is a run of letters, so "floor"
+// has no "or".
+fn split_token(text: Str) -> (Token?, Str)? {
+  (first, size) = try text.bytes.decode_char(0)
   if unicode.is_letter(first) {
     (word, rest) = unicode.split_prefix_where(text, c => unicode.is_letter(c))
     return (word_token(word), rest)
   }
 
-  if ends_digits(first) { return (sign_token(first), text[first.utf8_size()..]) }
+  if ends_digits(first) { return (sign_token(first), text[size..]) }
   (run, rest) = unicode.split_prefix_where(text, c => not ends_digits(c))
   (if run.chars.any(c => unicode.is_digit(c)) { :digits(run) } else { none }, rest)
 }
@@ -85,21 +86,26 @@ fn digit_count(run: Str) -> Int {
 // ## Where the field is cut
 
 // A range of the tokens. Each piece but the first begins with its cut.
-type Piece { start: Size, end: Size, digit_count: Int = 0 }
+type Piece { start: Size, end: Size, digit_count: Int }
 
 fn cut_into_pieces(tokens: [Token]) -> List<Piece> {
-  var pieces = List<Piece>(), piece = Piece { start: 0, end: 0 }
+  claim every piece in result { piece.start <= piece.end <= tokens.size }
+
+  var pieces = List<Piece>(), start = 0
   for at, token in tokens {
     if token is :slash | :separator {
-      pieces.push(replace(edit piece, Piece { start: at, end: at }))
+      pieces.push(piece_of(tokens, start, at))
+      start = at
     }
-
-    if token is :digits(run) { piece.digit_count += digit_count(run) }
-    piece.end = at + 1
   }
 
-  pieces.push(piece)
+  pieces.push(piece_of(tokens, start, tokens.size))
   pieces
+}
+
+fn piece_of(tokens: [Token], start: Size, end: Size) -> Piece {
+  count = tokens[start..end].sum(token => if token is :digits(run) { digit_count(run) } else { 0 })
+  Piece { start, end, digit_count: count }
 }
 
 // ## What's an extension
