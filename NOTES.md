@@ -34,9 +34,6 @@
 - Dropped DIFFERs add up over failed commits, and a refusal names the earliest of those that its pair would merge. Settling one only counts while its sources are together or kept apart, so after a ROLLBACK or a SEPARATE it holds ACCEPT back again.
 
 ### Reading a field
-- A new source is compared only with those whose name sounds the same, whose house number and street agree, whose email is equal, or who have a phone number that ends like one of its own, and with at most 32 of each kind. Each phone number is a kind, and so is each of the two ways in which an address may be read. So a duplicate can go unoffered. JOIN accepts any two sources.
-- The house number is the first that doesn't follow "flat", "apartment", "unit" or "suite". The street is the first word of three or more characters after it, or in the whole address. So "4/12 Elm St" isn't seen to be at "12 Elm St".
-- Only the first 16 words of a name or an address are scored, but Mr, Mrs, Ms and Miss count anywhere in a name.
 - For a score, punctuation other than an apostrophe separates words. So "J.R." is two words and "JR" is one.
 - In a phone field, "or" is a word if no letter touches it, so "5550100or5550199" is two numbers. Every digit counts toward a piece's seven, even in a prefix or an extension, and a filler or such an extension takes up one of the three places.
 - In an email, case is ignored letter by letter in any alphabet, so "É" is "é" but "ß" isn't "ss". Any white space around it is dropped, including tabs and no-break spaces.

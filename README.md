@@ -1,17 +1,15 @@
 # Merge desk
-A TCP server on which reviewers clean up a customer list. It offers likely duplicates, best first, lets each reviewer try merges in a private transaction, and can separate a merged record again later. The cleaned list can be exported, whole or as the changes since last time.
+After years of imports, a customer list holds the same people under several spellings. The merge desk is a TCP server on which reviewers clean up such a list. It offers them the likely duplicates, best first, and they merge the pairs that are right and mark those that are wrong. The cleaned list can then be exported. The imported rows are never changed, so a merge can always be undone.
+
+## Cleaning up a list
+Build the server, and start it with one reviewer, Ann. It keeps its data in a new folder named data.
 
     stet build
-    REVIEWERS=ann:ann-0123456789abcdef tmp/main --listen 127.0.0.1:7000 --data data
+    REVIEWERS=ann:ann-0123456789abcdef tmp/main --listen 127.0.0.1:7000
 
-REVIEWERS lists `name:token` pairs, with commas between them. Make each token from 16 random bytes. Any reviewer may send any request. Nothing is encrypted, so reach the server from other machines through a tunnel.
+In another terminal, connect with `nc 127.0.0.1 7000`, and type the lines that follow each `>`. The other lines are the server's replies.
 
-Stop the server before you copy, move or replace its data folder. A journal that was cut short, as by a bad copy, still opens with a warning in the log, and the later commits are then lost. But if the server was stopped cleanly it can tell that commits are missing, and won't start until you copy the folder again, or remove its `state.end` to go on without them.
-
-**After you restore a backup, or lose the end of the journal, take a whole export.** Such a folder can't know which marks were given out, so it may accept an old one and leave changes out.
-
-## A session
-Connect with a client such as `nc 127.0.0.1 7000`, and type the lines after `>`.
+**1. Import your customers.** Sign in, and say how far you trust each system that they come from, from 0 to 100. Then add that system's rows, which the desk calls *sources*.
 
     > LOGIN ann-0123456789abcdef
     OK "ann"
@@ -19,43 +17,68 @@ Connect with a client such as `nc 127.0.0.1 7000`, and type the lines after `>`.
     OK
     > TRUST shop 40
     OK
-    > ADD [{"id":"b7","system":"billing","updated":"2019-03-01","name":"Robert Fischer","address":"12 Elm Street"}]
+    > ADD [{"id":"b1","system":"billing","updated":"2019-03-01","name":"Ann Lee","phone":"212 555 0100"}]
     OK 1
-    > ADD [{"id":"s2","system":"shop","updated":"2024-06-09","name":"FISHER, Bob","address":"12 elm st.","phone":"212 555 0100"}]
+    > ADD [{"id":"b2","system":"billing","updated":"2019-03-01","name":"Mr J Smith","address":"7 Oak Rd"}]
     OK 1
+    > ADD [{"id":"b3","system":"billing","updated":"2019-03-01","name":"Robert Fischer","address":"12 Elm Street"}]
+    OK 1
+    > ADD [{"id":"s1","system":"shop","updated":"2024-06-09","name":"LEE, Ann","phone":"(212) 555-0100"}]
+    OK 1
+    > ADD [{"id":"s2","system":"shop","updated":"2024-06-09","name":"Mrs J Smith","address":"7 Oak Road"}]
+    OK 1
+    > ADD [{"id":"s3","system":"shop","updated":"2024-06-09","name":"Bob Fisher","address":"12 elm st.","phone":"312 555 0177"}]
+    OK 1
+
+**2. Fetch a page.** Open a cursor, and ask for up to ten pairs. This list has three, which are b1 and s1, b2 and s2, and b3 and s3. Each has a score out of 100.
+
     > CURSOR
     OK
     > FETCH 10
-    OK [{"score":76,"a":{"id":"b7","system":"billing","updated":"2019-03-01","name":"Robert Fischer","address":"12 Elm Street"},"b":{"id":"s2","system":"shop","updated":"2024-06-09","name":"FISHER, Bob","address":"12 elm st.","phone":"212 555 0100"}}]
+    OK [{"score":80,"a":{"id":"b1","system":"billing","updated":"2019-03-01","name":"Ann Lee","phone":"212 555 0100"},"b":{"id":"s1","system":"shop","updated":"2024-06-09","name":"LEE, Ann","phone":"(212) 555-0100"}},{"score":79,"a":{"id":"b2","system":"billing","updated":"2019-03-01","name":"Mr J Smith","address":"7 Oak Rd"},"b":{"id":"s2","system":"shop","updated":"2024-06-09","name":"Mrs J Smith","address":"7 Oak Road"}},{"score":76,"a":{"id":"b3","system":"billing","updated":"2019-03-01","name":"Robert Fischer","address":"12 Elm Street"},"b":{"id":"s3","system":"shop","updated":"2024-06-09","name":"Bob Fisher","address":"12 elm st.","phone":"312 555 0177"}}]
+
+**3. Mark the wrong pair.** The Smiths are a husband and wife, so begin a transaction and declare them different. Once that's committed, they can never be merged.
+
     > BEGIN
     OK
-    > JOIN b7 s2
-    OK {"sources":["b7","s2"],"name":{"value":"Robert Fischer","source":"b7","system":"billing"},"address":{"value":"12 Elm Street","source":"b7","system":"billing"},"phone":{"value":"212 555 0100","source":"s2","system":"shop"}}
-    > COMMIT
-    OK 1
+    > DIFFER b2 s2
+    OK
 
-## A page at a time
-Near the top of the queue almost every pair is a true duplicate. So read a page, deal with the few wrong pairs, and accept the rest. Here the page is a1/a2, b1/b2 and c1/c2, shown without their fields, and the second is wrong.
+**4. Accept the rest, and commit.** ACCEPT merges the other two pairs on the page. Nobody else sees your three decisions until COMMIT saves them.
 
-    > CURSOR 90
-    OK
-    > FETCH 3
-    OK [{"score":100,"a":{"id":"a1",...},"b":{"id":"a2",...}},{"score":100,"a":{"id":"b1",...},"b":{"id":"b2",...}},{"score":100,"a":{"id":"c1",...},"b":{"id":"c2",...}}]
-    > BEGIN
-    OK
-    > DIFFER b1 b2
-    OK
     > ACCEPT
     OK 2
     > COMMIT
     OK 3
 
-Then fetch the next page. After a conflict or a ROLLBACK you still have this one, but none of your decisions. So **send your DIFFERs again** after BEGIN, and only then ACCEPT. If you forget one that a failed COMMIT lost, ACCEPT won't merge its sources, and names them. One that you dropped by ROLLBACK holds nothing back.
+With a longer list, you would now fetch the next page. If another reviewer has contradicted you, COMMIT gives `conflict` and saves nothing. You then still have the page but none of your decisions, so send BEGIN and **your DIFFERs again** before you accept it.
 
-## The protocol
+**5. Export the cleaned list.** The six sources now make four *records*. Each field comes from the most trusted system that has it, and names its source. Send NEXT until the list is empty, and keep the number that EXPORT returns, which lets you ask for just the changes next time.
+
+    > EXPORT
+    OK 9
+    > NEXT 100
+    OK [{"sources":["b1","s1"],"name":{"value":"Ann Lee","source":"b1","system":"billing"},"phone":{"value":"212 555 0100","source":"b1","system":"billing"}},{"sources":["b2"],"name":{"value":"Mr J Smith","source":"b2","system":"billing"},"address":{"value":"7 Oak Rd","source":"b2","system":"billing"}},{"sources":["b3","s3"],"name":{"value":"Robert Fischer","source":"b3","system":"billing"},"address":{"value":"12 Elm Street","source":"b3","system":"billing"},"phone":{"value":"312 555 0177","source":"s3","system":"shop"}},{"sources":["s2"],"name":{"value":"Mrs J Smith","source":"s2","system":"shop"},"address":{"value":"7 Oak Road","source":"s2","system":"shop"}}]
+    > NEXT 100
+    OK []
+
+That's the main job, and the rest of this page is for reference.
+
+## Running the server
+`--listen` gives the address, and `--data` can name another folder for the data. REVIEWERS lists `name:token` pairs, with commas between them. Make each token from 16 random bytes. Any reviewer may send any request. Nothing is encrypted, so reach the server from other machines through a tunnel.
+
+Stop the server before you copy, move or replace its data folder. A journal that was cut short, as by a bad copy, still opens with a warning in the log, and the later commits are then lost. But if the server was stopped cleanly it can tell that commits are missing, and won't start until you copy the folder again, or remove its `state.end` to go on without them.
+
+**After you restore a backup, or lose the end of the journal, take a whole export.** Such a folder can't know which marks were given out, so it may accept an old one and leave changes out.
+
+When the server is at its memory limit, writes give `not_saved`, and a large export of changes ends the connection. A whole export still works.
+
+A data folder from before exports opens with all of its data, and if it has any sources, the server moves it to mark 2 as it starts (see [Exports](#exports)). **A version from before exports refuses any folder that's past mark 1,** so keep a backup if you may want to go back. Forcing it to open one drops the marks, as restoring a backup does. If you ever went back before that was refused, take a whole export once.
+
+## Requests
 A *source* is one imported row, and never changes. A *record* is one or more sources that have been joined, and the id of any of them names it.
 
-A request is one line of up to 1 MiB. The reply is one line too: `OK`, perhaps with JSON, or `ERR`, a code and an explanation. A write is answered once it's on disk.
+A request is one line of up to 1 MiB. Once it has begun, the whole line has to arrive within 30 seconds, or the connection ends. The reply is one line too: `OK`, perhaps with JSON, or `ERR`, a code and an explanation. A write is answered once it's on disk.
 
 | Request | What it does |
 |-|-|
@@ -81,39 +104,26 @@ JOIN, DIFFER, SEPARATE and ACCEPT need a transaction, and TRUST, ADD and EXPORT 
 
 **Sources** have an `id` and a `system` of 1 to 64 visible ASCII characters, and an `updated` date that's no later than tomorrow. They may have a `name`, `address`, `phone` and `email`, of up to 500 bytes each. Any other field is refused.
 
-**A combined record** takes each field from the most trusted system that has it, then from the latest source, and then from the lowest id. A blank or a placeholder is used only if no source of the record has a real value, and then the same order decides among them. A value is a *placeholder* in just these cases:
+**Errors** other than a [conflict](#conflicts) change nothing and leave the transaction open: `unknown_command`, `bad_request`, `no_system`, `no_source`, `id_taken`, `future_date`, `no_cursor`, `no_page`, `no_export`, `no_mark` (higher than the present one), `no_transaction`, `in_transaction`, `different`, `differ_dropped`, `together`, `not_merged`, `too_many_sources` (over 1,000 in a record), `transaction_full`, `busy` and `not_saved`. The connection closes after `not_signed_in` and `too_long`, and after `busy` if the server has no room for it. After `maybe_saved`, or no reply, the transaction is over and the write may or may not have happened.
+
+## Combined records
+A combined record takes each field from the most trusted system that has it, then from the latest source, and then from the lowest id. A blank or a placeholder is used only if no source of the record has a real value, and then the same order decides among them. A value is a *placeholder* in just these cases:
 - In any field: with case ignored, and punctuation and symbols read as spaces, it has no words, or its words are exactly "n a", "none", "null" or "unknown".
 - In the phone field: it has seven or more digits, and they're all the same digit.
 
 This list can't know every filler. Any other value counts as real, even "TBD", "NA" or a short phone number.
 
-**Scores** are half for the name, and a quarter each for the address and the phone number. They ignore case, accents, punctuation, word order, and common English nicknames and abbreviations, and allow for initials and typos. Pairs under 60 aren't offered, nor are those that are merged or kept apart. Between two merged records, only the best pair is offered.
-
-**Titles** are ignored too, except to tell a husband from his wife. If one name has Mr and none of Mrs, Ms and Miss, and the other has one of those three and no Mr, the pair scores at most 79, even with an equal email. A plain "J Smith" can still score 100 with each of them, and accepting both of those pairs merges all three.
-
-**A phone field** may hold several numbers. It's cut at each "/", "," and ";", and at the word "or" in any case. If two or more pieces have seven or more digits each, the first three of those are the source's numbers. Otherwise the whole field is one number. Either way, an extension is dropped and a filler counts as missing. Two phones agree if any number of one agrees with any number of the other.
-
-A field can't always show where a number ends, so this rule has limits. A fourth number is ignored. Numbers with only a space or "and" between them aren't told apart, nor is a short form such as "212 555 0100 / 0199". And "212/555-0100, 212/555-0199" loses its area codes.
-
-**An extension** starts at "#" or the word "x", "ext" or "extension", in any case, after any digit, however short the number is. A word is a run of letters, so "fax" has no "x". The extension is the digits that come next, up to a space, a letter, a "#" or a cut. A full number after it still counts, as in "2345 x6 / 312 555 0177". But once a number has seven digits, counting an extension's and not leading zeros, any letter ends it and the rest is dropped. A "#" that comes before a later full number, after a cut or an extension, is only its label, as in "212 555 0100, Work # 312 555 0177".
-
-A field can't always show what's an extension either. In "234567-12" and "234567 extn 12" it's read as part of the number, and in "212 555 0100, #1234567" as a second number. And in "Line 1 # 212-555-0100" the number is taken for an extension, and dropped. In "234567 x12 and 312 555 0177" the later number is dropped too, though after "/" or "," it would count.
-
-**An equal email** makes a full match of whichever of the address and the phone scores lower, or of just one if they tie. The name is still half of the score. An email is usable if it isn't a placeholder and, without the spaces around it, has exactly one "@" with something on each side. Two usable emails are equal if they differ only in case and in those spaces, so dots, accents and "+" tags count. Different, missing or unusable emails change nothing.
-
-**Text is compared in Unicode's composed form** (NFC), so it makes no difference whether a field was imported composed or decomposed. It's still stored and shown just as it came.
-
-**Pairs are found at import.** When a new version matches differently, stored sources aren't compared with each other again, and stored pairs keep their scores. A new source is compared with the stored ones by the new rules.
-
+## Accepting a page
 **Your page** is what this connection's latest successful FETCH returned, in a transaction or not, and may be empty. It stays through ACCEPT, COMMIT and ROLLBACK, and a successful CURSOR clears it.
 
 **ACCEPT** joins those pairs in the order in which they were offered, and doesn't move the cursor. It passes over a pair that's merged or kept apart in your transaction when you send it, or whose sources are together by its turn. Each join that it makes is one decision, in COMMIT's count, in conflicts and in the limit on a transaction.
 
 It makes all of its joins or none. The first that can't be made gives `transaction_full`, `too_many_sources`, `different` or `differ_dropped`. You get `different` if the page's joins would chain together two sources that are declared different, as c1/c2 and c1/c3 would after `DIFFER c2 c3`. Settle one of those pairs by JOIN or DIFFER, and accept again.
 
-**A dropped DIFFER** is one whose COMMIT ended in `conflict` or `maybe_saved`. Until this connection's next successful FETCH or CURSOR, an ACCEPT that would bring its sources together, even through a chain, gives `differ_dropped` and names both. Settle it by sending that DIFFER again, or by your own JOIN. Nothing is declared for you.
+**A dropped DIFFER** is one whose COMMIT ended in `conflict` or `maybe_saved`. Until this connection's next successful FETCH or CURSOR, an ACCEPT that would bring its sources together, even through a chain, gives `differ_dropped` and names both. Settle it by sending that DIFFER again, or by your own JOIN. Nothing is declared for you. A DIFFER that you gave up by ROLLBACK holds nothing back.
 
-**A commit conflicts,** saves nothing and ends the transaction if, because of a commit since its BEGIN:
+## Conflicts
+A commit conflicts, saves nothing and ends the transaction if, because of a commit since its BEGIN:
 - a JOIN would bring together two sources that are declared different, or make too large a record
 - a JOIN names a source whose record has been separated
 - a JOIN would merge two records that each hold such a source
@@ -124,14 +134,10 @@ It makes all of its joins or none. The first that can't be made gives `transacti
 
 The reply says which decision, as in `ERR conflict decision 2: bob declared a and c different`. Decisions that agree don't conflict, so if Ann joins a to b while Bob joins b to c, all three end up together.
 
-**Other errors** change nothing and leave the transaction open: `unknown_command`, `bad_request`, `no_system`, `no_source`, `id_taken`, `future_date`, `no_cursor`, `no_page`, `no_export`, `no_mark` (higher than the present one), `no_transaction`, `in_transaction`, `different`, `differ_dropped`, `together`, `not_merged`, `too_many_sources` (over 1,000 in a record), `transaction_full`, `busy` and `not_saved`. The connection closes after `not_signed_in` and `too_long`, and after `busy` if the server has no room for it. After `maybe_saved`, or no reply, the transaction is over and the write may or may not have happened.
-
 ## Exports
 An export shows the saved data at the moment of its EXPORT, whatever is committed, imported or trusted between NEXTs. Each record is just what SHOW gave then, and they come in order of their lowest source id, compared byte by byte. NEXT works in a transaction, but never shows its decisions. An export ends with its connection, and doesn't disturb a cursor.
 
-A *mark* is a whole number that stands for the saved data at one moment. Marks never go down or expire, and any reviewer can use one any number of times, even after a crash. Exporting saves nothing.
-
-Mark 1 is the empty list, so an export from it lists every record. A data folder from before exports opens with all of its data, and if it has any sources, the server moves it to mark 2 as it starts. **A version from before exports refuses any folder that's past mark 1,** so keep a backup if you may want to go back. Forcing it to open one drops the marks, as restoring a backup does. If you ever went back before that was refused, take a whole export once.
+A *mark* is a whole number that stands for the saved data at one moment. Marks never go down or expire, and any reviewer can use one any number of times, even after a crash. Exporting saves nothing. Mark 1 is the empty list, so an export from it lists every record.
 
 **A record has changed** if any of these has happened since the mark, even if it was later undone:
 - One of its sources was imported.
@@ -144,12 +150,18 @@ Mark 1 is the empty list, so an export from it lists every record. A data folder
 3. Drop each record of yours that shares a source with a listed one, and add those listed.
 4. Only then keep the new mark for tomorrow. If anything failed on the way, start again with the old one.
 
-If last night's mark was 3, and b7 and s2 have since been joined as above, your records b7 and s2 give way to this one:
+To carry on from the example above, say that b1 and s1 turn out to be two people. Once they're separated, an export from the last mark lists just those two, and they replace your merged record.
 
-    > EXPORT 3
-    OK 4
+    > BEGIN
+    OK
+    > SEPARATE b1
+    OK [{"id":"b1","system":"billing","updated":"2019-03-01","name":"Ann Lee","phone":"212 555 0100"},{"id":"s1","system":"shop","updated":"2024-06-09","name":"LEE, Ann","phone":"(212) 555-0100"}]
+    > COMMIT
+    OK 1
+    > EXPORT 9
+    OK 11
     > NEXT 100
-    OK [{"sources":["b7","s2"],"name":{"value":"Robert Fischer","source":"b7","system":"billing"},"address":{"value":"12 Elm Street","source":"b7","system":"billing"},"phone":{"value":"212 555 0100","source":"s2","system":"shop"}}]
+    OK [{"sources":["b1"],"name":{"value":"Ann Lee","source":"b1","system":"billing"},"phone":{"value":"212 555 0100","source":"b1","system":"billing"}},{"sources":["s1"],"name":{"value":"LEE, Ann","source":"s1","system":"shop"},"phone":{"value":"(212) 555-0100","source":"s1","system":"shop"}}]
     > NEXT 100
     OK []
 
@@ -157,84 +169,83 @@ After `no_mark`, a restore from a backup or a shortened journal, start over as o
 
 Other reviewers are served during any export. One of changes takes time by their number, except that after a change of trust it reads every merged record.
 
+## Matching
+**Scores** are half for the name, and a quarter each for the address and the phone number. They ignore case, accents, punctuation, word order, and common English nicknames and abbreviations, and allow for initials and typos. Pairs under 60 aren't offered, nor are those that are merged or kept apart. Between two merged records, only the best pair is offered.
+
+**Titles** are ignored too, except to tell a husband from his wife. If one name has Mr and none of Mrs, Ms and Miss, and the other has one of those three and no Mr, the pair scores at most 79, even with an equal email.
+
+**A phone field** may hold several numbers. It's cut at each "/", "," and ";", and at the word "or" in any case. If two or more pieces have seven or more digits each, the first three of those are the source's numbers. Otherwise the whole field is one number. Either way, an extension is dropped and a filler counts as missing. Two phones agree if any number of one agrees with any number of the other.
+
+**An extension** starts at "#" or the word "x", "ext" or "extension", in any case, after any digit, however short the number is. A word is a run of letters, so "fax" has no "x". The extension is the digits that come next, up to a space, a letter, a "#" or a cut. A "#" that comes before a later full number, after a cut or an extension, is only its label, as in "212 555 0100, Work # 312 555 0177".
+
+**A number ends** at the first word, "#", "," or ";" once it has seven digits, counting an extension's and not leading zeros, and the rest of its piece is dropped, or the rest of a field that's one number. Until then, a full number after an extension still counts, as in "2345 x6 312 555 0177".
+
+**An equal email** makes a full match of whichever of the address and the phone scores lower, or of just one if they tie. The name is still half of the score. An email is usable if it isn't a placeholder and, without the spaces around it, has exactly one "@" with something on each side. Two usable emails are equal if they differ only in case and in those spaces, so dots, accents and "+" tags count. Different, missing or unusable emails change nothing.
+
+**Text is compared in Unicode's composed form** (NFC), so it makes no difference whether a field was imported composed or decomposed. It's still stored and shown just as it came.
+
+**Pairs are found at import.** When a new version matches differently, stored sources aren't compared with each other again, and stored pairs keep their scores. A new source is compared with the stored ones by the new rules.
+
+### The limits of matching
+A duplicate can go unoffered, and a high score can be wrong, so read each page before you accept it. JOIN takes any two sources, whether or not they were offered.
+
+**Some pairs are never compared.**
+- A new source is compared only with those whose name sounds the same, whose house number and street agree, whose email is equal, or who have a phone number that ends like one of its own, and with at most 32 of each kind. Each phone number is a kind, and so is each of the two ways in which an address may be read.
+- The house number is the first that doesn't follow "flat", "apartment", "unit" or "suite". The street is the first word of three or more characters after it, or in the whole address. So "4/12 Elm St" isn't seen to be at "12 Elm St".
+
+**Some pairs score too high.**
+- A plain "J Smith" can score 100 with both "Mr J Smith" and "Mrs J Smith". Accepting both of those pairs merges all three, unless you've declared the couple different.
+- One word may match two of the other source's, and the order of an address's numbers is ignored, so "12 Elm St Apt 4" fully matches "4 Elm St Apt 12".
+- A missing name scores more than a quite different one, so a source with no name can reach 60.
+- Only the first 16 words of a name or an address are scored, though Mr, Mrs, Ms and Miss count anywhere in a name.
+
+**Some pairs score too low.**
+- Some forms of a value don't agree with the usual one. These include "2125550100.0", numbers labeled "Tel 1:", half-width kana, "O´Neil", and "Le" for "Lee".
+- "Mr Unknown" counts as a name, and not as a missing one.
+
+**A phone field can't always show where a number ends.**
+- A fourth number is ignored.
+- Numbers with only a space or "and" between them aren't told apart, nor is a short form such as "212 555 0100 / 0199".
+- "212/555-0100, 212/555-0199" loses its area codes.
+- In "234567-12" and "234567 extn 12" the extension is read as part of the number, and in "212 555 0100, #1234567" as a second number.
+- In "Line 1 # 212-555-0100" the number is taken for an extension, and dropped.
+- In "234567 x12 and 312 555 0177" the later number is dropped, since the short one and its extension make up seven digits. After "/" or "," it would count.
+
 ## What's proved
-These take the store's tables on trust. They hold for data that began empty and was written by this server, and nothing checks a data folder that came from elsewhere. Reading a request, handing it the right data and writing its reply are only tested.
+The proofs take the store's tables on trust, and hold for data that began empty and was written by this server. They don't cover reading a request, handing it the right data or writing its reply.
 
-**Saved data**
-- No saved change puts two sources that were declared different in one record, or forgets a declaration.
-- No saved change alters or removes a source. An import that's accepted stores each source just as it was parsed, and other contents under a stored id are refused.
-- Only a COMMIT, or a TRUST or an ADD outside a transaction, changes the saved data once the server has started. Each is one change, and succeeds only once the store has confirmed it. What the store then does with it is only tested, and so is that starting changes nothing but an older folder's mark.
+- **Saved data.** No saved change alters or removes a source, forgets a DIFFER, puts its two sources in one record, or lowers the mark. Once the server has started, only COMMIT, TRUST and ADD save anything. Each is one change, and succeeds only once the store has confirmed it.
+- **Decisions.** A join makes one record of just the two records' sources. A DIFFER binds the two sources that it names, and no others. A separation gives back each source as it was imported and on its own, and touches no other record.
+- **ACCEPT** merges only records with a source on the page, and never the sources of a dropped DIFFER. If it succeeds, each pair is together unless it was already kept apart. If it's refused, the transaction is as it was.
+- **A commit** that succeeds has made all of its decisions, in order, and has changed records and declarations in no other way. It undoes no join or separation that was committed since its BEGIN, and others' joins don't undo its own separations.
+- **A combined record** is built from all of the record's sources and no others. Each field has the value of the source that it names, and no other source beats that one. A blank or a placeholder never hides a real value.
+- **Scores.** An email never lowers a score, a man and a woman score at most 79, and two names that score 0 never reach 60. The order of the numbers that were read from a phone field makes no difference, and nor does composed or decomposed text.
+- **A cursor** gives its pairs best first and none twice. It gives none that's under its lowest score, or that's merged or kept apart in the data that you see.
+- **Exports.** A whole export picks each next record in order, and skips and repeats none. Every new source, changed trust and changed record is logged, and from mark 2 on, an export of changes picks just the records that the log points to. Any other record still has the sources that it had at the mark, and if it's merged, the same trusts. The nightly routine loses no source.
 
-**Decisions**
-- Joining two records makes one of just their sources. It's refused exactly when a source is unknown, or a declaration or the size limit stands in the way. A full transaction refuses it too, and that limit is only tested.
-- A declaration binds the two sources that it names, and no others.
-- Separating a record gives back all of its sources as they were imported. It leaves each on its own, and every other record as it was.
-
-**Accepting a page**
-- ACCEPT merges only records that hold a source on the page. It parts none, and changes no declaration.
-- If it succeeds, each pair on the page is together in your transaction, unless a DIFFER already kept it apart. Your earlier decisions stay, and each new one is a join of a pair on the page that wasn't merged or kept apart.
-- It never brings together the sources of a dropped DIFFER. While you have a page, each DIFFER of a COMMIT that fails and ends the transaction counts as dropped, until a FETCH or a CURSOR succeeds. No other DIFFER does.
-- A refused ACCEPT leaves the transaction just as it was, and no ACCEPT changes the cursor or the page.
-
-It's only tested that each of ACCEPT's merges is kept as a decision, for COMMIT to save. So are the order and number of the joins, when ACCEPT is refused, and that the page is the latest FETCH's. COMMIT is proved to refuse a chain between a dropped DIFFER's sources if it's told of that DIFFER and of ACCEPT's joins, and telling it is only tested.
-
-**Commits**
-- A successful commit has made all of its decisions, in order, and has changed no record or declaration in any other way. So its joins hold unless it later separated their sources, and a separated source is on its own unless it later joined it. This rests on check 1 under "What's checked as it runs".
-- A commit never parts sources that another commit has joined since its BEGIN, and never brings together sources that one has separated since then, even through other sources.
-- Sources that a commit separated are together afterwards only if they were together again in its own transaction.
-- Each check for a conflict fails in exactly the cases listed under "A commit conflicts". That a commit makes every check, and is accepted if it passes them, is only tested.
-
-These take it that a transaction begins from the saved data, and is committed to a later version of it. That's only tested.
-
-**Combined records**
-- A combined record is built from all of the record's sources and no others, each as it was imported and with its own system's trust. It lists each once, in order of id. SHOW's lookup is refused only for an unknown id.
-- Each field has the value of the source that it names, and no other source beats that one on trust, then date, then lowest id, where a blank or a placeholder loses to any real value. A field is missing only if no source has it.
-- A blank or a placeholder never hides a real value that another of those sources has. Telling which values are placeholders is only tested.
-- A source on its own combines to exactly its own values.
-
-**Scores**
-- An email never lowers a score, and only changes it if both sources have the same usable one.
-- Two sources whose names score 0 never reach 60, whatever else they share. A missing name scores more than 0, so a source with no name can reach 60.
-- A man and a woman score at most 79, and titles change no other score.
-- Among the phone numbers that were read from a field, which are at most three, the order makes no difference to a score.
-- The same words, titles, numbers and email are read from a field whether it's composed or decomposed.
-
-These are about what was read from the fields, and the rest of that reading is only tested. So are how much a match adds, and that a pair is stored and offered with its score.
-
-**Cursors**
-- A fetch never finds a pair that's merged, kept apart or under the cursor's lowest score. In a transaction it goes by what you see, so it can offer a pair that someone else has settled since your BEGIN.
-- A cursor gives its pairs best first, and none twice, whatever changes between fetches. This rests on check 2 under "What's checked as it runs". That no open pair is left out is only tested.
-
-**Exports**
-- A page of a whole export picks just the next records, in order of lowest id. It skips and repeats none, and is only short at the end.
-- No saved change lowers the mark.
-- The server keeps a log of changes. Every new source, changed trust and changed record goes into it, and stays there for every earlier mark.
-- From mark 2 on, an export of changes finds just the records that the log points to since your mark, each once and in order. A changed trust points to the merged records with a source from that system.
-- A record that it doesn't find has the same sources as at the mark, with the same contents, and the same trusts if it's merged.
-- The nightly routine loses no source. If it drops one of your records, each of that record's sources is in one that was found.
-
-These are about which records are picked. It's only tested that NEXT then sends them all, page after page, as they were at the EXPORT. It's also only tested that the log has nothing needless, and that it has a change which was undone in the same commit.
-
-## What's checked as it runs
-Neither should ever fail. If one did, nothing would be saved and the connection would end.
-1. A separation checks that the record is as its reviewer saw it, or has been separated already.
-2. A fetch checks that the store gives it the pairs in order.
+The proofs about commits and cursors rest on two checks that are made as the server runs. A separation checks that the record is as its reviewer saw it, or has been separated already, and a fetch checks that the store gives it the pairs in order. If either failed, nothing would be saved and the connection would end.
 
 ## What's only tested
-- That a transaction sees the data as it was at BEGIN, and that just the commits with no conflict are accepted. Both are compared with a slow model, on random transactions and on every pairing of a short one with a single join or separation. Reviewers also commit at once.
-- That ACCEPT makes just the joins above, against the same model, and while another reviewer accepts the same page. Pages that just fit, and just don't, go through the built server.
-- That a commit is saved whole or not at all, and survives crashes, power losses and a failing disk.
-- That a cursor gives every open pair, and just one between two records, against a version that scores all pairs. Its speed is tested on thousands of sources with one name, imported in several orders.
-- That a whole export is what SHOW gives for every id, that just the changes above are listed, and that the nightly routine gives exactly the new whole export. These are compared with a slow model, from every earlier mark of random histories.
-- That an export has no uncommitted decision and no part of a commit, while others write, and that marks survive crashes, power losses and a failing disk. A data folder from before exports is exported too.
-- That going back to a version from before exports leaves no copy stale, on random histories. slow/going_back.sh does it with the real build, which the gate doesn't.
-- Which sources are compared at import, on many layouts of an address, in several alphabets and on random lists of phone numbers, and that a pair which shares several numbers and an email is found once. A duplicate can still go unoffered, as NOTES.md explains.
-- That a data folder from before emails counted opens, and keeps its scores, and what happens to a journal that was cut short.
-- Which values are blanks or placeholders, on examples and against a plain version of the list above.
-- Normalizing and scoring, the limit on dates, signing in, parsing, replies, and that each request calls the right function.
+Everything else is only tested. These are the main parts:
+- **Transactions.** That one sees the data as it was at BEGIN and is committed to a later version of it, which the proofs about commits assume. That just the commits with no conflict are accepted, and the limit on their size. A slow model checks the conflicts, and reviewers also commit at once.
+- **ACCEPT.** That the page is the latest FETCH's, when it's refused, the order of its joins, and that each is kept for COMMIT to save and to check against dropped DIFFERs.
+- **Saving.** That a commit is saved whole or not at all, and that commits and marks survive crashes, power losses and a failing disk. That older folders open, with no change but their mark, and that going back a version leaves no copy stale.
+- **Matching.** How words, titles, phone numbers, emails and placeholders are read, how much a match adds, and which sources are compared. That a cursor leaves out no open pair that was stored.
+- **Exports.** That NEXT sends every picked record as it was at the EXPORT, that a change which was undone is still listed, and that nothing needless is.
+- **The protocol.** Signing in, parsing and replies.
 
-test/load.py runs the built server. With a million sources it took about 40 s to import them, 5 s to restart and 400 MB of memory. An email on every source adds about a sixth to the import, and a quarter to the restart and the memory.
+## Speed
+The scripts in test/ run the built server on the largest requests, and those in slow/ do so at full size.
 
-test/exports.py times exports, and slow/exports.sh runs it at full size. Exporting a million sources took 4 to 10 s, two changes among them under a millisecond, and a page of 100 of the slowest records 8 s. No other reviewer waited much over 0.1 s.
+| Job | It took about |
+|-|-|
+| Importing a million sources | 40 s, and 400 MB of memory |
+| Restarting with them | 5 s |
+| Exporting them | 4 to 10 s |
+| Exporting two changes among them | under 1 ms |
+| A NEXT of 100 of the slowest records | 8 s |
+| Accepting a page whose 100 joins fill a transaction | 0.1 s |
+| Checking a page against 50,000 dropped DIFFERs | 1 s |
+| Accepting the slowest page that we could build, with a million declarations to check for each pair | 45 s |
 
-test/accept.py times ACCEPT, and slow/accept.sh runs it at full size. A page whose 100 joins fill a transaction took 0.1 s, and checking a page against 50,000 dropped DIFFERs about 1 s. The slowest page that we could build, with records of 1,000 sources and a million declarations to check for each pair, took about 45 s, and other reviewers were served meanwhile.
+An email on every source adds about a sixth to the import, and a quarter to the restart and the memory. Other reviewers are served during a long export or ACCEPT.

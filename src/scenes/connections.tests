@@ -1,5 +1,5 @@
 // Signing in, malformed requests and shutting down.
-import server/scenarios { checkpoint, send_sigterm, write_bytes }
+import server/scenarios { checkpoint, send_sigterm, wait, write_bytes }
 import ../main { send, with_server }
 
 with scenarios
@@ -29,6 +29,16 @@ test "a line may end in a carriage return, and have extra spaces and a verb in a
     expect send("other", "login ann-0123456789abcdef\r") == `OK "ann"`
     expect send("other", "  trust  shop  40\r") == "OK"
     expect send("other", "Systems\r") == `OK {"shop":40}`
+  })
+}
+
+test "a line has to arrive within 30 seconds" {
+  with_server(() => {
+    for name in ["ann", "bob"] { _ = write_bytes(name, "SYST", 1s) }
+    wait(27s)
+    expect send("ann", "EMS") == "OK \{}"
+    wait(3s)
+    expect write_bytes("bob", "", 1s).is_closed()
   })
 }
 

@@ -60,6 +60,27 @@ test "a score drops accents and apostrophes before it looks for a filler" {
   expect_offered(at_home("a", name), at_home("b", name), score)
 }
 
+test "the order of an address's numbers is ignored" {
+  (a, b) = ("12 Elm St Apt 4", "4 Elm St Apt 12")
+  expect_offered(sample("a", "Ann Lee", a), sample("b", "Ann Lee", b), 80)
+}
+
+test "the forms of a value that README.md warns of don't agree" {
+  (a_name, a_phone, b_name, b_phone) = each(
+    ("Ann Lee", "2125550100.0", "Ann Lee", "212 555 0100"),
+    ("Ann Lee", "Tel 1: 212 555 0100, Tel 2: 312 555 0177", "Ann Lee", "Tel 1: 312 555 0177"),
+    ("ﾔﾏﾀﾞ ﾀﾛｳ", "212 555 0100", "ヤマダ タロウ", "212 555 0100"),
+    ("Sean O´Neil", "", "Sean O'Neil", ""),
+    ("Ann Le", "212 555 0100", "Ann Lee", "212 555 0100"),
+  )
+  expect_offered(sample("a", a_name, phone: a_phone), sample("b", b_name, phone: b_phone), none)
+}
+
+test "a filler with a title counts as a name" {
+  (name, score) = each<(Text, Int?)>(("Unknown", 60), ("Mr Unknown", none))
+  expect_offered(at_home("a", name), at_home("b", "Ann Lee"), score)
+}
+
 // ## Titles
 
 test "a husband and wife score at most 79, and other titles change nothing" {
