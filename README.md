@@ -232,7 +232,7 @@ Everything else is only tested. These are the main parts:
 - **Saving.** That a commit is saved whole or not at all, and that commits and marks survive crashes, power losses and a failing disk. That older folders open, with no change but their mark, and that going back a version leaves no copy stale.
 - **Matching.** How words, titles, phone numbers, emails and placeholders are read, how much a match adds, and which sources are compared. That a cursor leaves out no open pair that was stored.
 - **Exports.** That NEXT sends every picked record as it was at the EXPORT, that a change which was undone is still listed, and that nothing needless is.
-- **The protocol.** Signing in, parsing and replies.
+- **The protocol.** Signing in, parsing and replies. The examples on this page are run as they're shown.
 
 ## Speed
 The scripts in test/ run the built server on the largest requests, and those in slow/ do so at full size.
