@@ -5,6 +5,7 @@ import ./state { State }
 
 pub const today = time.Date { year: 2020, month: 1, day: 1 }
 
+// It was updated today, unless it's given a date.
 pub fn sample(
   id: SourceId,
   name: Value? = none,
@@ -12,9 +13,14 @@ pub fn sample(
   phone: Value? = none,
   email: Value? = none,
   system: SystemName = "crm",
-  updated: Str = "2020-01-01",
+  updated: Str? = none,
 ) -> Source {
-  date = time.Date.parse(updated) else panic("a sample's date is valid")
+  date = if updated is some(text) {
+    time.Date.parse(text) else panic("the date is valid")
+  } else {
+    today
+  }
+
   Source { id, system, updated: date, name, address, phone, email }
 }
 
